@@ -39,9 +39,9 @@ pub fn Network.of(size: Size, take links: List<Link>) -> Network? {
   require links.all(link => link.from < size and link.to < size)
   claim if result is some(network) { network.links == old links and network.sample.size == size }
 
-  var limits = List.filled(size, some(0))
+  var limits = List<Limit?>.filled(size, Limit { days: 0 })
   if not settle(edit limits, links, :later) { return none }
-  Network { links, sample: limits.map(limit => limit else panic("a limit is only ever lowered")) }
+  Network { links, sample: limits.map(limit => limit?.days else panic("a limit is only lowered")) }
 }
 
 // Returns, for each point, the days by which it can follow `origin`.
@@ -50,56 +50,105 @@ pub fn Network.spans_from(self, origin: Size) -> List<Span> {
 
   (earlier, later) = (@search(origin, :earlier), @search(origin, :later))
   List.filled_by(@sample.size, point => Span {
-    least: earlier[point].map(n => -n),
-    most: later[point],
+    least: earlier[point].map(limit => -limit.days),
+    most: later[point]?.days,
   })
 }
 
 // The direction that a search pushes the points in. Both ends of a span are found by the same code,
 // which counts days in that direction.
-type Side = earlier | later
+pub type Side = earlier | later
+
+// One point is at most `days` to some side of another, because of the links in `chain`. Those are
+// positions in the network's links, and lead from the first point to the second.
+pub data Bound { days: Int, chain: List<Size> }
+
+// Returns how far `to` can be to that side of `from`, or none if nothing limits it.
+pub fn Network.bound(self, from: Size, to: Size, side: Side) -> Bound? {
+  require from < @sample.size and to < @sample.size
+
+  limits = @search(from, side)
+  days = try limits[to]?.days
+  var chain = List<Size>(), at = to
+  while at != from {
+    step = limits[at]?.step else panic("each limit but the origin's comes from another")
+    chain.push(step.link)
+    at = step.from
+  }
+
+  Bound { days, chain: chain.reversed() }
+}
+
+// Returns the chain of links that `link` contradicts, or none if it fits.
+pub fn Network.objection(self, link: Link) -> List<Size>? {
+  require link.from < @sample.size and link.to < @sample.size
+
+  if link.span.is_empty() { return [] }
+  if link.span.least is some(least) and @bound(link.from, link.to, :later) is some(bound) {
+    if bound.days < least { return bound.chain }
+  }
+
+  if link.span.most is some(most) and @bound(link.from, link.to, :earlier) is some(bound) {
+    if -bound.days > most { return bound.chain }
+  }
+
+  none
+}
+
+pub fn Span.is_empty(self) -> Bool {
+  @least is some(least) and @most is some(most) and least > most
+}
 
 fn Side.opposite(self) -> Side {
   if self is :later { :earlier } else { :later }
 }
 
 // How far the span reaches on that side.
-fn Span.limit(self, side: Side) -> Int? {
+fn Span.reach(self, side: Side) -> Int? {
   if side is :later { @most } else { @least.map(n => -n) }
 }
 
+// How far a search has found that a point can be from its origin, and the last step on the way.
+data Limit { days: Int, step: Step? = none }
+data Step { from: Size, link: Size }
+
 // Returns how far each point can be to that side of `origin`, or none where nothing limits it.
-fn Network.search(self, origin: Size, side: Side) -> List<Int?> {
+fn Network.search(self, origin: Size, side: Side) -> List<Limit?> {
   require origin < @sample.size
 
-  var limits = List<Int?>.filled(@sample.size, none)
-  limits[origin] = 0
+  var limits = List<Limit?>.filled(@sample.size, none)
+  limits[origin] = Limit { days: 0 }
   if not settle(edit limits, @links, side) { panic("a network has no contradiction") }
   limits
 }
 
 // Lowers the limits until every link agrees with them. Returns false if they would fall forever,
 // which takes a contradiction: a path with no loop has fewer links than there are points.
-fn settle(edit limits: List<Int?>, links: [Link], side: Side) -> Bool {
+fn settle(edit limits: List<Limit?>, links: [Link], side: Side) -> Bool {
   for _ in 0..=limits.size {
-    var has_changed = false
-    for link in links {
-      if lower(edit limits, link.from, link.to, link.span.limit(side)) { has_changed = true }
-      if lower(edit limits, link.to, link.from, link.span.limit(side.opposite())) {
-        has_changed = true
-      }
-    }
-
-    if not has_changed { return true }
+    if not sweep(edit limits, links, side) { return true }
   }
 
   false
 }
 
-// Applies the fact that `to` is at most `reach` beyond `from`. Returns whether that was news.
-fn lower(edit limits: List<Int?>, from: Size, to: Size, reach: Int?) -> Bool {
-  offered = (limits[from] else return false) + (reach else return false)
-  if limits[to] is some(known) and known <= offered { return false }
-  limits[to] = offered
+// Follows each link in both directions. Returns whether that lowered any limit.
+fn sweep(edit limits: List<Limit?>, links: [Link], side: Side) -> Bool {
+  var has_changed = false
+  for index, link in links {
+    (onward, back) = (Step { from: link.from, link: index }, Step { from: link.to, link: index })
+    if lower(edit limits, onward, link.to, link.span.reach(side)) { has_changed = true }
+    if lower(edit limits, back, link.from, link.span.reach(side.opposite())) { has_changed = true }
+  }
+
+  has_changed
+}
+
+// Applies the fact that `to` is at most `reach` beyond the step's start. Returns whether that was
+// news.
+fn lower(edit limits: List<Limit?>, step: Step, to: Size, reach: Int?) -> Bool {
+  days = (limits[step.from]?.days else return false) + (reach else return false)
+  if limits[to] is some(known) and known.days <= days { return false }
+  limits[to] = Limit { days, step }
   true
 }

@@ -59,6 +59,38 @@ test "the spans are those of the datings that meet every link" (drawn: Few, orig
   for point in 0..4 { expect spans[point] == span_among(possible, point) }
 }
 
+test "a link is refused only if it can't fit, by a chain with nothing to spare" (drawn: Few) {
+  var accepted = List<Link>()
+  for each in drawn {
+    link = each.link()
+    network = Network.of(4, accepted) else panic("only links that fit were accepted")
+    chain = network.objection(link) else {
+      accepted.push(link)
+      expect not datings(accepted).is_empty()
+      continue
+    }
+
+    expect datings(chain.map(index => accepted[index]) + [link]).is_empty()
+    for left_out in chain {
+      others = chain.filter(index => index != left_out).map(index => accepted[index])
+      expect not datings(others + [link]).is_empty()
+    }
+  }
+}
+
+test "a bound's chain leads from one point to the other, and leaves out the looser way" {
+  links = [
+    Link { from: 0, to: 3, span: Span { most: 30 } },
+    Link { from: 3, to: 2, span: Span { least: -4 } },
+    Link { from: 0, to: 1, span: Span { most: 10 } },
+    Link { from: 1, to: 2, span: Span { most: 5 } },
+  ]
+
+  network = Network.of(4, links) else panic("those fit")
+  expect network.bound(0, 3, :later) == Bound { days: 19, chain: [2, 3, 1] }
+  expect network.bound(0, 3, :earlier) is none
+}
+
 // Each round of the search then gets just one link further.
 test "a long chain settles even when its links come in the worst order" {
   var links = List<Link>()
