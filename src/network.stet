@@ -4,6 +4,8 @@
 // the days between two points. This is known as a simple temporal network. The most days by which
 // one point can follow another is the shortest path between them, which Bellman-Ford finds.
 
+part proofs/network
+
 // The whole numbers from `least` to `most`. An end that's none is open.
 pub data Span { least: Int? = none, most: Int? = none }
 
@@ -25,6 +27,16 @@ pub spec fn Dating.meets_all(self, links: [Link]) -> Bool {
   every link in links { @meets(link) }
 }
 
+// Whether the dating meets the links at those positions.
+pub spec fn Dating.meets_chain(self, links: [Link], chain: [Size]) -> Bool {
+  every index in chain { 0 <= index < links.size and @meets(links[index]) }
+}
+
+// Whether the links allow `to` to be exactly that many days after `from`.
+pub spec fn can_be(links: [Link], from: Int, to: Int, days: Int) -> Bool {
+  any dating: Dating { dating.meets_all(links) and dating.gap(from, to) == days }
+}
+
 spec fn are_within(links: [Link], size: Int) -> Bool {
   every link in links { link.from < size and link.to < size }
 }
@@ -41,14 +53,29 @@ pub fn Network.of(size: Size, take links: List<Link>) -> Network? {
 
   var limits = List<Limit?>.filled(size, Limit { days: 0 })
   if not settle(edit limits, links, :later) { return none }
-  Network { links, sample: limits.map(limit => limit?.days else panic("a limit is only lowered")) }
+  sample = limits.map(limit => limit?.days else panic("a limit is only lowered"))
+  proof settled_limits_are_a_dating(limits, links, sample)
+  Network { links, sample }
 }
 
 // Returns, for each point, the days by which it can follow `origin`.
 pub fn Network.spans_from(self, origin: Size) -> List<Span> {
   require origin < @sample.size
+  claim result.size == @sample.size
+  claim every point, span in result {
+    every days: Int { span.has(days) == can_be(@links, origin, point, days) }
+  }
 
   (earlier, later) = (@search(origin, :earlier), @search(origin, :later))
+  prove every point in 0..@sample.size {
+    every days: Int {
+      (admits(earlier[point], -days) and admits(later[point], days))
+        == can_be(@links, origin, point, days)
+    }
+  } by {
+    limits_are_exact(self, origin, earlier, later, point, days)
+  }
+
   List.filled_by(@sample.size, point => Span {
     least: earlier[point].map(limit => -limit.days),
     most: later[point]?.days,
@@ -66,11 +93,25 @@ pub data Bound { days: Int, chain: List<Size> }
 // Returns how far `to` can be to that side of `from`, or none if nothing limits it.
 pub fn Network.bound(self, from: Size, to: Size, side: Side) -> Bound? {
   require from < @sample.size and to < @sample.size
+  claim if result is some(bound) { limits_gap(@links, bound.chain, from, to, side, bound.days) }
+  claim every days: Int {
+    if @can_slide(from, to, side, result?.days, days) { can_be(@links, from, to, days) }
+  }
 
   limits = @search(from, side)
+  prove every days: Int {
+    if @can_slide(from, to, side, limits[to]?.days, days) { can_be(@links, from, to, days) }
+  } by {
+    sliding_reaches(self, from, limits, side, to, days)
+  }
+
   days = try limits[to]?.days
   var chain = List<Size>(), at = to
   while at != from {
+    invariant at < limits.size
+      and limits[at] is some(limit)
+      and limits_gap(@links, chain, at, to, side, days - limit.days)
+
     step = limits[at]?.step else panic("each limit but the origin's comes from another")
     chain.push(step.link)
     at = step.from
@@ -82,6 +123,15 @@ pub fn Network.bound(self, from: Size, to: Size, side: Side) -> Bound? {
 // Returns the chain of links that `link` contradicts, or none if it fits.
 pub fn Network.objection(self, link: Link) -> List<Size>? {
   require link.from < @sample.size and link.to < @sample.size
+  claim if result is none {
+    any dating: Dating { dating.meets_all(@links) and dating.meets(link) }
+  }
+
+  claim if result is some(chain) {
+    (every index in chain { index < @links.size }) and every dating: Dating {
+      not (dating.meets_chain(@links, chain) and dating.meets(link))
+    }
+  }
 
   if link.span.is_empty() { return [] }
   if link.span.least is some(least) and @bound(link.from, link.to, :later) is some(bound) {
@@ -92,6 +142,13 @@ pub fn Network.objection(self, link: Link) -> List<Size>? {
     if -bound.days > most { return bound.chain }
   }
 
+  spec gap = @sample[link.to] - @sample[link.from]
+  prove Dating { days: @sample }.gap(link.from, link.to) == gap
+  prove if link.span.least is some(least) and gap < least {
+    can_be(@links, link.from, link.to, least)
+  }
+
+  prove if link.span.most is some(most) and gap > most { can_be(@links, link.from, link.to, most) }
   none
 }
 
@@ -115,17 +172,29 @@ data Step { from: Size, link: Size }
 // Returns how far each point can be to that side of `origin`, or none where nothing limits it.
 fn Network.search(self, origin: Size, side: Side) -> List<Limit?> {
   require origin < @sample.size
+  claim is_search(result, self, origin, side)
 
   var limits = List<Limit?>.filled(@sample.size, none)
   limits[origin] = Limit { days: 0 }
   if not settle(edit limits, @links, side) { panic("a network has no contradiction") }
+  prove respects(Dating { days: @sample }, limits, origin, side)
   limits
 }
 
 // Lowers the limits until every link agrees with them. Returns false if they would fall forever,
 // which takes a contradiction: a path with no loop has fewer links than there are points.
 fn settle(edit limits: List<Limit?>, links: [Link], side: Side) -> Bool {
+  proved require are_within(links, limits.size)
+  claim are_lowered(old limits, limits)
+  claim if has_steps(old limits, links, side) { has_steps(limits, links, side) }
+  claim keeps_datings(old limits, limits, links, side)
+  claim if result { are_settled(limits, links, side) }
+
   for _ in 0..=limits.size {
+    invariant are_lowered(old limits, limits)
+    invariant if has_steps(old limits, links, side) { has_steps(limits, links, side) }
+    invariant keeps_datings(old limits, limits, links, side)
+
     if not sweep(edit limits, links, side) { return true }
   }
 
@@ -134,8 +203,19 @@ fn settle(edit limits: List<Limit?>, links: [Link], side: Side) -> Bool {
 
 // Follows each link in both directions. Returns whether that lowered any limit.
 fn sweep(edit limits: List<Limit?>, links: [Link], side: Side) -> Bool {
+  proved require are_within(links, limits.size)
+  claim are_lowered(old limits, limits)
+  claim if has_steps(old limits, links, side) { has_steps(limits, links, side) }
+  claim keeps_datings(old limits, limits, links, side)
+  claim if not result { are_settled(limits, links, side) }
+
   var has_changed = false
   for index, link in links {
+    invariant are_lowered(old limits, limits)
+    invariant if has_steps(old limits, links, side) { has_steps(limits, links, side) }
+    invariant keeps_datings(old limits, limits, links, side)
+    invariant if not has_changed { are_settled(limits, links[..index], side) }
+
     (onward, back) = (Step { from: link.from, link: index }, Step { from: link.to, link: index })
     if lower(edit limits, onward, link.to, link.span.reach(side)) { has_changed = true }
     if lower(edit limits, back, link.from, link.span.reach(side.opposite())) { has_changed = true }

@@ -1,0 +1,158 @@
+// Why the searches in network.stet are exact.
+part of network
+
+spec fn Side.count(self, days: Int) -> Int {
+  if self is :later { days } else { -days }
+}
+
+spec fn admits(limit: Limit?, days: Int) -> Bool { days <= (limit?.days else days) }
+
+// Whether the chain, by itself, keeps `to` at most that many days to that side of `from`.
+spec fn limits_gap(
+  links: [Link],
+  chain: [Size],
+  from: Int,
+  to: Int,
+  side: Side,
+  days: Int,
+) -> Bool {
+  (every index in chain { index < links.size }) and every dating: Dating {
+    if dating.meets_chain(links, chain) { side.count(dating.gap(from, to)) <= days }
+  }
+}
+
+// Whether the dating keeps every point within its limit.
+spec fn respects(dating: Dating, limits: [Limit?], origin: Int, side: Side) -> Bool {
+  every point in 0..limits.size { admits(limits[point], side.count(dating.gap(origin, point))) }
+}
+
+// Whether going from `before` to `after` rules out no dating that meets the links.
+spec fn keeps_datings(before: [Limit?], after: [Limit?], links: [Link], side: Side) -> Bool {
+  every dating: Dating {
+    every origin: Size {
+      if dating.meets_all(links) and respects(dating, before, origin, side) {
+        respects(dating, after, origin, side)
+      }
+    }
+  }
+}
+
+spec fn are_lowered(before: [Limit?], after: [Limit?]) -> Bool {
+  after.size == before.size and every point in 0..before.size {
+    if before[point] is some(was) { after[point] is some(now) and now.days <= was.days }
+  }
+}
+
+spec fn agrees(from: Limit?, to: Limit?, reach: Int?) -> Bool {
+  if from is some(start) and reach is some(most) {
+    to is some(end) and end.days <= start.days + most
+  }
+}
+
+// Whether no link could lower a limit.
+spec fn are_settled(limits: [Limit?], links: [Link], side: Side) -> Bool {
+  every link in links {
+    link.from < limits.size
+      and link.to < limits.size
+      and agrees(limits[link.from], limits[link.to], link.span.reach(side))
+      and agrees(limits[link.to], limits[link.from], link.span.reach(side.opposite()))
+  }
+}
+
+// Whether the link keeps `to` at most that many days beyond `from`.
+spec fn Link.keeps_within(self, from: Int, to: Int, side: Side, days: Int) -> Bool {
+  (@from == from and @to == to and @span.reach(side) is some(onward) and onward <= days)
+    or (@from == to and @to == from and @span.reach(side.opposite()) is some(back) and back <= days)
+}
+
+// Whether each limit's step accounts for it.
+spec fn has_steps(limits: [Limit?], links: [Link], side: Side) -> Bool {
+  every point in 0..limits.size {
+    if limits[point] is some(end) and end.step is some(step) {
+      step.link < links.size
+        and step.from < limits.size
+        and limits[step.from] is some(start)
+        and links[step.link].keeps_within(step.from, point, side, end.days - start.days)
+    }
+  }
+}
+
+spec fn is_search(limits: [Limit?], network: Network, origin: Int, side: Side) -> Bool {
+  limits.size == network.sample.size
+    and 0 <= origin < limits.size
+    and limits[origin]?.days == 0
+    and are_settled(limits, network.links, side)
+    and has_steps(limits, network.links, side)
+    and every dating: Dating {
+      if dating.meets_all(network.links) { respects(dating, limits, origin, side) }
+    }
+}
+
+proof fn settled_limits_are_a_dating(limits: [Limit?], links: [Link], days: [Int]) {
+  require are_settled(limits, links, :later), days.size == limits.size
+  require every point in 0..limits.size { limits[point]?.days == days[point] }
+  claim Dating { days }.meets_all(links)
+}
+
+// The sample, slid `shift` days to that side, with each point held back at its limit.
+spec fn slid(sample: [Int], limits: [Limit?], side: Side, shift: Int) -> Dating {
+  Dating {
+    days: range_list(0, sample.size).map(point => {
+      free = side.count(sample.get(point) else 0) + shift
+      side.count(if limits.get(point) is some(some(limit)) { min(free, limit.days) } else { free })
+    }),
+  }
+}
+
+proof fn sliding_meets_the_links(network: Network, limits: [Limit?], side: Side, shift: Int) {
+  require limits.size == network.sample.size, are_settled(limits, network.links, side)
+  claim slid(network.sample, limits, side, shift).meets_all(network.links)
+}
+
+// Whether `days` is between the sample's gap and the limit on that side.
+spec fn Network.can_slide(self, from: Int, to: Int, side: Side, limit: Int?, days: Int) -> Bool {
+  side.count(Dating { days: @sample }.gap(from, to))
+    <= side.count(days)
+    <= (limit else side.count(days))
+}
+
+// Any day between a point's place in the sample and its limit is reached by sliding the sample,
+// since the origin's own limit holds it still.
+proof fn sliding_reaches(
+  network: Network,
+  origin: Size,
+  limits: [Limit?],
+  side: Side,
+  point: Size,
+  days: Int,
+) {
+  require is_search(limits, network, origin, side), point < limits.size
+  require network.can_slide(origin, point, side, limits[point]?.days, days)
+  claim can_be(network.links, origin, point, days)
+
+  shift = side.count(days - network.sample[point])
+  sliding_meets_the_links(network, limits, side, shift)
+  prove slid(network.sample, limits, side, shift).gap(origin, point) == days
+}
+
+proof fn limits_are_exact(
+  network: Network,
+  origin: Size,
+  earlier: [Limit?],
+  later: [Limit?],
+  point: Size,
+  days: Int,
+) {
+  require is_search(earlier, network, origin, :earlier), is_search(later, network, origin, :later)
+  require point < network.sample.size
+  claim (admits(earlier[point], -days) and admits(later[point], days))
+    == can_be(network.links, origin, point, days)
+
+  if admits(earlier[point], -days) and admits(later[point], days) {
+    if network.sample[point] - network.sample[origin] <= days {
+      sliding_reaches(network, origin, later, :later, point, days)
+    } else {
+      sliding_reaches(network, origin, earlier, :earlier, point, days)
+    }
+  }
+}
