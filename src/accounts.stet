@@ -1,21 +1,118 @@
-// The office's staff. The first account comes from the settings, and nobody can sign up.
-import server/http { Anyone, NoLimit, Request, Response, SignedIn }
-import server/members
+// The office's staff. The admin's account comes from the settings, and the admin invites the rest.
+// An account is disabled and never removed, so that what its owner said keeps their name.
+import error
+import json { Json }
+import server/account
+import server/auth
+import server/http { Anyone, Created, NoLimit, Reply, Request, Response, SignedIn, Staff }
+import server/members { Member }
+import server/password_reset
 import server/verbs { Verbs }
+import ./access { Role }
 import ./state { database }
 
 pub fn add_routes(edit router: http.Router<Text>) {
   router.write("POST /logout", log_out)
+  router.read("GET /staff", list)
+  router.write("POST /staff", invite)
+  router.write("PATCH /staff/:id", change)
+  router.write("POST /staff/:id/reset", reset)
 
-  // This hashes a password, so it gets a longer time limit.
-  router.with(members.slow, group => group.write("POST /login", log_in))
+  // These hash a password, so they get a longer time limit.
+  router.with(members.slow, group => {
+    group.write("POST /join", join)
+    group.write("POST /login", log_in)
+    group.write("POST /password", change_password)
+  })
 }
 
-// server/members limits the rate of this itself.
+data MemberView is Json { id: Text, name: Text, role: Role, has_joined: Bool, disabled: Bool }
+
+fn view(member: Member) -> MemberView {
+  Member { id, name, role, invited, disabled, .. } = member
+  MemberView { id, name, role: Role.of_rank(role), has_joined: not invited, disabled }
+}
+
+data StaffView is Json { staff: List<MemberView> }
+
+fn list(_: SignedIn<Text>) -> StaffView {
+  StaffView { staff: database.members().list().items.map(member => view(member)) }
+}
+
+data Invitee is Json { name: Text }
+
+// The admin hands the code over, and the invitee chooses their own password with it.
+fn invite(admin: Staff<Text>, request: Request, invitee: Invitee) -> Response {
+  code = auth.new_token()
+  response = database.write(request, admin, (_, tx) => {
+    permission = members.as_staff(admin)
+    Created(view(password_reset.invite_by_hand(edit tx, invitee.name, code, permission, database)))
+      .respond()
+  })
+
+  response.with_token("code", code)
+}
+
+// For a forgotten password. The member's sessions end, and they join again with the new code.
+fn reset(admin: Staff<Text>, request: Request, id: Str) -> Response {
+  code = auth.new_token()
+  response = database.write(request, admin, (_, tx) => {
+    (member, permission) = (error.found(tx.members.get(id)), members.as_staff(admin))
+    members.set_password(edit tx, id, members.no_password(), permission, database)
+    Created(view(password_reset.invite_by_hand(edit tx, member.name, code, permission, database)))
+      .respond()
+  })
+
+  response.with_token("code", code)
+}
+
+data MemberChange is Json { role: Role?, disabled: Bool? }
+
+fn change(admin: Staff<Text>, request: Request, id: Str, wanted: MemberChange) -> Response {
+  // No admin can change another, so one who was made here could never be dismissed.
+  error.check(wanted.role is not some(:admin), "an admin can only be added by the settings")
+  database.write(request, admin, (_, tx) => {
+    permission = members.as_staff(admin)
+    if wanted.role is some(role) {
+      members.set_role(edit tx, id, role.rank, permission, database)
+    }
+
+    match wanted.disabled {
+      some(true) => members.disable(edit tx, id, permission, database)
+      some(false) => members.enable(edit tx, id, permission, database)
+      none => {}
+    }
+
+    http.json_of(200, view(error.found(tx.members.get(id))))
+  })
+}
+
+data Joining is Json { code: Text, password: account.Password }
+
+// server/members limits the rate of this and of `log_in`.
+fn join(_: Anyone<NoLimit>, request: Request, joining: Joining) -> Response {
+  password_reset.finish(
+    request,
+    joining.code,
+    joining.password,
+    database,
+    (_, _) => http.empty(204),
+  )
+}
+
 fn log_in(_: Anyone<NoLimit>, request: Request) -> Response {
-  members.log_in_by_name(request, database)
+  login = members.login_in(request, "name")
+  members.log_in(request, login, database, (_, member) => http.json_of(200, view(member)))
 }
 
 fn log_out(caller: SignedIn<Text>, request: Request) -> Response {
   members.log_out(request, caller, database)
+}
+
+data PasswordChange is Json { old_password: account.Password, password: account.Password }
+
+fn change_password(caller: SignedIn<Text>, request: Request, form: PasswordChange) -> Response {
+  members.new_password(request, caller, form.old_password, form.password, database, (_, member) => {
+    http.json_of(200, view(member))
+  })
 }
