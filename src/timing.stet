@@ -1,0 +1,105 @@
+// What a statement can say about when an event happened, and what that means in days.
+import json { Json }
+import time { Date, YearMonth }
+import ./network { Span }
+
+// A date that's as vague as its source: 2026, 2026-03 or 2026-03-14.
+pub type Period = year(time.Year) | month(YearMonth) | day(Date)
+
+pub Period is Shown {
+  fn text(self) -> Text {
+    match self {
+      :year(year) => year.zero_pad(4)
+      :month(month) => "{month}"
+      :day(day) => "{day}"
+    }
+  }
+}
+
+pub Period is FromText {
+  misfit = "must be a year, a month or a day, such as 2026, 2026-03 or 2026-03-14"
+
+  fn read(text: Str) -> Period? {
+    match text.size {
+      4 => :year((try YearMonth.parse("{text}-01")).year)
+      7 => :month(try YearMonth.parse(text))
+      else => :day(try Date.parse(text))
+    }
+  }
+}
+
+fn Period.first_day(self) -> time.DayNumber {
+  match self {
+    :year(year) => YearMonth { year, month: 1 }.first_day().day_number()
+    :month(month) => month.first_day().day_number()
+    :day(day) => day.day_number()
+  }
+}
+
+fn Period.last_day(self) -> time.DayNumber {
+  match self {
+    :year(year) => YearMonth { year, month: 12 }.last_day().day_number()
+    :month(month) => month.last_day().day_number()
+    :day(day) => day.day_number()
+  }
+}
+
+const days_in_400_years = 146_097
+
+// No two dates that can be written are further apart than this.
+pub type Days = Int where 0 <= it <= 25 * days_in_400_years
+
+pub type Timing = during(During) | between(Between) | after(Offset) | before(Offset) | within(Near)
+pub Timing is Json { tag = :member("type") }
+
+pub data During { period: Period }
+
+// From the start of `earliest` to the end of `latest`.
+pub data Between { earliest: Period?, latest: Period? }
+  where earliest is not none or latest is not none, "needs earliest, latest or both",
+    not (earliest is some(first) and latest is some(last) and first.first_day() > last.last_day()),
+    "has earliest after latest"
+
+pub data Offset { event: Text, min_days: Days = 1, max_days: Days? = none }
+  where min_days <= (max_days else min_days),
+    "has min_days, which is 1 unless it's given, over max_days"
+
+// At most that many days before or after.
+pub data Near { event: Text, days: Days }
+
+// The event that the timing counts from, or none if it gives dates.
+pub fn Timing.other_event(self) -> Str? {
+  match self {
+    :during(_) | :between(_) => none
+    :after(offset) | :before(offset) => offset.event
+    :within(near) => near.event
+  }
+}
+
+// The days by which the event follows `other_event`, or else day 0, which is 1970-01-01.
+pub fn Timing.span(self) -> Span {
+  match self {
+    :during(During { period }) => Span { least: period.first_day(), most: period.last_day() }
+    :between(Between { earliest, latest }) => Span {
+      least: earliest.map(period => Int(period.first_day())),
+      most: latest.map(period => Int(period.last_day())),
+    }
+    :after(offset) => Span { least: offset.min_days, most: offset.max_days }
+    :before(offset) => Span { least: offset.max_days.map(days => -days), most: -offset.min_days }
+    :within(near) => Span { least: -near.days, most: near.days }
+  }
+}
+
+// Writes a day number as a date. Gaps can add up to a day outside the years 0 to 9999, which gets
+// ISO 8601's expanded form, as in +012026-03-14, so that no range has to be cut short.
+pub fn date_text(day: Int) -> Text {
+  // The calendar repeats itself every 400 years.
+  date = Date.from_day_number(day.floor_mod(days_in_400_years))
+  year = date.year + 400 * day.floor_div(days_in_400_years)
+  year_text = match year {
+    0..=9999 => year.zero_pad(4)
+    else => (if year < 0 { "-" } else { "+" }) + year.abs().zero_pad(6)
+  }
+
+  "{year_text}-{date.month.zero_pad(2)}-{date.day.zero_pad(2)}"
+}
