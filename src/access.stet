@@ -1,4 +1,6 @@
 // Who may do what. Everyone who can sign in is on the office's staff, and sees every case.
+import error
+import server/saved_state { Tx }
 
 // Each role may do all that the ones above it may. `rank` is the role that server/members stores.
 pub table Role | rank: Int {
@@ -9,4 +11,15 @@ pub table Role | rank: Int {
 
 pub fn Role.of_rank(rank: Int) -> Role {
   Role.all.first_where(role => role.rank == rank) else panic("every member is given a Role's rank")
+}
+
+pub fn is_supervisor(tx: Tx) -> Bool { tx.role >= Role.supervisor.rank }
+
+// Whether the member who's making this change may correct or take back what `author` added.
+pub fn may_amend(tx: Tx, author: Str) -> Bool { tx.user_id == author or is_supervisor(tx) }
+
+pub fn check_may_amend(tx: Tx, author: Str) {
+  if not may_amend(tx, author) {
+    fail error.forbidden("only its author or a supervisor may do that", code: "not_yours")
+  }
 }

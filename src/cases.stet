@@ -1,18 +1,50 @@
-// The routes that open and list cases.
+// The routes that open, list and show cases.
 import json { Json }
 import server/http { Created, Reply, Request, Response, SignedIn }
 import server/verbs { Verbs }
 import ./state { Case, database, Stamp, Title }
 
-pub fn add_routes(edit router: http.Router<Text>) { router.write("POST /cases", open) }
+pub fn add_routes(edit router: http.Router<Text>) {
+  router.write("POST /cases", open)
+  router.read("GET /cases", list)
+  router.read("GET /cases/:case", show)
+}
 
 data NewCase is Json { title: Title }
-data CaseView is Json { id: Text, title: Text }
+data CaseName is Json { id: Text, title: Text }
 
 fn open(caller: SignedIn<Text>, request: Request, new: NewCase) -> Response {
   database.write(request, caller, (state, tx) => {
     id = tx.new_id()
     state.cases.insert(id, Case { title: new.title, opened: Stamp.of(tx) })
-    Created(CaseView { id, title: new.title }).respond()
+    Created(CaseName { id, title: new.title }).respond()
+  })
+}
+
+pub type PageSize = Int where 1 <= it <= 100
+pub data Paging is http.Query { from: Text = "", limit: PageSize = 50 }
+
+data CaseList { cases: List<CaseName>, next: Text? }
+CaseList is Json { writes_null = true }
+
+fn list(_: SignedIn<Text>, request: Request, paging: Paging) -> CaseList {
+  database.read(request, state => {
+    page = state.cases.all()
+      .reversed()
+      .page(paging.from, paging.limit, (id, case) => CaseName { id, title: case.title })
+    CaseList { cases: page.items, next: page.next }
+  })
+}
+
+data EventView is Json { id: Text, title: Text }
+data CaseView is Json { id: Text, title: Text, events: List<EventView> }
+
+fn show(_: SignedIn<Text>, request: Request, case: Str) -> CaseView {
+  database.read(request, state => {
+    title = state.case(case).title
+    events = state.events.all()
+      .under(case)
+      .map(row => EventView { id: row.key().1, title: row.value().title })
+    CaseView { id: case, title, events }
   })
 }

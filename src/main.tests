@@ -72,3 +72,41 @@ test "only staff can open a case, and it needs a title" {
     expect anonymous().post("/cases", `{"title":"Passport"}`).status() == 401
   })
 }
+
+// Returns the new case's path.
+fn open_case(client: TestClient, title: Str = "Delayed passport") -> Text {
+  "/cases/" + client.post("/cases", object("title", title)).text_at("id")
+}
+
+fn add_event(client: TestClient, case: Str, title: Str) -> Text {
+  client.post("{case}/events", object("title", title)).text_at("id")
+}
+
+test "cases are listed newest first, in pages" {
+  with_server(() => {
+    ada = log_in("ada")
+    for title in ["a", "b", "c"] { _ = open_case(ada, title) }
+    first = ada.get("/cases?limit=2")
+    expect first.int_at("cases.size") == 2 and first.text_at("cases.0.title") == "c"
+    last = ada.get("/cases?limit=2&from={first.text_at("next")}")
+    expect last.text_at("cases.0.title") == "a" and last.json_at("next") == "null"
+  })
+}
+
+test "an event is corrected by its author or a supervisor, and only in its own case" {
+  with_server(() => {
+    ada = log_in("ada")
+    (sue, cal, dee) = (hire(ada, "sue", "supervisor").0, hire(ada, "cal").0, hire(ada, "dee").0)
+    (case, other_case) = (open_case(dee), open_case(dee))
+    id = add_event(cal, case, "Leter")
+    expect cal.post("/cases/nothing/events", `{"title":"Letter"}`).status() == 404
+    expect cal.delete("{other_case}/events/{id}").status() == 404
+    expect dee.patch("{case}/events/{id}", `{"title":"Call"}`).status() == 403
+    expect dee.delete("{case}/events/{id}").status() == 403
+
+    expect cal.patch("{case}/events/{id}", `{"title":"Letter"}`).status() == 200
+    expect dee.get(case).text_at("events.0.title") == "Letter"
+    expect sue.delete("{case}/events/{id}").status() == 204
+    expect dee.get(case).int_at("events.size") == 0
+  })
+}

@@ -1,0 +1,41 @@
+// The routes that add and correct a case's events.
+import json { Json }
+import server/http { Created, Reply, Request, Response, SignedIn }
+import server/verbs { Verbs }
+import ./access
+import ./state { database, Event, Stamp, Title }
+
+pub fn add_routes(edit router: http.Router<Text>) {
+  router.write("POST /cases/:case/events", add)
+  router.write("PATCH /cases/:case/events/:id", rename)
+  router.write("DELETE /cases/:case/events/:id", delete)
+}
+
+data Titled is Json { title: Title }
+data EventName is Json { id: Text, title: Text }
+
+fn add(caller: SignedIn<Text>, request: Request, case: Str, new: Titled) -> Response {
+  database.write(request, caller, (state, tx) => {
+    _ = state.case(case)
+    id = tx.new_id()
+    state.events.insert((case, id), Event { title: new.title, added: Stamp.of(tx) })
+    Created(EventName { id, title: new.title }).respond()
+  })
+}
+
+fn rename(caller: SignedIn<Text>, request: Request, case: Str, id: Str, new: Titled) -> Response {
+  database.write(request, caller, (state, tx) => {
+    event = state.event(case, id)
+    access.check_may_amend(tx, event.added.by)
+    state.events.put((case, id), Event { ..event, title: new.title })
+    http.json_of(200, EventName { id, title: new.title })
+  })
+}
+
+fn delete(caller: SignedIn<Text>, request: Request, case: Str, id: Str) -> Response {
+  database.write(request, caller, (state, tx) => {
+    access.check_may_amend(tx, state.event(case, id).added.by)
+    state.events.remove((case, id))
+    http.empty(204)
+  })
+}
