@@ -2,7 +2,9 @@
 import json { Json }
 import server/http { Created, Reply, Request, Response, SignedIn }
 import server/verbs { Verbs }
+import ./chronology { Chronology, Entry }
 import ./state { Case, database, Stamp, Title }
+import ./timing { date_text }
 
 pub fn add_routes(edit router: http.Router<Text>) {
   router.write("POST /cases", open)
@@ -36,15 +38,25 @@ fn list(_: SignedIn<Text>, request: Request, paging: Paging) -> CaseList {
   })
 }
 
-data EventView is Json { id: Text, title: Text }
+// A date is null if the accepted statements set no limit on that side.
+data EventView { id: Text, title: Text, earliest: Text?, latest: Text? }
+EventView is Json { writes_null = true }
+
 data CaseView is Json { id: Text, title: Text, events: List<EventView> }
 
 fn show(_: SignedIn<Text>, request: Request, case: Str) -> CaseView {
   database.read(request, state => {
     title = state.case(case).title
-    events = state.events.all()
-      .under(case)
-      .map(row => EventView { id: row.key().1, title: row.value().title })
+    var events = List<EventView>()
+    for Entry { event, days } in Chronology(state, case).entries() {
+      events.push(EventView {
+        id: event,
+        title: state.event(case, event).title,
+        earliest: days.least.map(day => date_text(day)),
+        latest: days.most.map(day => date_text(day)),
+      })
+    }
+
     CaseView { id: case, title, events }
   })
 }

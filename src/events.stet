@@ -1,4 +1,5 @@
 // The routes that add and correct a case's events.
+import error
 import json { Json }
 import server/http { Created, Reply, Request, Response, SignedIn }
 import server/verbs { Verbs }
@@ -35,6 +36,10 @@ fn rename(caller: SignedIn<Text>, request: Request, case: Str, id: Str, new: Tit
 fn delete(caller: SignedIn<Text>, request: Request, case: Str, id: Str) -> Response {
   database.write(request, caller, (state, tx) => {
     access.check_may_amend(tx, state.event(case, id).added.by)
+    if state.mentions((case, id)) {
+      fail error.conflict("a statement names this event", code: "in_use")
+    }
+
     state.events.remove((case, id))
     http.empty(204)
   })

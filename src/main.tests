@@ -110,3 +110,83 @@ test "an event is corrected by its author or a supervisor, and only in its own c
     expect dee.get(case).int_at("events.size") == 0
   })
 }
+
+fn during(period: Str) -> Text {
+  json.object().put("type", "during").put("period", period).finish()
+}
+
+fn after(event: Str, min_days: Int, max_days: Int? = none) -> Text {
+  limit = if max_days is some(days) { "{days}" } else { "null" }
+  "\{\"type\":\"after\",\"event\":\"{event}\",\"min_days\":{min_days},\"max_days\":{limit}}"
+}
+
+fn say(client: TestClient, case: Str, event: Str, when: Str) -> Reply {
+  client.post(
+    "{case}/statements",
+    "\{\"event\":\"{event}\",\"when\":{when},\"source\":\"A letter\"}",
+  )
+}
+
+// Adds a statement that has to get that status, and returns its id.
+fn said(client: TestClient, case: Str, event: Str, when: Str, status: Str = "accepted") -> Text {
+  reply = say(client, case, event, when)
+  expect reply.status() == 201 and reply.text_at("status") == status
+  reply.text_at("id")
+}
+
+// The chronology, with a line such as "Letter 2026-03-01 null" for each event.
+fn ranges(client: TestClient, case: Str) -> List<Text> {
+  reply = client.get(case)
+  List.filled_by(reply.int_at("events.size"), i => {
+    ["title", "earliest", "latest"]
+      .map(name => reply.json_at("events.{i}.{name}").replace("\"", ""))
+      .join(" ")
+  })
+}
+
+test "everyone's statements narrow the events, in both directions" {
+  with_server(() => {
+    ada = log_in("ada")
+    (cal, case) = (hire(ada, "cal").0, open_case(ada))
+    (call, letter) = (add_event(ada, case, "Call"), add_event(cal, case, "Letter"))
+    _ = said(cal, case, call, after(letter, 10))
+    expect ranges(ada, case) == ["Letter null null", "Call null null"]
+    _ = said(ada, case, letter, during("2026-03"))
+    expect ranges(cal, case) == ["Letter 2026-03-01 2026-03-31", "Call 2026-03-11 null"]
+    _ = said(cal, case, call, during("2026-03"))
+    expect ranges(ada, case) == ["Letter 2026-03-01 2026-03-21", "Call 2026-03-11 2026-03-31"]
+    expect ada.delete("{case}/events/{call}").status() == 409
+  })
+}
+
+test "a statement that can't fit is set aside with its chain, and narrows nothing" {
+  with_server(() => {
+    ada = log_in("ada")
+    case = open_case(ada)
+    (letter, call) = (add_event(ada, case, "Letter"), add_event(ada, case, "Call"))
+    _ = said(ada, case, call, during("2026"))
+    chain = [said(ada, case, letter, during("2026-03")), said(ada, case, call, after(letter, 10))]
+    before = ranges(ada, case)
+
+    reply = say(ada, case, call, during("2026-03-10"))
+    expect reply.text_at("status") == "set_aside"
+      and reply.json_at("contradicted") == json.encode(chain)
+    expect ranges(ada, case) == before
+
+    _ = said(ada, case, call, during("2026-03-11"))
+    expect ranges(ada, case) == ["Letter 2026-03-01 2026-03-01", "Call 2026-03-11 2026-03-11"]
+  })
+}
+
+test "a statement has to name different events of its own case" {
+  with_server(() => {
+    ada = log_in("ada")
+    case = open_case(ada)
+    (letter, foreign) = (add_event(ada, case, "Letter"), add_event(ada, open_case(ada), "Call"))
+    expect say(ada, case, foreign, during("2026")).text_at("error") == "no_such_event"
+    expect say(ada, case, letter, after(foreign, 1)).text_at("error") == "no_such_event"
+    expect say(ada, case, letter, after(letter, 0)).text_at("error") == "same_event"
+    expect say(ada, case, letter, during("2026-02-30")).text_at("field") == "when.period"
+    expect say(ada, "/cases/nothing", letter, during("2026")).status() == 404
+  })
+}

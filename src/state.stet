@@ -4,13 +4,20 @@ import unicode
 import server/saved_state { Tx }
 import server/store
 import ./access
+import ./chronology { Chronology }
+import ./timing { Timing }
 
 // A search takes time in proportion to a case's events times its statements.
-pub const max_events = 500
+const max_events = 500
+const max_statements = 10_000
 
 pub type Title = Text
   where 1 <= it.char_count() <= 200 and not unicode.trim(it).is_empty(),
     "must be 1 to 200 characters, and not blank"
+
+pub type Remark = Text
+  where 1 <= it.char_count() <= 1_000 and not unicode.trim(it).is_empty(),
+    "must be 1 to 1,000 characters, and not blank"
 
 // Who did something, and when. `by` is a member's id.
 pub data Stamp { by: Text, name: Text, at: Moment }
@@ -25,13 +32,37 @@ pub data Case { title: Title, opened: Stamp }
 
 pub data Event { title: Title, added: Stamp }
 
+// What someone says about an event, and where they learned it. It never changes.
+pub data Report { event: Text, when: Timing, source: Remark, added: Stamp }
+
+pub fn Report.events(self) -> List<Text> {
+  if @when.other_event() is some(other) { [@event, other] } else { [@event] }
+}
+
+// Only an accepted statement narrows anything.
+pub type Status = accepted | set_aside
+
+// `contradicted` has the ids of the chain that it was set aside for, if it ever was.
+pub data Statement { report: Report, status: Status, contradicted: List<Text> = [] }
+
 // A case's id, and the id of something in it.
 pub type Key = (Text, Text)
+
+pub data StatementIndexes { status: store.Index<(Text, Text)>, event: store.Index<Key> }
+
+pub StatementIndexes is store.Indexes<Key, Statement> {
+  fn add_keys(edit self, key: Key, statement: Statement) {
+    @status.add((key.0, statement.status.name))
+    @event.add((key.0, statement.report.event))
+    if statement.report.when.other_event() is some(other) { @event.add((key.0, other)) }
+  }
+}
 
 // The whole office shares every row, so none of them is `Private`.
 pub type State {
   pub cases: store.Table<Text, Case> = store.Table(),
   pub events: store.Table<Key, Event> = store.Table(),
+  pub statements: store.Table<Key, Statement, store.InMemory, StatementIndexes> = store.Table(),
 }
 
 pub State is store.Tables
@@ -42,11 +73,14 @@ pub const database = saved_state.Database<State>.new()
 pub fn State.case(self, id: Str) -> Case { error.found(@cases.get(id)) }
 pub fn State.event(self, case: Str, id: Str) -> Event { error.found(@events.get((case, id))) }
 
+// Whether any statement names the event, whatever its status.
+pub fn State.mentions(self, event: Key) -> Bool { @statements.count_by(it => it.event, event) > 0 }
+
 pub State is saved_state.Stored {
   keeps_members = true
 
   fn rules(before: State, after: State, edit tx: Tx) {
-    State { cases, events } = after  // A new table won't compile until it's listed here.
+    State { cases, events, statements } = after  // A new table won't compile until it's listed.
 
     cases_stay = cases.all_changes(before.cases, (_, _, case) => case is not none)
     tx.guard_rule("a case is never removed", cases_stay)
@@ -65,5 +99,46 @@ pub State is saved_state.Stored {
       few_events,
       message: "A case can have at most 500 events.",
     )
+
+    few_statements = statements.all_changes(
+      before.statements,
+      ((case, _), _, _) => statements.count_under(case) <= max_statements,
+    )
+    tx.guard_rule(
+      "a case has at most 10,000 statements",
+      few_statements,
+      message: "A case can have at most 10,000 statements.",
+    )
+
+    reports_stay = statements.all_changes(before.statements, (_, was, now) => {
+      if was is some(earlier) {
+        now?.report == earlier.report
+      } else {
+        now?.report.added.by == tx.user_id
+      }
+    })
+
+    tx.guard_rule(
+      "a statement is signed by its author, and never reworded or removed",
+      reports_stay,
+    )
+
+    events_exist = statements.all_changes(before.statements, ((case, _), _, now) => {
+      now is some(statement) and statement.report.events().all(id => events.has((case, id)))
+    })
+      and events.all_changes(
+        before.events,
+        (key, _, _) => events.has(key) or not after.mentions(key),
+      )
+
+    tx.guard_rule("a statement's events are in its case", events_exist)
+    if not events_exist { return }  // There's no chronology without them.
+
+    // This doesn't rely on the route's own search for a chain.
+    is_consistent = statements.all_changes(before.statements, ((case, _), _, now) => {
+      now?.status != :accepted or Chronology.of(after, case) is not none
+    })
+
+    tx.guard_rule("the accepted statements don't contradict each other", is_consistent)
   }
 }

@@ -1,5 +1,7 @@
 // These tests break each rule in `State.rules` on purpose. The routes never do, so nothing else
 // would notice if a rule were weakened or removed.
+import time
+import ./timing
 
 fn stamp(by: Str) -> Stamp { Stamp { by, name: by, at: Moment.epoch() } }
 
@@ -7,11 +9,20 @@ fn put_event(edit state: State, case: Str, id: Str) {
   state.events.put((case, id), Event { title: "An event", added: stamp("cal") })
 }
 
-// Case "c", in which Cal has added the events "letter" and "call".
+// Has Cal say that the event was in that year.
+fn put_statement(edit state: State, id: Str, event: Str, year: time.Year, status: Status) {
+  when: Timing = :during(timing.During { period: :year(year) })
+  report = Report { event, when, source: "A letter", added: stamp("cal") }
+  state.statements.put(("c", id), Statement { report, status })
+}
+
+// Case "c", in which Cal has added two events, and two statements about the letter that disagree.
 fn sample() -> State {
   var state = State {}
   state.cases.put("c", Case { title: "A case", opened: stamp("cal") })
   for id in ["letter", "call"] { put_event(edit state, "c", id) }
+  put_statement(edit state, "first", "letter", 2026, :accepted)
+  put_statement(edit state, "second", "letter", 2025, :set_aside)
   state
 }
 
@@ -39,4 +50,31 @@ test "only its author or a supervisor changes an event" {
 test "a case has at most 500 events" {
   expect is_allowed("cal", state => for i in 2..500 { put_event(edit state, "c", "{i}") })
   expect not is_allowed("cal", state => for i in 2..501 { put_event(edit state, "c", "{i}") })
+}
+
+test "a case has at most 10,000 statements" {
+  count = each(10_000, 10_001)
+  expect is_allowed(
+    "cal",
+    state => for i in 2..count { put_statement(edit state, "{i}", "letter", 2025, :set_aside) },
+  ) == (count == 10_000)
+}
+
+test "a statement is signed by its author, and never reworded or removed" {
+  expect is_allowed("cal", state => put_statement(edit state, "new", "call", 2026, :accepted))
+  expect not is_allowed("sue", state => put_statement(edit state, "new", "call", 2026, :accepted))
+  expect not is_allowed(
+    "cal",
+    state => put_statement(edit state, "first", "letter", 2024, :accepted),
+  )
+  expect not is_allowed("sue", state => state.statements.remove(("c", "second")))
+}
+
+test "a statement's events are in its case" {
+  expect not is_allowed("cal", state => put_statement(edit state, "new", "visit", 2026, :accepted))
+  expect not is_allowed("cal", state => state.events.remove(("c", "letter")))
+}
+
+test "the accepted statements don't contradict each other" {
+  expect not is_allowed("cal", state => put_statement(edit state, "new", "letter", 2027, :accepted))
 }

@@ -1,0 +1,58 @@
+// What a case's accepted statements say together. It's worked out afresh for each request and never
+// stored, so nothing is left of a statement once it's no longer accepted.
+import ./network { Link, Network, Span }
+import ./state { Report, State, Status }
+
+// The point that dates count from, which is 1970-01-01. The events are the points after it.
+const day_zero = 0
+
+// `statements` has the id of the statement behind each of the network's links.
+pub type Chronology { points: Map<Text, Size>, statements: List<Text>, network: Network }
+
+pub fn Chronology.new(state: State, case: Str) -> Chronology {
+  Chronology.of(state, case) else panic("the rules keep the accepted statements consistent")
+}
+
+// Returns none if the accepted statements contradict each other.
+pub fn Chronology.of(state: State, case: Str) -> Chronology? {
+  var points = Map<Text, Size>(), statements = List<Text>(), links = List<Link>()
+  for index, (_, event) in state.events.all().under(case).keys() { points[event] = index + 1 }
+  for row in state.statements.all_with_key(it => it.status, (case, Status.accepted.name)) {
+    statements.push(row.key().1)
+    links.push(link_for(row.value().report, points))
+  }
+
+  network = try Network.of(points.size + 1, links)
+  Chronology { points, statements, network }
+}
+
+fn point_of(event: Str, points: Map<Text, Size>) -> Size {
+  points.get(event) else panic("the event is in this case")
+}
+
+fn link_for(report: Report, points: Map<Text, Size>) -> Link {
+  from = if report.when.other_event() is some(other) { point_of(other, points) } else { day_zero }
+  Link { from, to: point_of(report.event, points), span: report.when.span() }
+}
+
+// Returns the ids of a chain of accepted statements that the report contradicts, or none if it
+// fits.
+pub fn Chronology.objection(self, report: Report) -> List<Text>? {
+  chain = try @network.objection(link_for(report, @points))
+  chain.map(index => @statements[index])
+}
+
+// An event's id, and the day numbers that it can have.
+pub data Entry { event: Text, days: Span }
+
+// Returns every event, by its earliest day and then its latest. The sample breaks ties, so no event
+// is listed above one that has to come before it.
+pub fn Chronology.entries(self) -> List<Entry> {
+  spans = @network.spans_from(day_zero)
+  in_order = @points.entry_list().sorted_by(entry => {
+    Span { least, most } = spans[entry.value]
+    (least else Int.min_value(), most else Int.max_value(), @network.sample[entry.value])
+  })
+
+  in_order.map(entry => Entry { event: entry.key, days: spans[entry.value] })
+}
