@@ -190,3 +190,23 @@ test "a statement has to name different events of its own case" {
     expect say(ada, "/cases/nothing", letter, during("2026")).status() == 404
   })
 }
+
+test "a statement is shown with its source, its author and its meaning" {
+  with_server(() => {
+    ada = log_in("ada")
+    (cal, case) = (hire(ada, "cal").0, open_case(ada))
+    (letter, call) = (add_event(ada, case, "Letter"), add_event(ada, case, "Call"))
+    _ = said(ada, case, letter, during("2026-03"))
+    id = said(cal, case, call, after(letter, 10))
+
+    shown = ada.get("{case}/statements/{id}")
+    expect shown.text_at("text") == "“Call” was at least 10 days after “Letter”."
+    expect shown.text_at("source") == "A letter" and shown.text_at("added.by") == "cal"
+    expect ada.get("{open_case(ada)}/statements/{id}").status() == 404
+
+    first = ada.get("{case}/statements?limit=1")
+    expect first.text_at("statements.0.text") == "“Letter” was in 2026-03."
+    expect ada.get("{case}/statements?from={first.text_at("next")}").text_at("statements.0.id")
+      == id
+  })
+}

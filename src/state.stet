@@ -73,6 +73,10 @@ pub const database = saved_state.Database<State>.new()
 pub fn State.case(self, id: Str) -> Case { error.found(@cases.get(id)) }
 pub fn State.event(self, case: Str, id: Str) -> Event { error.found(@events.get((case, id))) }
 
+pub fn State.statement(self, case: Str, id: Str) -> Statement {
+  error.found(@statements.get((case, id)))
+}
+
 // Whether any statement names the event, whatever its status.
 pub fn State.mentions(self, event: Key) -> Bool { @statements.count_by(it => it.event, event) > 0 }
 

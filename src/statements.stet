@@ -3,12 +3,16 @@ import error
 import json { Json }
 import server/http { Created, Reply, Request, Response, SignedIn }
 import server/verbs { Verbs }
+import ./cases { Paging }
 import ./chronology { Chronology }
-import ./state { database, Remark, Report, Stamp, State, Statement, Status }
+import ./state { database, Remark, Report, Stamp, Statement }
 import ./timing { Timing }
+import ./views { StatementView }
 
 pub fn add_routes(edit router: http.Router<Text>) {
   router.write("POST /cases/:case/statements", add)
+  router.read("GET /cases/:case/statements", list)
+  router.read("GET /cases/:case/statements/:id", show)
 }
 
 data NewStatement is Json { event: Text, when: Timing, source: Remark }
@@ -36,9 +40,22 @@ fn add(caller: SignedIn<Text>, request: Request, case: Str, new: NewStatement) -
 
     id = tx.new_id()
     state.statements.insert((case, id), statement)
-    Created(StatementView { id, status: statement.status, contradicted: statement.contradicted })
-      .respond()
+    Created(views.statement(state, case, id)).respond()
   })
 }
 
-data StatementView is Json { id: Text, status: Status, contradicted: List<Text> }
+data StatementList { statements: List<StatementView>, next: Text? }
+StatementList is Json { writes_null = true }
+
+fn list(_: SignedIn<Text>, request: Request, case: Str, paging: Paging) -> StatementList {
+  database.read(request, state => {
+    _ = state.case(case)
+    rows = state.statements.all().under(case)
+    page = rows.page(paging.from, paging.limit, ((_, id), _) => views.statement(state, case, id))
+    StatementList { statements: page.items, next: page.next }
+  })
+}
+
+fn show(_: SignedIn<Text>, request: Request, case: Str, id: Str) -> StatementView {
+  database.read(request, state => views.statement(state, case, id))
+}

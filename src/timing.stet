@@ -90,6 +90,29 @@ pub fn Timing.span(self) -> Span {
   }
 }
 
+// Puts the timing in words that can follow "It was". `other` is what to call `other_event`.
+pub fn Timing.describe(self, other: Str) -> Text {
+  match self {
+    :during(During { period }) => if period is :day(_) { "on {period}" } else { "in {period}" }
+    :between(Between { earliest, latest }) => {
+      ends = [
+        earliest.map(first => "no earlier than {first}"),
+        latest.map(last => "no later than {last}"),
+      ]
+      ends.filter_map(end => end).join(" and ")
+    }
+    :after(offset) => "{offset.describe()} after {other}"
+    :before(offset) => "{offset.describe()} before {other}"
+    :within(near) => "within {near.days.with_noun("day", "days")} of {other}"
+  }
+}
+
+fn Offset.describe(self) -> Text {
+  max_days = @max_days else return "at least {@min_days.with_noun("day", "days")}"
+  start = if max_days == @min_days { "exactly" } else { "{@min_days.with_commas()} to" }
+  "{start} {max_days.with_noun("day", "days")}"
+}
+
 // Writes a day number as a date. Gaps can add up to a day outside the years 0 to 9999, which gets
 // ISO 8601's expanded form, as in +012026-03-14, so that no range has to be cut short.
 pub fn date_text(day: Int) -> Text {

@@ -57,3 +57,17 @@ test "a day outside the calendar gets an expanded year" {
   expect date_text(2_932_896) == "9999-12-31" and date_text(2_932_897) == "+010000-01-01"
   expect date_text(-719_528) == "0000-01-01" and date_text(-719_529) == "-000001-12-31"
 }
+
+fn words(text: Str) -> Text { read(text).describe("B") }
+
+test "a timing is put in words" {
+  expect words(`{"type":"during","period":"2026-03"}`) == "in 2026-03"
+  expect words(`{"type":"during","period":"2026-03-14"}`) == "on 2026-03-14"
+  expect words(`{"type":"between","latest":"2026"}`) == "no later than 2026"
+  expect words(`{"type":"between","earliest":"2025","latest":"2026"}`)
+    == "no earlier than 2025 and no later than 2026"
+  expect words(`{"type":"after","event":"e"}`) == "at least 1 day after B"
+  expect words(`{"type":"after","event":"e","min_days":7,"max_days":7}`) == "exactly 7 days after B"
+  expect words(`{"type":"before","event":"e","min_days":0,"max_days":3}`) == "0 to 3 days before B"
+  expect words(`{"type":"within","event":"e","days":2}`) == "within 2 days of B"
+}
