@@ -210,3 +210,30 @@ test "a statement is shown with its source, its author and its meaning" {
       == id
   })
 }
+
+// The action is the last part of the route, such as "withdraw".
+fn decide(client: TestClient, case: Str, id: Str, action: Str) -> Reply {
+  client.post("{case}/statements/{id}/{action}", `{"reason":"Checked the file"}`)
+}
+
+test "withdrawing a statement undoes its narrowing, however far that had spread" {
+  with_server(() => {
+    ada = log_in("ada")
+    (sue, cal, dee) = (hire(ada, "sue", "supervisor").0, hire(ada, "cal").0, hire(ada, "dee").0)
+    case = open_case(cal)
+    (a, b, c) = (add_event(cal, case, "A"), add_event(cal, case, "B"), add_event(cal, case, "C"))
+    _ = said(cal, case, a, during("2026"))
+    _ = said(cal, case, b, after(a, 1, 2))
+    _ = said(cal, case, c, after(b, 10, 10))
+    before = ranges(cal, case)
+
+    // Two sources say the same, so it takes both withdrawals.
+    (first, second) = (said(cal, case, a, during("2026-03")), said(cal, case, a, during("2026-03")))
+    expect decide(dee, case, first, "withdraw").status() == 403
+    expect decide(cal, case, first, "withdraw").text_at("status") == "withdrawn"
+    expect ranges(cal, case)[2] == "C 2026-03-12 2026-04-12"
+    expect decide(sue, case, second, "withdraw").text_at("decisions.0.by") == "sue"
+    expect ranges(cal, case) == before
+    expect decide(cal, case, first, "withdraw").status() == 409
+  })
+}

@@ -40,10 +40,18 @@ pub fn Report.events(self) -> List<Text> {
 }
 
 // Only an accepted statement narrows anything.
-pub type Status = accepted | set_aside
+pub type Status = accepted | set_aside | withdrawn
+
+// A change of a statement's status.
+pub data Decision { status: Status, reason: Remark, made: Stamp }
 
 // `contradicted` has the ids of the chain that it was set aside for, if it ever was.
-pub data Statement { report: Report, status: Status, contradicted: List<Text> = [] }
+pub data Statement {
+  report: Report,
+  status: Status,
+  contradicted: List<Text> = [],
+  decisions: List<Decision> = [],
+}
 
 // A case's id, and the id of something in it.
 pub type Key = (Text, Text)
@@ -77,8 +85,22 @@ pub fn State.statement(self, case: Str, id: Str) -> Statement {
   error.found(@statements.get((case, id)))
 }
 
+pub fn State.decide(edit self, case: Str, id: Str, take decision: Decision) {
+  var statement = @statement(case, id)
+  statement.status = decision.status
+  statement.decisions.push(decision)
+  @statements.put((case, id), statement)
+}
+
 // Whether any statement names the event, whatever its status.
 pub fn State.mentions(self, event: Key) -> Bool { @statements.count_by(it => it.event, event) > 0 }
+
+fn may_move(tx: Tx, statement: Statement, to: Status) -> Bool {
+  match (statement.status, to) {
+    (:accepted | :set_aside, :withdrawn) => access.may_amend(tx, statement.report.added.by)
+    (from, _) => from == to
+  }
+}
 
 pub State is saved_state.Stored {
   keeps_members = true
@@ -126,6 +148,16 @@ pub State is saved_state.Stored {
       "a statement is signed by its author, and never reworded or removed",
       reports_stay,
     )
+
+    moved_rightly = statements.all_changes(before.statements, (_, was, now) => {
+      if was is some(earlier) and now is some(later) {
+        may_move(tx, earlier, later.status)
+      } else {
+        true
+      }
+    })
+
+    tx.guard_rule("a statement's status changes only as its changer may", moved_rightly)
 
     events_exist = statements.all_changes(before.statements, ((case, _), _, now) => {
       now is some(statement) and statement.report.events().all(id => events.has((case, id)))

@@ -78,3 +78,13 @@ test "a statement's events are in its case" {
 test "the accepted statements don't contradict each other" {
   expect not is_allowed("cal", state => put_statement(edit state, "new", "letter", 2027, :accepted))
 }
+
+fn move(edit state: State, id: Str, status: Status) {
+  state.decide("c", id, Decision { status, reason: "A reason", made: stamp("cal") })
+}
+
+test "only its author or a supervisor withdraws a statement" {
+  (member, id) = (each("cal", "sue", "dee"), each("first", "second"))
+  expect is_allowed(member, state => move(edit state, id, :withdrawn)) == (member != "dee")
+  expect not is_allowed(member, state => move(edit state, "first", :set_aside))
+}

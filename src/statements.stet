@@ -1,11 +1,12 @@
-// The routes that add and show statements.
+// The routes that add, show and withdraw statements.
 import error
 import json { Json }
 import server/http { Created, Reply, Request, Response, SignedIn }
 import server/verbs { Verbs }
+import ./access
 import ./cases { Paging }
 import ./chronology { Chronology }
-import ./state { database, Remark, Report, Stamp, Statement }
+import ./state { database, Decision, Remark, Report, Stamp, Statement }
 import ./timing { Timing }
 import ./views { StatementView }
 
@@ -13,6 +14,7 @@ pub fn add_routes(edit router: http.Router<Text>) {
   router.write("POST /cases/:case/statements", add)
   router.read("GET /cases/:case/statements", list)
   router.read("GET /cases/:case/statements/:id", show)
+  router.write("POST /cases/:case/statements/:id/withdraw", withdraw)
 }
 
 data NewStatement is Json { event: Text, when: Timing, source: Remark }
@@ -58,4 +60,30 @@ fn list(_: SignedIn<Text>, request: Request, case: Str, paging: Paging) -> State
 
 fn show(_: SignedIn<Text>, request: Request, case: Str, id: Str) -> StatementView {
   database.read(request, state => views.statement(state, case, id))
+}
+
+pub data Reasoned is Json { reason: Remark }
+
+fn withdraw(
+  caller: SignedIn<Text>,
+  request: Request,
+  case: Str,
+  id: Str,
+  given: Reasoned,
+) -> Response {
+  database.write(request, caller, (state, tx) => {
+    statement = state.statement(case, id)
+    access.check_may_amend(tx, statement.report.added.by)
+    if statement.status is not (:accepted | :set_aside) {
+      fail error.conflict("the statement no longer stands", code: "wrong_status")
+    }
+
+    state.decide(case, id, Decision {
+      status: :withdrawn,
+      reason: given.reason,
+      made: Stamp.of(tx),
+    })
+
+    http.json_of(200, views.statement(state, case, id))
+  })
 }

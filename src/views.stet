@@ -7,6 +7,8 @@ pub data StampView is Json { by: Text, at: Moment }
 
 fn stamp_view(stamp: Stamp) -> StampView { StampView { by: stamp.name, at: stamp.at } }
 
+pub data DecisionView is Json { status: Status, reason: Text, by: Text, at: Moment }
+
 // `text` says the same as `event` and `when`, in a sentence.
 pub data StatementView is Json {
   id: Text,
@@ -17,10 +19,11 @@ pub data StatementView is Json {
   added: StampView,
   status: Status,
   contradicted: List<Text>,
+  decisions: List<DecisionView>,
 }
 
 pub fn statement(state: State, case: Str, id: Str) -> StatementView {
-  Statement { report, status, contradicted } = state.statement(case, id)
+  Statement { report, status, contradicted, decisions } = state.statement(case, id)
   other = report.when.other_event().map(event => quoted_title(state, case, event))
   StatementView {
     id,
@@ -31,6 +34,12 @@ pub fn statement(state: State, case: Str, id: Str) -> StatementView {
     added: stamp_view(report.added),
     status,
     contradicted,
+    decisions: decisions.map(decision => DecisionView {
+      status: decision.status,
+      reason: decision.reason,
+      by: decision.made.name,
+      at: decision.made.at,
+    }),
   }
 }
 
