@@ -1,11 +1,14 @@
 // Who may do what. Everyone who can sign in is on the office's staff, and sees every case.
 import error
 import server/saved_state { Tx }
+import server/verbs
+
+const supervisor_rank = 1
 
 // Each role may do all that the ones above it may. `rank` is the role that server/members stores.
 pub table Role | rank: Int {
   caseworker   | 0
-  supervisor   | 1
+  supervisor   | supervisor_rank
   admin        | 2
 }
 
@@ -13,7 +16,10 @@ pub fn Role.of_rank(rank: Int) -> Role {
   Role.all.first_where(role => role.rank == rank) else panic("every member is given a Role's rank")
 }
 
-pub fn is_supervisor(tx: Tx) -> Bool { tx.role >= Role.supervisor.rank }
+// The caller of a route that's for supervisors and the admin.
+pub type Supervisor = verbs.HasRole<Text, supervisor_rank>
+
+pub fn is_supervisor(tx: Tx) -> Bool { tx.role >= supervisor_rank }
 
 // Whether the member who's making this change may correct or take back what `author` added.
 pub fn may_amend(tx: Tx, author: Str) -> Bool { tx.user_id == author or is_supervisor(tx) }

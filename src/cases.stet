@@ -3,7 +3,7 @@ import json { Json }
 import server/http { Created, Reply, Request, Response, SignedIn }
 import server/verbs { Verbs }
 import ./chronology { Chronology, Entry }
-import ./state { Case, database, Stamp, Title }
+import ./state { Case, database, Stamp, Status, Title }
 import ./timing { date_text }
 
 pub fn add_routes(edit router: http.Router<Text>) {
@@ -42,7 +42,7 @@ fn list(_: SignedIn<Text>, request: Request, paging: Paging) -> CaseList {
 data EventView { id: Text, title: Text, earliest: Text?, latest: Text? }
 EventView is Json { writes_null = true }
 
-data CaseView is Json { id: Text, title: Text, events: List<EventView> }
+data CaseView is Json { id: Text, title: Text, events: List<EventView>, conflicts: Int }
 
 fn show(_: SignedIn<Text>, request: Request, case: Str) -> CaseView {
   database.read(request, state => {
@@ -57,6 +57,7 @@ fn show(_: SignedIn<Text>, request: Request, case: Str) -> CaseView {
       })
     }
 
-    CaseView { id: case, title, events }
+    conflicts = state.statements.count_by(it => it.status, (case, Status.set_aside.name))
+    CaseView { id: case, title, events, conflicts }
   })
 }

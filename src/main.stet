@@ -12,6 +12,7 @@ import server/saved_state
 import ./access { Role }
 import ./accounts
 import ./cases
+import ./conflicts
 import ./events
 import ./state { database }
 import ./statements
@@ -21,6 +22,7 @@ fn add_routes(edit router: http.Router<Text>) {
   cases.add_routes(edit router)
   events.add_routes(edit router)
   statements.add_routes(edit router)
+  conflicts.add_routes(edit router)
   router.health("/healthz", () => true)
 }
 

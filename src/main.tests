@@ -237,3 +237,60 @@ test "withdrawing a statement undoes its narrowing, however far that had spread"
     expect decide(cal, case, first, "withdraw").status() == 409
   })
 }
+
+fn accept(client: TestClient, case: Str, id: Str, withdraw: List<Text>) -> Reply {
+  body = json.object().put("reason", "The postmark").put("withdraw", withdraw).finish()
+  client.post("{case}/statements/{id}/accept", body)
+}
+
+test "a supervisor accepts a statement only by withdrawing all that stands in its way" {
+  with_server(() => {
+    ada = log_in("ada")
+    (sue, cal, case) = (hire(ada, "sue", "supervisor").0, hire(ada, "cal").0, open_case(ada))
+    letter = add_event(cal, case, "Letter")
+    (month, day) =
+      (said(cal, case, letter, during("2026-03")), said(cal, case, letter, during("2026-03-05")))
+    april = said(cal, case, letter, during("2026-04"), "set_aside")
+    expect cal.get(case).int_at("conflicts") == 1
+    expect cal.get("{case}/conflicts").text_at("conflicts.0.chain.0.id") == day
+    expect accept(cal, case, april, [month, day]).status() == 403
+
+    refusal = accept(sue, case, april, [day])
+    expect refusal.status() == 409 and refusal.text_at("chain.0.id") == month
+    for ids in [[month, day, april], [month, day, day], [month, day, "nothing"]] {
+      expect accept(sue, case, april, ids).text_at("error") == "wrong_status"
+    }
+
+    expect ranges(cal, case) == ["Letter 2026-03-05 2026-03-05"]
+
+    expect accept(sue, case, april, [month, day]).text_at("status") == "accepted"
+    expect ranges(cal, case) == ["Letter 2026-04-01 2026-04-30"]
+    expect cal.get("{case}/statements/{day}").text_at("decisions.0.reason") == "The postmark"
+    expect cal.get("{case}/conflicts").int_at("conflicts.size") == 0
+    expect accept(sue, case, day, [april]).status() == 409
+  })
+}
+
+test "a statement stays aside until a supervisor settles it, even once it fits" {
+  with_server(() => {
+    ada = log_in("ada")
+    (cal, case) = (hire(ada, "cal").0, open_case(ada))
+    letter = add_event(cal, case, "Letter")
+    march = said(cal, case, letter, during("2026-03"))
+    april = said(cal, case, letter, during("2026-04"), "set_aside")
+    may = said(cal, case, letter, during("2026-05"), "set_aside")
+    expect decide(cal, case, march, "withdraw").status() == 200
+    expect ranges(cal, case) == ["Letter null null"]
+    listed = cal.get("{case}/conflicts")
+    expect listed.json_at("conflicts.0.fits_now") == "true"
+    expect listed.text_at("conflicts.0.statement.contradicted.0") == march
+
+    expect decide(ada, case, april, "accept").status() == 200
+    expect cal.get("{case}/conflicts").text_at("conflicts.0.chain.0.id") == april
+    expect decide(cal, case, may, "dismiss").status() == 403
+    expect decide(ada, case, april, "dismiss").status() == 409
+    expect decide(ada, case, may, "dismiss").text_at("status") == "dismissed"
+    expect decide(cal, case, may, "withdraw").status() == 409
+    expect ranges(cal, case) == ["Letter 2026-04-01 2026-04-30"]
+  })
+}

@@ -40,7 +40,7 @@ pub fn Report.events(self) -> List<Text> {
 }
 
 // Only an accepted statement narrows anything.
-pub type Status = accepted | set_aside | withdrawn
+pub type Status = accepted | set_aside | withdrawn | dismissed
 
 // A change of a statement's status.
 pub data Decision { status: Status, reason: Remark, made: Stamp }
@@ -98,6 +98,7 @@ pub fn State.mentions(self, event: Key) -> Bool { @statements.count_by(it => it.
 fn may_move(tx: Tx, statement: Statement, to: Status) -> Bool {
   match (statement.status, to) {
     (:accepted | :set_aside, :withdrawn) => access.may_amend(tx, statement.report.added.by)
+    (:set_aside, :accepted | :dismissed) => access.is_supervisor(tx)
     (from, _) => from == to
   }
 }

@@ -88,3 +88,15 @@ test "only its author or a supervisor withdraws a statement" {
   expect is_allowed(member, state => move(edit state, id, :withdrawn)) == (member != "dee")
   expect not is_allowed(member, state => move(edit state, "first", :set_aside))
 }
+
+test "only a supervisor settles a conflict" {
+  member = each("cal", "sue")
+  expect is_allowed(member, state => move(edit state, "second", :dismissed)) == (member == "sue")
+  expect is_allowed(member, state => {
+    move(edit state, "first", :withdrawn)
+    move(edit state, "second", :accepted)
+  }) == (member == "sue")
+
+  expect not is_allowed("sue", state => move(edit state, "second", :accepted))
+  expect not is_allowed("sue", state => move(edit state, "first", :dismissed))
+}

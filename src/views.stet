@@ -43,6 +43,10 @@ pub fn statement(state: State, case: Str, id: Str) -> StatementView {
   }
 }
 
+pub fn chain(state: State, case: Str, ids: [Text]) -> List<StatementView> {
+  ids.map(id => statement(state, case, id))
+}
+
 fn quoted_title(state: State, case: Str, event: Str) -> Text {
   "“{state.event(case, event).title}”"
 }
