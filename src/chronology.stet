@@ -1,6 +1,6 @@
 // What a case's accepted statements say together. It's worked out afresh for each request and never
 // stored, so nothing is left of a statement once it's no longer accepted.
-import ./network { Link, Network, Span }
+import ./network { Link, Network, Order, Span }
 import ./state { Report, State, Status }
 
 // The point that dates count from, which is 1970-01-01. The events are the points after it.
@@ -30,16 +30,38 @@ fn point_of(event: Str, points: Map<Text, Size>) -> Size {
   points.get(event) else panic("the event is in this case")
 }
 
+fn origin_of(event: Str?, points: Map<Text, Size>) -> Size {
+  if event is some(id) { point_of(id, points) } else { day_zero }
+}
+
 fn link_for(report: Report, points: Map<Text, Size>) -> Link {
-  from = if report.when.other_event() is some(other) { point_of(other, points) } else { day_zero }
+  from = origin_of(report.when.other_event(), points)
   Link { from, to: point_of(report.event, points), span: report.when.span() }
 }
 
 // Returns the ids of a chain of accepted statements that the report contradicts, or none if it
 // fits.
 pub fn Chronology.objection(self, report: Report) -> List<Text>? {
-  chain = try @network.objection(link_for(report, @points))
-  chain.map(index => @statements[index])
+  @ids_of(try @network.objection(link_for(report, @points)))
+}
+
+fn Chronology.ids_of(self, chain: [Size]) -> List<Text> { chain.map(index => @statements[index]) }
+
+// A span, and the ids of the statements behind each end. An open end has none.
+pub data Explained { days: Span, least_because: List<Text>, most_because: List<Text> }
+
+// Returns the days by which `event` can follow `origin`, or with no origin, its day numbers.
+pub fn Chronology.explain(self, origin: Str?, event: Str) -> Explained {
+  (from, to) = (origin_of(origin, @points), point_of(event, @points))
+  Explained {
+    days: @network.spans_from(from)[to],
+    least_because: @ids_of(@network.bound(from, to, :earlier)?.chain else []),
+    most_because: @ids_of(@network.bound(from, to, :later)?.chain else []),
+  }
+}
+
+pub fn Chronology.order(self, first: Str, second: Str) -> Order {
+  @network.order(point_of(first, @points), point_of(second, @points))
 }
 
 // An event's id, and the day numbers that it can have.

@@ -14,6 +14,7 @@ import ./accounts
 import ./cases
 import ./conflicts
 import ./events
+import ./findings
 import ./state { database }
 import ./statements
 
@@ -23,6 +24,7 @@ fn add_routes(edit router: http.Router<Text>) {
   events.add_routes(edit router)
   statements.add_routes(edit router)
   conflicts.add_routes(edit router)
+  findings.add_routes(edit router)
   router.health("/healthz", () => true)
 }
 

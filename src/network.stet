@@ -66,6 +66,13 @@ pub fn Network.spans_from(self, origin: Size) -> List<Span> {
     every days: Int { span.has(days) == can_be(@links, origin, point, days) }
   }
 
+  // The truth is never outside a span, if the links are true.
+  claim every dating: Dating {
+    if dating.meets_all(@links) {
+      every point, span in result { span.has(dating.gap(origin, point)) }
+    }
+  }
+
   (earlier, later) = (@search(origin, :earlier), @search(origin, :later))
   prove every point in 0..@sample.size {
     every days: Int {
@@ -80,6 +87,37 @@ pub fn Network.spans_from(self, origin: Size) -> List<Span> {
     least: earlier[point].map(limit => -limit.days),
     most: later[point]?.days,
   })
+}
+
+// Where one point stands to another.
+pub type Order = before | after | same_day | unordered
+
+// Returns where `first` stands to `second`. Two things on one day can happen in either order, so
+// `before` takes a whole day.
+pub fn Network.order(self, first: Size, second: Size) -> Order {
+  require first < @sample.size and second < @sample.size
+
+  // An order is reported when every dating has it, and only then.
+  claim (result is :before) == every dating: Dating {
+    if dating.meets_all(@links) { dating.gap(first, second) > 0 }
+  }
+
+  claim (result is :after) == every dating: Dating {
+    if dating.meets_all(@links) { dating.gap(first, second) < 0 }
+  }
+
+  claim (result is :same_day) == every dating: Dating {
+    if dating.meets_all(@links) { dating.gap(first, second) == 0 }
+  }
+
+  span = @spans_from(first)[second]
+  prove span.has(Dating { days: @sample }.gap(first, second))
+  prove span.has(0) == can_be(@links, first, second, 0)
+  prove span.has(1) == can_be(@links, first, second, 1)
+  prove span.has(-1) == can_be(@links, first, second, -1)
+  if span.least is some(least) and least > 0 { return :before }
+  if span.most is some(most) and most < 0 { return :after }
+  if span.least == 0 and span.most == 0 { :same_day } else { :unordered }
 }
 
 // The direction that a search pushes the points in. Both ends of a span are found by the same code,
