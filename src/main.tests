@@ -1,6 +1,7 @@
 // These tests run the real server on a simulated network, disk and clock.
 import json
 import server/scenarios { Reply, TestClient, anonymous, as_user }
+import ./model { Saying }
 
 with scenarios
 
@@ -339,5 +340,100 @@ test "an event shows the statements behind each end of its range" {
     expect shown.text_at("earliest_because.0.id") == march
       and shown.text_at("earliest_because.1.id") == gap
     expect shown.json_at("latest") == "null" and shown.json_at("latest_because") == "[]"
+  })
+}
+
+// A number picks one of the statements so far. `prefer` accepts it, and withdraws whatever it
+// takes.
+type Step = say(Saying) | say_two(Saying, Saying) | withdraw(u8) | prefer(u8)
+type Steps = List<Step> where it.size <= 25
+
+// A case on the server, and what the model knows of it.
+type Trial {
+  client: TestClient,
+  case: Text,
+  events: List<Text>,
+  sayings: Map<Text, Saying> = Map(),
+  accepted: List<Text> = [],
+  set_aside: List<Text> = [],
+}
+
+fn Trial.sayings_of(self, ids: [Text]) -> List<Saying> {
+  ids.map(id => @sayings.get(id) else panic("the server made up an id"))
+}
+
+fn Trial.say(edit self, saying: Saying) {
+  fits = model.are_consistent(@sayings_of(@accepted) + [saying])
+  reply = say(@client, @case, @events[saying.event], saying.json(@events))
+  expect reply.text_at("status") == if fits { "accepted" } else { "set_aside" }
+  id = reply.text_at("id")
+  @sayings[id] = saying
+  if fits { return @accepted.push(id) }
+
+  @set_aside.push(id)
+  chain = json.decode<List<Text>>(reply.json_at("contradicted"))
+  expect chain.all(link => @accepted.has(link))
+    and not model.are_consistent(@sayings_of(chain + [id]))
+  for left_out in chain {
+    expect model.are_consistent(@sayings_of(chain.filter(link => link != left_out) + [id]))
+  }
+}
+
+fn Trial.withdraw(edit self, id: Str) {
+  expect decide(@client, @case, id, "withdraw").status() == 200
+  @accepted.retain(other => other != id)
+}
+
+fn Trial.prefer(edit self, id: Str) {
+  var losers = List<Text>()
+  while not model.are_consistent(@sayings_of(@accepted + [id])) {
+    loser = accept(@client, @case, id, losers).text_at("chain.0.id")
+    expect @accepted.has(loser)
+    @accepted.retain(other => other != loser)
+    losers.push(loser)
+  }
+
+  expect accept(@client, @case, id, losers).status() == 200
+  @accepted.push(id)
+  @set_aside.retain(other => other != id)
+}
+
+fn Trial.compare(self) {
+  most = model.most_days(@sayings_of(@accepted))
+  lines = ranges(@client, @case)
+  for a in 0..model.event_count {
+    earliest = most.get((a, model.calendar)).map(days => model.date(-days)) else "null"
+    latest = most.get((model.calendar, a)).map(days => model.date(days)) else "null"
+    expect lines.has("{a} {earliest} {latest}")
+    for b in 0..model.event_count {
+      is_before = most.get((b, a)) is some(days) and days < 0
+      expect order(@client, @case, @events[a], @events[b]).starts_with("before") == is_before
+      place = [a, b].map(event => lines.find_where(line => line.starts_with("{event} ")) else -1)
+      if is_before { expect place[0] < place[1] }
+    }
+  }
+}
+
+test "the server agrees with a plain model after every step" (steps: Steps) {
+  set_time_limit(5m)
+  with_server(() => {
+    client = log_in("ada")
+    case = open_case(client)
+    events = List.filled_by(model.event_count, i => add_event(client, case, "{i}"))
+    var trial = Trial { client, case, events }
+    for step in steps {
+      match step {
+        :say(saying) => trial.say(saying)
+        :say_two(first, second) => for saying in [first, second] { trial.say(saying) }
+        :withdraw(n) => if not trial.accepted.is_empty() {
+          trial.withdraw(trial.accepted[n % trial.accepted.size])
+        }
+        :prefer(n) => if not trial.set_aside.is_empty() {
+          trial.prefer(trial.set_aside[n % trial.set_aside.size])
+        }
+      }
+
+      trial.compare()
+    }
   })
 }

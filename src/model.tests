@@ -1,0 +1,74 @@
+// A slow, plain model of a case, for main.tests to compare the server with. It calls none of the
+// server's code. It holds the most days from each point to each other, by Floyd-Warshall.
+import time
+
+pub const event_count = 4
+pub const calendar = event_count  // The point that stands for 2024-02-20, just before a leap day.
+
+pub type EventNumber = Int where 0 <= it < event_count
+pub type FewDays = Int where 0 <= it <= 12
+pub type Kind = between | no_earlier | no_later | after | at_least_after | before | within
+
+// A statement. Its two numbers are `low` and `low + extra`, and an event is never its own other.
+pub data Saying { kind: Kind, event: EventNumber, skip: Skip, low: FewDays, extra: FewDays }
+pub type Skip = Int where 1 <= it < event_count
+
+fn Saying.other(self) -> Int { (@event + @skip) % event_count }
+
+pub fn date(day: Int) -> Text {
+  "{time.Date.of(2024, 2, 20)?.plus_days(day) else panic("that's a date")}"
+}
+
+// Its `when`, given the events' ids.
+pub fn Saying.json(self, ids: [Text]) -> Text {
+  (other, high) = (ids[@other()], @low + @extra)
+  fields = match @kind {
+    :between => "'type':'between','earliest':'{date(@low)}','latest':'{date(high)}'"
+    :no_earlier => "'type':'between','earliest':'{date(@low)}'"
+    :no_later => "'type':'between','latest':'{date(high)}'"
+    :after => "'type':'after','event':'{other}','min_days':{@low},'max_days':{high}"
+    :at_least_after => "'type':'after','event':'{other}','min_days':{@low}"
+    :before => "'type':'before','event':'{other}','min_days':{@low},'max_days':{high}"
+    :within => "'type':'within','event':'{other}','days':{@low}"
+  }
+
+  "\{{fields.replace("'", "\"")}}"
+}
+
+// Each (a, b, n) says that b is at most n days after a.
+fn Saying.limits(self) -> List<(Int, Int, Int)> {
+  (event, other, low, high) = (Int(@event), @other(), Int(@low), @low + @extra)
+  match @kind {
+    :between => [(event, calendar, -low), (calendar, event, high)]
+    :no_earlier => [(event, calendar, -low)]
+    :no_later => [(calendar, event, high)]
+    :after => [(event, other, -low), (other, event, high)]
+    :at_least_after => [(event, other, -low)]
+    :before => [(other, event, -low), (event, other, high)]
+    :within => [(event, other, low), (other, event, low)]
+  }
+}
+
+// A pair of points is left out if nothing limits it.
+pub fn most_days(sayings: [Saying]) -> Map<(Int, Int), Int> {
+  var most = Map<(Int, Int), Int>()
+  for point in 0..=calendar { most[(point, point)] = 0 }
+  for (a, b, days) in sayings.flat_map(saying => saying.limits()) {
+    most[(a, b)] = min(days, most.get((a, b)) else days)
+  }
+
+  for via in 0..=calendar {
+    for a in 0..=calendar {
+      for b in 0..=calendar {
+        days = (most.get((a, via)) else continue) + (most.get((via, b)) else continue)
+        most[(a, b)] = min(days, most.get((a, b)) else days)
+      }
+    }
+  }
+
+  most
+}
+
+pub fn are_consistent(sayings: [Saying]) -> Bool {
+  most_days(sayings).all((pair, days) => pair.0 != pair.1 or days == 0)
+}
