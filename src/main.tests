@@ -1,6 +1,9 @@
 // These tests run the real server on a simulated network, disk and clock.
 import json
-import server/scenarios { Reply, TestClient, anonymous, as_user }
+import tasks
+import server/access_test { Customer }
+import server/request_search
+import server/scenarios { Reply, TestClient, anonymous, as_user, power_loss, start }
 import ./model { Saying }
 
 with scenarios
@@ -436,4 +439,117 @@ test "the server agrees with a plain model after every step" (steps: Steps) {
       trial.compare()
     }
   })
+}
+
+// With `only: []` there are no faults, and just the order of the server's tasks changes.
+test "of statements that arrive together and can't all be true, exactly one is accepted" {
+  with_server(() => {
+    ada = log_in("ada")
+    (clients, case) = ([ada, hire(ada, "cal").0, hire(ada, "dee").0], open_case(ada))
+    letter = add_event(ada, case, "Letter")
+    statuses = simulate(only: [], () => tasks.map_index(3, i => {
+      say(clients[i], case, letter, during("2026-0{i + 1}")).text_at("status")
+    }))
+
+    expect statuses.sorted() == ["accepted", "set_aside", "set_aside"]
+  })
+}
+
+test "when two supervisors settle a conflict in opposite ways at once, one of them wins whole" {
+  with_server(() => {
+    ada = log_in("ada")
+    (sue, case) = (hire(ada, "sue", "supervisor").0, open_case(ada))
+    letter = add_event(ada, case, "Letter")
+    march = said(ada, case, letter, during("2026-03"))
+    april = said(ada, case, letter, during("2026-04"), "set_aside")
+    statuses = simulate(only: [], () => tasks.map_index(2, i => {
+      (if i == 0 {
+        accept(ada, case, april, [march])
+      } else {
+        decide(sue, case, april, "dismiss")
+      }).status()
+    }))
+
+    expect statuses.sorted() == [200, 409]
+    expect ranges(ada, case) == [
+      if statuses[0] == 200 {
+        "Letter 2026-04-01 2026-04-30"
+      } else {
+        "Letter 2026-03-01 2026-03-31"
+      },
+    ]
+  })
+}
+
+test "whatever fails, a settlement is whole, an acknowledged write is kept, and a retry is harmless" {
+  with_server(() => {
+    ada = log_in("ada")
+    case = open_case(ada)
+    letter = add_event(ada, case, "Letter")
+    march = said(ada, case, letter, during("2026-03"))
+    april = said(ada, case, letter, during("2026-04"), "set_aside")
+    keyed = ada.with_header("idempotency-key", "once")
+    (settled, added) =
+      simulate(() => (accept(ada, case, april, [march]), say(keyed, case, letter, during("2026"))))
+
+    is_settled = ranges(ada, case) == ["Letter 2026-04-01 2026-04-30"]
+    expect is_settled or ranges(ada, case) == ["Letter 2026-03-01 2026-03-31"]
+    if settled.end is :status(200) { expect is_settled }
+    if added.end is :status(201) {
+      expect ada.get("{case}/statements").contains(added.text_at("id"))
+    }
+
+    expect say(keyed, case, letter, during("2026")).status() == 201
+    power_loss()
+    start([])
+    expect ada.get("{case}/statements").int_at("statements.size") == 3
+  })
+}
+
+// Makes some staff and a case, and sends each route a request that works.
+fn set_up_customer(name: Str) -> Customer {
+  ada = log_in("ada")
+  (sue, cal) = (hire(ada, "{name}-sue", "supervisor").0, hire(ada, "{name}-cal").0)
+  (leaver, leaver_id) = hire(ada, "{name}-lee", "supervisor")
+  case = open_case(cal, "{name}'s case")
+  (letter, call) = (add_event(cal, case, "{name}'s letter"), add_event(cal, case, "{name}'s call"))
+  _ = add_event(cal, case, "{name}'s mistake")
+  march = said(cal, case, letter, during("2026-03"))
+  _ = said(cal, case, call, after(letter, 10))
+  aside = List.filled_by(4, i => said(cal, case, letter, during("2026-0{i + 4}"), "set_aside"))
+  _ = accept(sue, case, aside[0], [march])
+  _ = decide(sue, case, aside[1], "dismiss")
+  _ = decide(cal, case, aside[2], "withdraw")
+  _ = order(cal, case, letter, call)
+  _ = said(cal, case, call, `{"type":"between","earliest":"2026-05"}`)
+  _ = said(cal, case, letter, `{"type":"before","event":"ID"}`.replace("ID", call))
+  _ = said(cal, case, letter, `{"type":"within","event":"ID","days":90}`.replace("ID", call))
+  expect ada.patch("/staff/{leaver_id}", `{"disabled":true}`).status() == 200
+
+  password = "{name}-pat password"
+  change = json.object().put("old_password", password).put("password", "new {password}").finish()
+  expect hire(ada, "{name}-pat").0.post("/password", change).status() == 200
+
+  Customer {
+    people: [ada, sue, cal],
+    refused: [
+      (cal, "POST /cases/:case/statements/:id/accept"),
+      (cal, "POST /cases/:case/statements/:id/dismiss"),
+      (cal, "POST PATCH /staff/*"),
+      (sue, "POST PATCH /staff/*"),
+      (leaver, "/cases/*"),
+      (leaver, "/staff/*"),
+    ],
+  }
+}
+
+// The office shares everything, so this tests strangers, roles and people who have left.
+test "each route refuses those who may not use it" {
+  set_time_limit(5m)
+  access_test.run(with_server, set_up_customer, [:shared("/*")])
+}
+
+test "no sequence of requests breaks a rule or gets a 500" (seed: request_search.Seed) {
+  set_time_limit(5m)
+  request_search.run(with_server, seed, set_up_customer)
 }
