@@ -521,6 +521,7 @@ fn set_up_customer(name: Str) -> Customer {
   _ = decide(sue, case, aside[1], "dismiss")
   _ = decide(cal, case, aside[2], "withdraw")
   _ = order(cal, case, letter, call)
+  for period in ["2026", "2026-04-02"] { _ = said(cal, case, letter, during(period)) }
   _ = said(cal, case, call, `{"type":"between","earliest":"2026-05"}`)
   _ = said(cal, case, letter, `{"type":"before","event":"ID"}`.replace("ID", call))
   _ = said(cal, case, letter, `{"type":"within","event":"ID","days":90}`.replace("ID", call))

@@ -1,0 +1,101 @@
+#!/usr/bin/env python3
+"""Fills a case on the built server, in a shape that's slow to search, and tries each route on it,
+before and after a kill. The argument is the number of statements: slow/largest.sh passes the limit."""
+import datetime, http.client, json, os, subprocess, sys, time
+
+EVENTS = 500
+STATEMENTS = int(sys.argv[1]) if len(sys.argv) > 1 else 1_500
+SOURCE = "é" * 1000
+ADMIN = {"name": "ada", "password": "a long password"}
+headers = {"content-type": "application/json"}
+slowest = {}
+
+
+def start():
+    global server, connection
+    settings = dict(os.environ, ADMIN_NAME=ADMIN["name"], ADMIN_PASSWORD=ADMIN["password"])
+    with open("server.log", "a") as log:
+        server = subprocess.Popen([os.environ["PROGRAM"]], env=settings, stdout=subprocess.PIPE, stderr=log)
+    assert server.stdout.readline(), "the server didn't start"
+    connection = http.client.HTTPConnection("127.0.0.1", int(os.environ["PORT"]), timeout=60)
+
+
+def call(method, path, body=None, status=200):
+    began = time.monotonic()
+    connection.request(method, path, body and json.dumps(body), headers)
+    response = connection.getresponse()
+    text = response.read()
+    route = method + " " + "/".join(":id" if len(part) > 20 else part for part in path.split("?")[0].split("/"))
+    slowest[route] = max(slowest.get(route, 0), time.monotonic() - began)
+    assert response.status == status, (route, response.status, text[:300])
+    return json.loads(text)
+
+
+def say(event, when, status="accepted"):
+    statement = call("POST", f"{case}/statements", {"event": event, "when": when, "source": SOURCE}, 201)
+    assert statement["status"] == status, statement["text"]
+    return statement
+
+
+def day(number):
+    return str(datetime.date(2026, 1, 1) + datetime.timedelta(number))
+
+
+def ranges():
+    return [(event["earliest"], event["latest"]) for event in call("GET", case)["events"]]
+
+
+start()
+try:
+    headers["authorization"] = "Bearer " + call("POST", "/login", ADMIN)["token"]
+    case = "/cases/" + call("POST", "/cases", {"title": "The largest"}, 201)["id"]
+    events = [call("POST", f"{case}/events", {"title": f"{i:0200}"}, 201)["id"] for i in range(EVENTS)]
+    call("POST", f"{case}/events", {"title": "One too many"}, 409)
+
+    # Loose statements, which every round of a search has to go through.
+    conflicts = 101
+    for i in range(STATEMENTS - EVENTS - conflicts):
+        other = (i + 1 + i // EVENTS) % EVENTS
+        say(events[i % EVENTS], {"type": "within", "event": events[other], "days": 5000})
+
+    # One chain through every event, backward, so that a round gets just one link further.
+    for i in reversed(range(1, EVENTS)):
+        say(events[i], {"type": "after", "event": events[i - 1], "min_days": 1, "max_days": 2})
+    anchor = say(events[0], {"type": "during", "period": day(0)})
+    expected = [(day(i), day(2 * i)) for i in range(EVENTS)]
+    assert ranges() == expected
+
+    # A whole page of conflicts that each take two long searches, and then one with the longest chain.
+    for _ in range(conflicts - 1):
+        say(events[1], {"type": "within", "event": events[0], "days": 0}, "set_aside")
+    early = say(events[-1], {"type": "during", "period": day(EVENTS - 2)}, "set_aside")
+    assert len(early["contradicted"]) == EVENTS
+    if STATEMENTS == 10_000:
+        extra = {"event": events[0], "when": {"type": "during", "period": "2026"}, "source": SOURCE}
+        call("POST", f"{case}/statements", extra, 409)
+
+    server.kill()
+    server.wait()
+    start()
+    assert ranges() == expected
+    page = call("GET", f"{case}/conflicts?limit=100")
+    assert len(page["conflicts"]) == 100
+    assert len(call("GET", f"{case}/conflicts?from={page['next']}")["conflicts"][0]["chain"]) == EVENTS
+    assert len(call("GET", f"{case}/statements?limit=100")["statements"]) == 100
+    assert len(call("GET", f"{case}/events/{events[-1]}")["latest_because"]) == EVENTS
+    assert call("GET", f"{case}/order?first={events[0]}&second={events[-1]}")["order"] == "before"
+
+    accept = f"{case}/statements/{early['id']}/accept"
+    assert len(call("POST", accept, {"reason": SOURCE}, 409)["chain"]) == EVENTS
+    call("POST", accept, {"reason": SOURCE, "withdraw": [anchor["id"]]})
+    assert ranges()[0] == (day(-EVENTS), day(-1))
+    call("POST", f"{case}/statements/{early['id']}/withdraw", {"reason": SOURCE})
+    assert ranges() == [(None, None)] * EVENTS
+
+    server.terminate()
+    assert server.wait(10) == 0, "the server didn't stop cleanly"
+finally:
+    server.kill()
+
+for route, seconds in slowest.items():
+    print(f"{seconds * 1000:6.0f} ms  {route}")
