@@ -4,20 +4,23 @@ import json { Json }
 import server/http { Request, Response, SignedIn }
 import server/verbs { Verbs }
 import ./access { Supervisor }
-import ./cases { Paging }
 import ./chronology { Chronology }
 import ./state { database, Decision, Remark, Stamp, State, Statement, Status }
-import ./statements { Reasoned }
+import ./statements { Reasoned, searching }
 import ./views { StatementView }
 
 pub fn add_routes(edit router: http.Router<Text>) {
   router.read("GET /cases/:case/conflicts", list)
-  router.write("POST /cases/:case/statements/:id/accept", accept)
+  router.with(searching, group => group.write("POST /cases/:case/statements/:id/accept", accept))
   router.write("POST /cases/:case/statements/:id/dismiss", dismiss)
 }
 
 // `chain` is what the statement contradicts today, which may not be what it was set aside for.
 data Conflict is Json { statement: StatementView, fits_now: Bool, chain: List<StatementView> }
+
+// Each conflict takes a search, so these pages are shorter than the others.
+type PageSize = Int where 1 <= it <= 20
+data Paging is http.Query { from: Text = "", limit: PageSize = 20 }
 
 data ConflictList { conflicts: List<Conflict>, next: Text? }
 ConflictList is Json { writes_null = true }

@@ -172,21 +172,24 @@ pub fn Network.objection(self, link: Link) -> List<Size>? {
   }
 
   if link.span.is_empty() { return [] }
-  if link.span.least is some(least) and @bound(link.from, link.to, :later) is some(bound) {
-    if bound.days < least { return bound.chain }
-  }
 
-  if link.span.most is some(most) and @bound(link.from, link.to, :earlier) is some(bound) {
-    if -bound.days > most { return bound.chain }
-  }
-
-  spec gap = @sample[link.to] - @sample[link.from]
+  // The sample's gap is possible, so only an end of the span that it misses needs a search.
+  gap = @sample[link.to] - @sample[link.from]
   prove Dating { days: @sample }.gap(link.from, link.to) == gap
-  prove if link.span.least is some(least) and gap < least {
-    can_be(@links, link.from, link.to, least)
+  if link.span.least is some(least) and gap < least {
+    if @bound(link.from, link.to, :later) is some(bound) and bound.days < least {
+      return bound.chain
+    }
+
+    prove can_be(@links, link.from, link.to, least)
+  } else if link.span.most is some(most) and gap > most {
+    if @bound(link.from, link.to, :earlier) is some(bound) and -bound.days > most {
+      return bound.chain
+    }
+
+    prove can_be(@links, link.from, link.to, most)
   }
 
-  prove if link.span.most is some(most) and gap > most { can_be(@links, link.from, link.to, most) }
   none
 }
 

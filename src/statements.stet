@@ -10,8 +10,11 @@ import ./state { database, Decision, Remark, Report, Stamp, Statement }
 import ./timing { Timing }
 import ./views { StatementView }
 
+// For a write that searches a case. On the largest, that comes close to the usual limit.
+pub const searching = http.Options { cpu: 1s }
+
 pub fn add_routes(edit router: http.Router<Text>) {
-  router.write("POST /cases/:case/statements", add)
+  router.with(searching, group => group.write("POST /cases/:case/statements", add))
   router.read("GET /cases/:case/statements", list)
   router.read("GET /cases/:case/statements/:id", show)
   router.write("POST /cases/:case/statements/:id/withdraw", withdraw)

@@ -53,7 +53,7 @@ try:
     call("POST", f"{case}/events", {"title": "One too many"}, 409)
 
     # Loose statements, which every round of a search has to go through.
-    conflicts = 101
+    conflicts = 21
     for i in range(STATEMENTS - EVENTS - conflicts):
         other = (i + 1 + i // EVENTS) % EVENTS
         say(events[i % EVENTS], {"type": "within", "event": events[other], "days": 5000})
@@ -65,7 +65,7 @@ try:
     expected = [(day(i), day(2 * i)) for i in range(EVENTS)]
     assert ranges() == expected
 
-    # A whole page of conflicts that each take two long searches, and then one with the longest chain.
+    # A whole page of conflicts that each take a long search, and then one with the longest chain.
     for _ in range(conflicts - 1):
         say(events[1], {"type": "within", "event": events[0], "days": 0}, "set_aside")
     early = say(events[-1], {"type": "during", "period": day(EVENTS - 2)}, "set_aside")
@@ -78,8 +78,8 @@ try:
     server.wait()
     start()
     assert ranges() == expected
-    page = call("GET", f"{case}/conflicts?limit=100")
-    assert len(page["conflicts"]) == 100
+    page = call("GET", f"{case}/conflicts")
+    assert len(page["conflicts"]) == 20
     assert len(call("GET", f"{case}/conflicts?from={page['next']}")["conflicts"][0]["chain"]) == EVENTS
     assert len(call("GET", f"{case}/statements?limit=100")["statements"]) == 100
     assert len(call("GET", f"{case}/events/{events[-1]}")["latest_because"]) == EVENTS
