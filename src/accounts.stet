@@ -69,10 +69,14 @@ fn reset(admin: Staff<Text>, request: Request, id: Str) -> Response {
 data MemberChange is Json { role: Role?, disabled: Bool? }
 
 fn change(admin: Staff<Text>, request: Request, id: Str, wanted: MemberChange) -> Response {
-  // No admin can change another, so one who was made here could never be dismissed.
-  error.check(wanted.role is not some(:admin), "an admin can only be added by the settings")
+  // Admins may change each other, so that one who leaves can be shut out, but an admin who changed
+  // their own account could leave the office with none.
+  if id == admin.id {
+    fail error.forbidden("ask another admin to do that", code: "own_account")
+  }
+
   database.write(request, admin, (_, tx) => {
-    permission = members.as_staff(admin)
+    permission = members.allowed_by_app()
     if wanted.role is some(role) {
       members.set_role(edit tx, id, role.rank, permission, database)
     }

@@ -41,7 +41,6 @@ test "only the admin manages staff, and someone who's disabled is shut out" {
     expect cal.get("/staff").text_at("staff.1.role") == "supervisor"
     expect sue.post("/staff", `{"name":"eve"}`).status() == 403
     expect cal.patch("/staff/{cal_id}", `{"role":"supervisor"}`).status() == 403
-    expect ada.patch("/staff/{cal_id}", `{"role":"admin"}`).status() == 400
     expect ada.post("/staff", `{"name":"cal"}`).status() == 409
     expect join("eve", "a guess").status() == 403
 
@@ -49,6 +48,24 @@ test "only the admin manages staff, and someone who's disabled is shut out" {
     expect cal.get("/staff").status() == 401
     expect ada.patch("/staff/{cal_id}", `{"disabled":false}`).status() == 200
     expect log_in("cal").get("/staff").status() == 200
+  })
+}
+
+test "an admin who leaves can be shut out, and the office always keeps one" {
+  with_server(() => {
+    ada = log_in("ada")
+    (abe, abe_id) = hire(ada, "abe", "admin")
+    ada_id = ada.get("/staff").text_at("staff.0.id")
+    expect ada.patch("/staff/{ada_id}", `{"disabled":true}`).status() == 403
+
+    statuses = simulate(only: [], () => tasks.map_index(2, i => {
+      [ada, abe][i].patch("/staff/{[abe_id, ada_id][i]}", `{"disabled":true}`).status()
+    }))
+
+    expect statuses.count(status => status == 200) == 1
+    for i, admin in [ada, abe] {
+      expect admin.get("/staff").status() == if statuses[i] == 200 { 200 } else { 401 }
+    }
   })
 }
 
