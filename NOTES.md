@@ -14,3 +14,18 @@
 5. Two events are reported as ordered only when the opposite order is impossible.
 6. Only a supervisor settles a conflict, and no statement is ever lost or reworded.
 7. Nobody outside the office's current staff sees or changes a case.
+
+## Other rules
+- A case has at most 500 events and 10,000 statements, counting those that were withdrawn or dismissed. Past that, a write gets 409.
+- A title has at most 200 characters, and a source or a reason 1,000. None may be blank.
+- Of two statements that disagree, the one that arrived first is accepted.
+- A statement that's impossible by itself, or that times an event from itself, gets 400 and isn't kept.
+- Withdrawing and dismissing are final. To bring a statement back, add it again.
+- A statement may contradict several chains, and one is shown at a time. Its `contradicted` keeps the ids of the chain that it was first set aside for.
+- The chronology lists events by earliest date and then by latest, with no earliest first and no latest last. An event is never listed above one that has to precede it, but its place doesn't claim an order.
+- Today's date limits nothing, so an event may be in the future.
+- If gaps add up to a date outside the years 0 to 9999, it's written with a sign and at least six digits, as in +012026-03-14.
+- An event can't be deleted once any statement names it, even a withdrawn one. Cases and accounts are never deleted.
+- A page has 50 items unless `limit` asks for 1 to 100. A page of conflicts has at most 20.
+- An admin is also a supervisor, and can't change their own role, disable themselves or reset another admin's password.
+- An invitation's or a reset's code works once, within a week. The admin who holds it could use it themselves.
