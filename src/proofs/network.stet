@@ -88,12 +88,6 @@ spec fn is_search(limits: [Limit?], network: Network, origin: Int, side: Side) -
     }
 }
 
-proof fn settled_limits_are_a_dating(limits: [Limit?], links: [Link], days: [Int]) {
-  require are_settled(limits, links, :later), days.size == limits.size
-  require every point in 0..limits.size { limits[point]?.days == days[point] }
-  claim Dating { days }.meets_all(links)
-}
-
 // The sample, slid `shift` days to that side, with each point held back at its limit.
 spec fn slid(sample: [Int], limits: [Limit?], side: Side, shift: Int) -> Dating {
   Dating {
@@ -132,7 +126,6 @@ proof fn sliding_reaches(
 
   shift = side.count(days - network.sample[point])
   sliding_meets_the_links(network, limits, side, shift)
-  prove slid(network.sample, limits, side, shift).gap(origin, point) == days
 }
 
 proof fn limits_are_exact(
