@@ -19,6 +19,12 @@ import ./state { database }
 import ./statements
 
 fn add_routes(edit router: http.Router<Text>) {
+  // Nobody reaches a case without signing in.
+  claim before http.Router.adds(_, route, _) {
+    route.entry is (:credential | :staff)
+      or route.text is ("POST /login" | "POST /join" | "GET /healthz")
+  }
+
   accounts.add_routes(edit router)
   cases.add_routes(edit router)
   events.add_routes(edit router)

@@ -562,9 +562,45 @@ fn set_up_customer(name: Str) -> Customer {
 }
 
 // The office shares everything, so this tests strangers, roles and people who have left.
+//
+// It notes that one case of `when` never worked. That's `between`: the test makes each case up from
+// its required fields, whatever the set-up sent, and `{"type":"between"}` is rightly refused. The
+// next test covers that case.
 test "each route refuses those who may not use it" {
   set_time_limit(5m)
   access_test.run(with_server, set_up_customer, [:shared("/*")])
+}
+
+test "only current staff add a statement, whichever kind it is" {
+  with_server(() => {
+    ada = log_in("ada")
+    (cal, (lee, lee_id), case) = (hire(ada, "cal").0, hire(ada, "lee", "admin"), open_case(ada))
+    (letter, call) = (add_event(lee, case, "Letter"), add_event(lee, case, "Call"))
+    expect ada.patch("/staff/{lee_id}", `{"disabled":true}`).status() == 200
+    forger = anonymous().with_header("authorization", "Bearer [REDACTED]")
+    kinds = [
+      `{"type":"between","earliest":"2026"}`,
+      `{"type":"between","latest":"2026"}`,
+      `{"type":"between","earliest":"2026-02","latest":"2026-04"}`,
+      `{"type":"during","period":"2026-03"}`,
+      `{"type":"after","event":"ID","min_days":0}`,
+      `{"type":"before","event":"ID","min_days":0}`,
+      `{"type":"within","event":"ID","days":3}`,
+    ]
+
+    for count, kind in kinds {
+      when = kind.replace("ID", call)
+      for outsider in [anonymous(), forger, lee] {
+        // They can't tell whether the case exists, either.
+        refusal = say(outsider, case, letter, when)
+        expect refusal.status() == 401
+        expect say(outsider, "/cases/nothing", letter, when).body == refusal.body
+      }
+
+      expect cal.get("{case}/statements").int_at("statements.size") == count
+      _ = said(cal, case, letter, when)
+    }
+  })
 }
 
 test "no sequence of requests breaks a rule or gets a 500" (seed: request_search.Seed) {
