@@ -21,6 +21,11 @@ pub type Supervisor = verbs.HasRole<Text, supervisor_rank>
 
 pub fn is_supervisor(tx: Tx) -> Bool { tx.role >= supervisor_rank }
 
+// An admin could use a code themselves, so it mustn't outlast their role.
+pub fn may_hold_code(tx: Tx, admin: Str) -> Bool {
+  tx.members.get(admin) is some(member) and member.role >= Role.admin.rank and not member.disabled
+}
+
 // Whether the member who's making this change may correct or take back what `author` added.
 pub fn may_amend(tx: Tx, author: Str) -> Bool { tx.user_id == author or is_supervisor(tx) }
 

@@ -44,10 +44,11 @@ data Invitee is Json { name: Text }
 // The admin hands the code over, and the invitee chooses their own password with it.
 fn invite(admin: Staff<Text>, request: Request, invitee: Invitee) -> Response {
   code = auth.new_token()
-  response = database.write(request, admin, (_, tx) => {
+  response = database.write(request, admin, (state, tx) => {
     permission = members.as_staff(admin)
-    Created(view(password_reset.invite_by_hand(edit tx, invitee.name, code, permission, database)))
-      .respond()
+    member = password_reset.invite_by_hand(edit tx, invitee.name, code, permission, database)
+    state.code_holders.put(member.id, tx.user_id)
+    Created(view(member)).respond()
   })
 
   response.with_token("code", code)
@@ -56,9 +57,10 @@ fn invite(admin: Staff<Text>, request: Request, invitee: Invitee) -> Response {
 // For a forgotten password. The member's sessions end, and they join again with the new code.
 fn reset(admin: Staff<Text>, request: Request, id: Str) -> Response {
   code = auth.new_token()
-  response = database.write(request, admin, (_, tx) => {
+  response = database.write(request, admin, (state, tx) => {
     (member, permission) = (error.found(tx.members.get(id)), members.as_staff(admin))
     members.set_password(edit tx, id, members.no_password(), permission, database)
+    state.code_holders.put(id, tx.user_id)
     Created(view(password_reset.invite_by_hand(edit tx, member.name, code, permission, database)))
       .respond()
   })
@@ -95,13 +97,17 @@ data Joining is Json { code: Text, password: account.Password }
 
 // server/members limits the rate of this and of `log_in`.
 fn join(_: Anyone<NoLimit>, request: Request, joining: Joining) -> Response {
-  password_reset.finish(
-    request,
-    joining.code,
-    joining.password,
-    database,
-    (_, _) => http.empty(204),
-  )
+  password_reset.finish(request, joining.code, joining.password, database, (draft, member) => {
+    if draft.state.code_holders.get(member.id) is some(admin) {
+      if not access.may_hold_code(draft.tx, admin) {
+        fail error.forbidden("ask an admin for a new code", code: "bad_code")
+      }
+
+      draft.state.code_holders.remove(member.id)
+    }
+
+    http.empty(204)
+  })
 }
 
 fn log_in(_: Anyone<NoLimit>, request: Request) -> Response {

@@ -85,6 +85,31 @@ test "a password can be changed, or reset with a code that works once" {
   })
 }
 
+test "a code stops working once the admin who was given it is shut out or demoted" {
+  with_server(() => {
+    ada = log_in("ada")
+    ((abe, abe_id), (cal, cal_id)) = (hire(ada, "abe", "admin"), hire(ada, "cal"))
+    invitation = abe.post("/staff", object("name", "eve"))
+    reset = abe.post("/staff/{cal_id}/reset", "")
+    expect cal.get("/cases").status() == 401
+    adas_invitation = ada.post("/staff", object("name", "dee"))
+    change = each(`{"disabled":true}`, `{"role":"supervisor"}`)
+    expect ada.patch("/staff/{abe_id}", change).status() == 200
+
+    for (name, given) in [("eve", invitation), ("cal", reset)] {
+      expect join(name, given.text_at("code")).text_at("error") == "bad_code"
+
+      // Another admin can start again, which doesn't bring the old code back.
+      code = ada.post("/staff/{given.text_at("id")}/reset", "").text_at("code")
+      expect join(name, given.text_at("code")).text_at("error") == "bad_code"
+      expect join(name, code).status() == 204
+      expect log_in(name).get("/cases").status() == 200
+    }
+
+    expect join("dee", adas_invitation.text_at("code")).status() == 204
+  })
+}
+
 test "only staff can open a case, and it needs a title" {
   with_server(() => {
     ada = log_in("ada")

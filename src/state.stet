@@ -71,6 +71,9 @@ pub type State {
   pub cases: store.Table<Text, Case> = store.Table(),
   pub events: store.Table<Key, Event> = store.Table(),
   pub statements: store.Table<Key, Statement, store.InMemory, StatementIndexes> = store.Table(),
+
+  // By member, the id of the admin who was given the code that they can join with.
+  pub code_holders: store.Table<Text, Text> = store.Table(),
 }
 
 pub State is store.Tables
@@ -107,7 +110,14 @@ pub State is saved_state.Stored {
   keeps_members = true
 
   fn rules(before: State, after: State, edit tx: Tx) {
-    State { cases, events, statements } = after  // A new table won't compile until it's listed.
+    // A new table won't compile until it's listed.
+    State { cases, events, statements, code_holders } = after
+
+    holds_own = code_holders.all_changes(before.code_holders, (member, _, holder) => {
+      (holder else member) == tx.user_id
+    })
+
+    tx.guard_rule("a code is held by the admin who asked for it, until it's used", holds_own)
 
     cases_stay = cases.all_changes(before.cases, (_, _, case) => case is not none)
     tx.guard_rule("a case is never removed", cases_stay)

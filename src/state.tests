@@ -17,8 +17,10 @@ fn put_statement(edit state: State, id: Str, event: Str, year: time.Year, status
 }
 
 // Case "c", in which Cal has added two events, and two statements about the letter that disagree.
+// Ada has invited Eve.
 fn sample() -> State {
   var state = State {}
+  state.code_holders.put("eve", "ada")
   state.cases.put("c", Case { title: "A case", opened: stamp("cal") })
   for id in ["letter", "call"] { put_event(edit state, "c", id) }
   put_statement(edit state, "first", "letter", 2026, :accepted)
@@ -34,6 +36,12 @@ fn is_allowed(member: Str, make_edit: fn(edit State)) -> Bool {
   make_edit(edit after)
   saved_state.run_rules(before, after, edit tx)
   tx.broken_rule is none
+}
+
+test "a code is held by the admin who asked for it, until it's used" {
+  member = each("ada", "sue", "eve")
+  expect is_allowed(member, state => state.code_holders.put("dee", "ada")) == (member == "ada")
+  expect is_allowed(member, state => state.code_holders.remove("eve")) == (member == "eve")
 }
 
 test "a case is never removed, and an event belongs to one" {
