@@ -5,6 +5,7 @@
 - **Is "on or before" an order?** Here it isn't. Dates are whole days, and two events that may share a day could have happened in either order on it.
 - **Who may see a case?** Here a server belongs to one office, and all of its staff see every case. Nobody can sign up without an invitation.
 - **Who may withdraw a statement?** Here its author or a supervisor.
+- **May an event be renamed once a statement names it?** Here it may, so that a title can be corrected. The statement keeps the old title in its `text`, and the event lists who renamed it. Its range still comes from every statement about it, under any title.
 
 ## Rules that must always hold
 1. An event's range has every date that the accepted statements allow, and no other.

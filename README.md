@@ -35,8 +35,8 @@ Bodies are JSON, and every route but `/login`, `/join` and `/healthz` needs a to
 | `POST /cases`, `GET /cases` | `title` | Opens a case, or lists them, newest first |
 | `GET /cases/:case` | | The chronology: each event's `earliest` and `latest` (null if there's no limit), and the number of conflicts |
 | `POST /cases/:case/events` | `title` | Adds an event |
-| `GET /cases/:case/events/:id` | | Its range, and the statements behind each end |
-| `PATCH`, `DELETE /cases/:case/events/:id` | `title` | Renames or deletes it (its author or a supervisor) |
+| `GET /cases/:case/events/:id` | | Its range, the statements behind each end, and its `renamings` |
+| `PATCH`, `DELETE /cases/:case/events/:id` | `title` | Renames or deletes it (its author or a supervisor). A statement's `text` keeps the titles that its author saw |
 | `GET /cases/:case/order?first=&second=` | | Whether the first event is `before`, `after`, on the `same_day` or `unordered`, the days from it to the second, and the statements behind those |
 | `POST /cases/:case/statements` | `event`, `when`, `source` | Adds a statement. It gets 201, with a `status` of `accepted` or `set_aside` |
 | `GET /cases/:case/statements`, `…/:id` | | Every statement, or one, with its author and the decisions about it |

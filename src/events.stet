@@ -28,7 +28,7 @@ fn rename(caller: SignedIn<Text>, request: Request, case: Str, id: Str, new: Tit
   database.write(request, caller, (state, tx) => {
     event = state.event(case, id)
     access.check_may_amend(tx, event.added.by)
-    state.events.put((case, id), Event { ..event, title: new.title })
+    state.events.put((case, id), event.renamed(new.title, Stamp.of(tx)))
     http.json_of(200, EventName { id, title: new.title })
   })
 }

@@ -6,7 +6,7 @@ import ./chronology { Chronology }
 import ./network { Order }
 import ./state { database }
 import ./timing { date_text }
-import ./views { StatementView }
+import ./views { RenamingView, StatementView }
 
 pub fn add_routes(edit router: http.Router<Text>) {
   router.read("GET /cases/:case/events/:id", show_event)
@@ -17,6 +17,7 @@ pub fn add_routes(edit router: http.Router<Text>) {
 data EventFindings {
   id: Text,
   title: Text,
+  renamings: List<RenamingView>,
   earliest: Text?,
   latest: Text?,
   earliest_because: List<StatementView>,
@@ -27,11 +28,12 @@ EventFindings is Json { writes_null = true }
 
 fn show_event(_: SignedIn<Text>, request: Request, case: Str, id: Str) -> EventFindings {
   database.read(request, state => {
-    title = state.event(case, id).title
+    event = state.event(case, id)
     found = Chronology(state, case).explain(none, id)
     EventFindings {
       id,
-      title,
+      title: event.title,
+      renamings: event.renamings.map(renaming => views.renaming(renaming)),
       earliest: found.days.least.map(day => date_text(day)),
       latest: found.days.most.map(day => date_text(day)),
       earliest_because: views.chain(state, case, found.least_because),

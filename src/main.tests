@@ -257,6 +257,38 @@ test "a statement is shown with its source, its author and its meaning" {
   })
 }
 
+test "renaming an event is recorded, and rewords no statement" {
+  with_server(() => {
+    ada = log_in("ada")
+    (cal, case) = (hire(ada, "cal").0, open_case(ada))
+    (letter, call) = (add_event(cal, case, "Letter"), add_event(cal, case, "Call"))
+    _ = said(ada, case, letter, during("2026-05"))
+    _ = said(ada, case, call, after(letter, 10))
+    for _ in 0..2 {
+      expect cal.patch("{case}/events/{letter}", object("title", "Approval granted")).status()
+        == 200
+    }
+
+    _ = said(cal, case, letter, during("2026"))
+    _ = said(cal, case, call, after(letter, 1))
+    expect ada.patch("{case}/events/{letter}", object("title", "Reply")).status() == 200
+
+    listed = ada.get("{case}/statements")
+    expect List.filled_by(4, i => listed.text_at("statements.{i}.text")) == [
+      "“Letter” was in 2026-05.",
+      "“Call” was at least 10 days after “Letter”.",
+      "“Approval granted” was in 2026.",
+      "“Call” was at least 1 day after “Approval granted”.",
+    ]
+
+    shown = ada.get("{case}/events/{letter}")
+    expect shown.text_at("title") == "Reply" and shown.int_at("renamings.size") == 2
+    expect shown.text_at("renamings.0.was") == "Letter" and shown.text_at("renamings.0.by") == "cal"
+    expect shown.text_at("renamings.1.was") == "Approval granted"
+      and shown.text_at("renamings.1.by") == "ada"
+  })
+}
+
 // The action is the last part of the route, such as "withdraw".
 fn decide(client: TestClient, case: Str, id: Str, action: Str) -> Reply {
   client.post("{case}/statements/{id}/{action}", `{"reason":"Checked the file"}`)

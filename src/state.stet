@@ -30,10 +30,40 @@ pub fn Stamp.of(tx: Tx) -> Stamp {
 // One constituent's matter, which has one chronology.
 pub data Case { title: Title, opened: Stamp }
 
-pub data Event { title: Title, added: Stamp }
+pub data Renaming { was: Title, made: Stamp }
 
-// What someone says about an event, and where they learned it. It never changes.
-pub data Report { event: Text, when: Timing, source: Remark, added: Stamp }
+// `renamings` has the oldest first.
+pub data Event { title: Title, added: Stamp, renamings: List<Renaming> = [] }
+
+// How many times the event has been renamed.
+pub fn Event.version(self) -> Size { @renamings.size }
+
+pub fn Event.title_at(self, version: Size) -> Title {
+  claim if version == @version() { result == @title }
+
+  @renamings.get(version)?.was else @title
+}
+
+pub fn Event.renamed(self, title: Title, made: Stamp) -> Event {
+  claim result.title == title
+
+  // What was said about the event keeps its words.
+  claim every version in 0..=@version() { result.title_at(version) == @title_at(version) }
+
+  if title == @title { return self }
+  Event { ..self, title, renamings: @renamings + [Renaming { was: @title, made }] }
+}
+
+// What someone says about an event, and where they learned it. It never changes. The versions are
+// those that its events had at the time, so it goes on using the titles that its author did.
+pub data Report {
+  event: Text,
+  when: Timing,
+  source: Remark,
+  added: Stamp,
+  event_version: Size = 0,
+  other_version: Size = 0,
+}
 
 pub fn Report.events(self) -> List<Text> {
   if @when.other_event() is some(other) { [@event, other] } else { [@event] }
@@ -95,6 +125,16 @@ pub fn State.decide(edit self, case: Str, id: Str, take decision: Decision) {
   @statements.put((case, id), statement)
 }
 
+// Whether the report calls its events by their present titles.
+fn State.is_current(self, case: Str, report: Report) -> Bool {
+  @events.get((case, report.event))?.version() == report.event_version
+    and if report.when.other_event() is some(other) {
+      @events.get((case, other))?.version() == report.other_version
+    } else {
+      true
+    }
+}
+
 // Whether any statement names the event, whatever its status.
 pub fn State.mentions(self, event: Key) -> Bool { @statements.count_by(it => it.event, event) > 0 }
 
@@ -129,6 +169,21 @@ pub State is saved_state.Stored {
       events.all_old_rows(before.events, event => access.may_amend(tx, event.added.by))
     tx.guard_rule("only its author or a supervisor changes an event", amended_rightly)
 
+    titles_stay = events.all_changes(before.events, (_, was, now) => {
+      if was is some(earlier) and now is some(later) {
+        later.added == earlier.added
+          and later.renamings.size == earlier.renamings.size + 1
+          and later.renamings[..earlier.renamings.size] == earlier.renamings
+          and later.renamings.last() is some(last)
+          and last.was == earlier.title
+          and last.made.by == tx.user_id
+      } else {
+        true
+      }
+    })
+
+    tx.guard_rule("an event keeps its former titles, and who changed each", titles_stay)
+
     few_events =
       events.all_changes(before.events, ((case, _), _, _) => events.count_under(case) <= max_events)
     tx.guard_rule(
@@ -147,11 +202,13 @@ pub State is saved_state.Stored {
       message: "A case can have at most 10,000 statements.",
     )
 
-    reports_stay = statements.all_changes(before.statements, (_, was, now) => {
+    reports_stay = statements.all_changes(before.statements, ((case, _), was, now) => {
       if was is some(earlier) {
         now?.report == earlier.report
       } else {
-        now?.report.added.by == tx.user_id
+        now?.report is some(report)
+          and report.added.by == tx.user_id
+          and after.is_current(case, report)
       }
     })
 

@@ -12,17 +12,19 @@ fn put_event(edit state: State, case: Str, id: Str) {
 // Has Cal say that the event was in that year.
 fn put_statement(edit state: State, id: Str, event: Str, year: time.Year, status: Status) {
   when: Timing = :during(timing.During { period: :year(year) })
-  report = Report { event, when, source: "A letter", added: stamp("cal") }
+  event_version = state.events.get(("c", event))?.version() else 0
+  report = Report { event, when, source: "A letter", added: stamp("cal"), event_version }
   state.statements.put(("c", id), Statement { report, status })
 }
 
 // Case "c", in which Cal has added two events, and two statements about the letter that disagree.
-// Ada has invited Eve.
+// Cal has renamed the call, and Ada has invited Eve.
 fn sample() -> State {
   var state = State {}
   state.code_holders.put("eve", "ada")
   state.cases.put("c", Case { title: "A case", opened: stamp("cal") })
   for id in ["letter", "call"] { put_event(edit state, "c", id) }
+  rename(edit state, "call")
   put_statement(edit state, "first", "letter", 2026, :accepted)
   put_statement(edit state, "second", "letter", 2025, :set_aside)
   state
@@ -53,6 +55,49 @@ test "a case is never removed, and an event belongs to one" {
 test "only its author or a supervisor changes an event" {
   member = each("cal", "sue", "dee")
   expect is_allowed(member, state => state.events.remove(("c", "call"))) == (member != "dee")
+}
+
+fn edit_event(edit state: State, id: Str, make_edit: fn(edit Event)) {
+  expect state.events.update(("c", id), make_edit)
+}
+
+fn rename(edit state: State, id: Str, by: Str = "cal") {
+  edit_event(edit state, id, event => event = event.renamed("{event.title}, renamed", stamp(by)))
+}
+
+test "an event keeps its former titles, and who changed each" {
+  id = each("letter", "call")
+  expect is_allowed("cal", state => rename(edit state, id))
+  expect not is_allowed("sue", state => rename(edit state, id, by: "cal"))
+  expect not is_allowed("cal", state => edit_event(edit state, id, event => event.title = "Other"))
+  expect not is_allowed("cal", state => {
+    rename(edit state, id)
+    edit_event(edit state, id, event => event.renamings[0].was = "Forged")
+  })
+
+  expect not is_allowed("cal", state => {
+    rename(edit state, id)
+    edit_event(edit state, id, event => event.added = stamp("dee"))
+  })
+}
+
+test "a new statement calls its events by their present titles" {
+  (id, other) = each(("letter", "call"), ("call", "letter"))
+  (event_version, other_version) = (each(0, 1), each(0, 1))
+  when: Timing = :within(timing.Near { event: other, days: 1 })
+  report = Report {
+    event: id,
+    when,
+    source: "A letter",
+    added: stamp("cal"),
+    event_version,
+    other_version,
+  }
+
+  expect is_allowed("cal", state => state.statements.put(("c", "new"), Statement {
+    report,
+    status: :accepted,
+  })) == ((event_version, other_version) == if id == "call" { (1, 0) } else { (0, 1) })
 }
 
 test "a case has at most 500 events" {

@@ -6,7 +6,7 @@ import server/verbs { Verbs }
 import ./access
 import ./cases { Paging }
 import ./chronology { Chronology }
-import ./state { database, Decision, Remark, Report, Stamp, Statement }
+import ./state { database, Decision, Remark, Report, Stamp, State, Statement }
 import ./timing { Timing }
 import ./views { StatementView }
 
@@ -26,17 +26,24 @@ data NewStatement is Json { event: Text, when: Timing, source: Remark }
 fn add(caller: SignedIn<Text>, request: Request, case: Str, new: NewStatement) -> Response {
   database.write(request, caller, (state, tx) => {
     _ = state.case(case)
-    report = Report { event: new.event, when: new.when, source: new.source, added: Stamp.of(tx) }
+    NewStatement { event, when, source } = new
     error.check(
-      report.when.other_event() != report.event,
+      when.other_event() != event,
       "an event can't be timed from itself",
       code: "same_event",
     )
-    error.check(
-      report.events().all(event => state.events.has((case, event))),
-      "the statement names an event that isn't in this case",
-      code: "no_such_event",
-    )
+    report = Report {
+      event,
+      when,
+      source,
+      added: Stamp.of(tx),
+      event_version: version_of(state, case, event),
+      other_version: if when.other_event() is some(other) {
+        version_of(state, case, other)
+      } else {
+        0
+      },
+    }
 
     statement = match Chronology(state, case).objection(report) {
       some(chain) => Statement { report, status: :set_aside, contradicted: chain }
@@ -47,6 +54,15 @@ fn add(caller: SignedIn<Text>, request: Request, case: Str, new: NewStatement) -
     state.statements.insert((case, id), statement)
     Created(views.statement(state, case, id)).respond()
   })
+}
+
+fn version_of(state: State, case: Str, event: Str) -> Size {
+  found = state.events.get((case, event)) else fail error.bad_request(
+    "the statement names an event that isn't in this case",
+    code: "no_such_event",
+  )
+
+  found.version()
 }
 
 data StatementList { statements: List<StatementView>, next: Text? }

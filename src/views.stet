@@ -1,6 +1,6 @@
 // How a statement is shown, alone or in a chain.
 import json { Json }
-import ./state { Stamp, State, Statement, Status }
+import ./state { Renaming, Report, Stamp, State, Statement, Status }
 import ./timing { Timing }
 
 pub data StampView is Json { by: Text, at: Moment }
@@ -9,7 +9,7 @@ fn stamp_view(stamp: Stamp) -> StampView { StampView { by: stamp.name, at: stamp
 
 pub data DecisionView is Json { status: Status, reason: Text, by: Text, at: Moment }
 
-// `text` says the same as `event` and `when`, in a sentence.
+// `text` says the same as `event` and `when`, in a sentence, with the titles that its author saw.
 pub data StatementView is Json {
   id: Text,
   text: Text,
@@ -24,10 +24,9 @@ pub data StatementView is Json {
 
 pub fn statement(state: State, case: Str, id: Str) -> StatementView {
   Statement { report, status, contradicted, decisions } = state.statement(case, id)
-  other = report.when.other_event().map(event => quoted_title(state, case, event))
   StatementView {
     id,
-    text: "{quoted_title(state, case, report.event)} was {report.when.describe(other else "")}.",
+    text: sentence(state, case, report),
     event: report.event,
     when: report.when,
     source: report.source,
@@ -47,6 +46,20 @@ pub fn chain(state: State, case: Str, ids: [Text]) -> List<StatementView> {
   ids.map(id => statement(state, case, id))
 }
 
-fn quoted_title(state: State, case: Str, event: Str) -> Text {
-  "“{state.event(case, event).title}”"
+fn sentence(state: State, case: Str, report: Report) -> Text {
+  subject = quoted_title(state, case, report.event, report.event_version)
+  other = report.when.other_event().map(id => quoted_title(state, case, id, report.other_version))
+  "{subject} was {report.when.describe(other else "")}."
+}
+
+fn quoted_title(state: State, case: Str, id: Str, version: Size) -> Text {
+  event = state.events.get((case, id)) else panic("a statement's events are in its case")
+  "“{event.title_at(version)}”"
+}
+
+// `was` is the title that the event had until then.
+pub data RenamingView is Json { was: Text, by: Text, at: Moment }
+
+pub fn renaming(renaming: Renaming) -> RenamingView {
+  RenamingView { was: renaming.was, by: renaming.made.name, at: renaming.made.at }
 }
