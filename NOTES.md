@@ -13,7 +13,7 @@
 3. A statement is set aside only if it can't fit, and the chain that's shown with it really does contradict it.
 4. Once a statement is withdrawn, the chronology is what it would be with only the other accepted statements.
 5. Two events are reported as ordered only when the opposite order is impossible.
-6. Only a supervisor settles a conflict, and no statement is ever lost or reworded.
+6. Only a supervisor settles a conflict, and no statement is ever lost or reworded. Nor is the record of who said, settled or renamed what.
 7. Nobody outside the office's current staff sees or changes a case.
 
 ## Other rules

@@ -15,8 +15,8 @@ pub fn Chronology.new(state: State, case: Str) -> Chronology {
 
 // Returns none if the accepted statements contradict each other.
 pub fn Chronology.of(state: State, case: Str) -> Chronology? {
-  var points = Map<Text, Size>(), statements = List<Text>(), links = List<Link>()
-  for index, (_, event) in state.events.all().under(case).keys() { points[event] = index + 1 }
+  points = points_of(state, case)
+  var statements = List<Text>(), links = List<Link>()
   for row in state.statements.all_with_key(it => it.status, (case, Status.accepted.name)) {
     statements.push(row.key().1)
     links.push(link_for(row.value().report, points))
@@ -24,6 +24,23 @@ pub fn Chronology.of(state: State, case: Str) -> Chronology? {
 
   network = try Network.of(points.size + 1, links)
   Chronology { points, statements, network }
+}
+
+// Whether those statements, whatever their status, leave some way for things to have happened.
+pub fn can_all_be_true(state: State, case: Str, ids: [Text]) -> Bool {
+  points = points_of(state, case)
+  links = ids.map(id => {
+    statement = state.statements.get((case, id)) else panic("the statement is in this case")
+    link_for(statement.report, points)
+  })
+
+  Network.of(points.size + 1, links) is not none
+}
+
+fn points_of(state: State, case: Str) -> Map<Text, Size> {
+  var points = Map<Text, Size>()
+  for index, (_, event) in state.events.all().under(case).keys() { points[event] = index + 1 }
+  points
 }
 
 fn point_of(event: Str, points: Map<Text, Size>) -> Size {

@@ -27,6 +27,11 @@ pub fn Stamp.of(tx: Tx) -> Stamp {
   Stamp { by: tx.user_id, name: member.name, at: tx.now }
 }
 
+// Whether it has the id, the name and the time of the member who's making this change.
+fn Stamp.is_of(self, tx: Tx) -> Bool {
+  @by == tx.user_id and @at == tx.now and tx.members.get(@by)?.name == @name
+}
+
 // One constituent's matter, which has one chronology.
 pub data Case { title: Title, opened: Stamp }
 
@@ -146,6 +151,34 @@ fn may_move(tx: Tx, statement: Statement, to: Status) -> Bool {
   }
 }
 
+// Whether `later` has all of `earlier`'s history, and one more decision, for its new status.
+fn records_move(tx: Tx, earlier: Statement, later: Statement) -> Bool {
+  later.contradicted == earlier.contradicted
+    and later.status != earlier.status
+    and later.decisions.last() is some(last)
+    and later.decisions[..later.decisions.size - 1] == earlier.decisions
+    and last.status == later.status
+    and last.made.is_of(tx)
+}
+
+// Whether `later` has all of `earlier`'s history, and one more renaming, from `earlier`'s title.
+fn records_renaming(tx: Tx, earlier: Event, later: Event) -> Bool {
+  later.added == earlier.added
+    and later.renamings.last() is some(last)
+    and later.renamings[..later.renamings.size - 1] == earlier.renamings
+    and last.was == earlier.title
+    and last.made.is_of(tx)
+}
+
+fn State.is_first_status(self, case: Str, id: Str, new: Statement) -> Bool {
+  match new.status {
+    :accepted => new.contradicted.is_empty()
+    :set_aside => new.contradicted.all(link => @statements.get((case, link))?.status == :accepted)
+      and not chronology.can_all_be_true(self, case, new.contradicted + [id])
+    :withdrawn | :dismissed => false
+  }
+}
+
 pub State is saved_state.Stored {
   keeps_members = true
 
@@ -159,8 +192,12 @@ pub State is saved_state.Stored {
 
     tx.guard_rule("a code is held by the admin who asked for it, until it's used", holds_own)
 
-    cases_stay = cases.all_changes(before.cases, (_, _, case) => case is not none)
-    tx.guard_rule("a case is never removed", cases_stay)
+    cases_stay = cases.all_changes(before.cases, (_, was, now) => {
+      now is some(case)
+        and if was is some(earlier) { case.opened == earlier.opened } else { case.opened.is_of(tx) }
+    })
+
+    tx.guard_rule("a case is signed by whoever opened it, and never removed", cases_stay)
 
     in_a_case = events.all_changes(before.events, ((case, _), _, _) => cases.has(case))
     tx.guard_rule("an event belongs to a case", in_a_case)
@@ -169,20 +206,13 @@ pub State is saved_state.Stored {
       events.all_old_rows(before.events, event => access.may_amend(tx, event.added.by))
     tx.guard_rule("only its author or a supervisor changes an event", amended_rightly)
 
-    titles_stay = events.all_changes(before.events, (_, was, now) => {
-      if was is some(earlier) and now is some(later) {
-        later.added == earlier.added
-          and later.renamings.size == earlier.renamings.size + 1
-          and later.renamings[..earlier.renamings.size] == earlier.renamings
-          and later.renamings.last() is some(last)
-          and last.was == earlier.title
-          and last.made.by == tx.user_id
-      } else {
-        true
-      }
+    titles_stay = events.all_changes(before.events, (_, was, now) => match (was, now) {
+      (none, some(new)) => new.added.is_of(tx) and new.renamings.is_empty()
+      (some(earlier), some(later)) => records_renaming(tx, earlier, later)
+      (_, none) => true
     })
 
-    tx.guard_rule("an event keeps its former titles, and who changed each", titles_stay)
+    tx.guard_rule("an event keeps its author, its former titles and who changed each", titles_stay)
 
     few_events =
       events.all_changes(before.events, ((case, _), _, _) => events.count_under(case) <= max_events)
@@ -202,20 +232,11 @@ pub State is saved_state.Stored {
       message: "A case can have at most 10,000 statements.",
     )
 
-    reports_stay = statements.all_changes(before.statements, ((case, _), was, now) => {
-      if was is some(earlier) {
-        now?.report == earlier.report
-      } else {
-        now?.report is some(report)
-          and report.added.by == tx.user_id
-          and after.is_current(case, report)
-      }
-    })
-
-    tx.guard_rule(
-      "a statement is signed by its author, and never reworded or removed",
-      reports_stay,
+    reports_stay = statements.all_changes(
+      before.statements,
+      (_, was, now) => was is none or now?.report == was?.report,
     )
+    tx.guard_rule("a statement is never reworded or removed", reports_stay)
 
     moved_rightly = statements.all_changes(before.statements, (_, was, now) => {
       if was is some(earlier) and now is some(later) {
@@ -226,6 +247,16 @@ pub State is saved_state.Stored {
     })
 
     tx.guard_rule("a statement's status changes only as its changer may", moved_rightly)
+
+    history_stays = statements.all_changes(before.statements, (_, was, now) => {
+      if was is some(earlier) and now is some(later) {
+        records_move(tx, earlier, later)
+      } else {
+        true
+      }
+    })
+
+    tx.guard_rule("each change of status is recorded, and no record is altered", history_stays)
 
     events_exist = statements.all_changes(before.statements, ((case, _), _, now) => {
       now is some(statement) and statement.report.events().all(id => events.has((case, id)))
@@ -238,11 +269,30 @@ pub State is saved_state.Stored {
     tx.guard_rule("a statement's events are in its case", events_exist)
     if not events_exist { return }  // There's no chronology without them.
 
+    starts_blank = statements.all_changes(before.statements, ((case, _), was, now) => {
+      was is not none
+        or (now is some(new)
+          and new.report.added.is_of(tx)
+          and after.is_current(case, new.report)
+          and new.decisions.is_empty())
+    })
+
+    tx.guard_rule("a new statement is signed by its author, and has no decisions", starts_blank)
+
     // This doesn't rely on the route's own search for a chain.
     is_consistent = statements.all_changes(before.statements, ((case, _), _, now) => {
       now?.status != :accepted or Chronology.of(after, case) is not none
     })
 
     tx.guard_rule("the accepted statements don't contradict each other", is_consistent)
+
+    starts_rightly = statements.all_changes(before.statements, ((case, id), was, now) => {
+      if was is none and now is some(new) { after.is_first_status(case, id, new) } else { true }
+    })
+
+    tx.guard_rule(
+      "a new statement is accepted, or set aside for a chain that contradicts it",
+      starts_rightly,
+    )
   }
 }
