@@ -422,96 +422,221 @@ test "an event shows the statements behind each end of its range" {
 
 // A number picks one of the statements so far. `prefer` accepts it, and withdraws whatever it
 // takes.
-type Step = say(Saying) | say_two(Saying, Saying) | withdraw(u8) | prefer(u8)
+type Action =
+  | say(Saying)
+  | say_three(Saying, Saying, Saying)
+  | withdraw(u8)
+  | prefer(u8)
+  | dismiss(u8)
+  | rename(model.EventNumber)
+
+// Most steps are in the first case, so that it gets crowded.
+data Step { action: Action, case: Int where 0 <= it <= 3 }
 type Steps = List<Step> where it.size <= 25
 
+// What the model knows of a statement. `text` and `contradicted` are as they were first shown.
+data Said {
+  saying: Saying,
+  text: Text,
+  contradicted: Text,
+  status: Text,
+  decisions: List<Text> = [],
+}
+
 // A case on the server, and what the model knows of it.
-type Trial {
-  client: TestClient,
-  case: Text,
-  events: List<Text>,
-  sayings: Map<Text, Saying> = Map(),
-  accepted: List<Text> = [],
-  set_aside: List<Text> = [],
+type Trial { client: TestClient, case: Text, events: List<Text>, said: Map<Text, Said> = Map() }
+
+fn Trial.new(client: TestClient) -> Trial {
+  case = open_case(client)
+  events = List.filled_by(model.event_count, i => add_event(client, case, "{i}"))
+  Trial { client, case, events }
+}
+
+fn Trial.with_status(self, status: Str) -> List<Text> {
+  @said.keys().filter(id => @said[id].status == status)
 }
 
 fn Trial.sayings_of(self, ids: [Text]) -> List<Saying> {
-  ids.map(id => @sayings.get(id) else panic("the server made up an id"))
+  ids.map(id => @said.get(id)?.saying else panic("the server made up an id"))
 }
 
-fn Trial.say(edit self, saying: Saying) {
-  fits = model.are_consistent(@sayings_of(@accepted) + [saying])
-  reply = say(@client, @case, @events[saying.event], saying.json(@events))
-  expect reply.text_at("status") == if fits { "accepted" } else { "set_aside" }
-  id = reply.text_at("id")
-  @sayings[id] = saying
-  if fits { return @accepted.push(id) }
+fn Trial.fits(self, id: Str) -> Bool {
+  model.are_consistent(@sayings_of(@with_status("accepted") + [id]))
+}
 
-  @set_aside.push(id)
-  chain = json.decode<List<Text>>(reply.json_at("contradicted"))
-  expect chain.all(link => @accepted.has(link))
+// The ids of a list of statements in a reply.
+fn ids_at(reply: Reply, path: Str) -> List<Text> {
+  List.filled_by(reply.int_at("{path}.size"), i => reply.text_at("{path}.{i}.id"))
+}
+
+// Expects a chain of accepted statements that contradicts this one, with nothing to spare.
+fn Trial.expect_objection(self, id: Str, chain: List<Text>) {
+  expect chain.all(link => @with_status("accepted").has(link))
     and not model.are_consistent(@sayings_of(chain + [id]))
   for left_out in chain {
     expect model.are_consistent(@sayings_of(chain.filter(link => link != left_out) + [id]))
   }
 }
 
-fn Trial.withdraw(edit self, id: Str) {
-  expect decide(@client, @case, id, "withdraw").status() == 200
-  @accepted.retain(other => other != id)
+// Expects a chain of accepted statements that keeps b at most `days` after a, with nothing to
+// spare.
+fn Trial.expect_reason(self, chain: List<Text>, a: Int, b: Int, days: Int?) {
+  expect chain.all(link => @with_status("accepted").has(link))
+  expect model.most_days(@sayings_of(chain)).get((a, b)) == days
+  for left_out in chain {
+    expect model.most_days(@sayings_of(chain.filter(link => link != left_out))).get((a, b)) != days
+  }
+}
+
+fn Trial.say(edit self, saying: Saying) {
+  fits = model.are_consistent(@sayings_of(@with_status("accepted")) + [saying])
+  status: Text = if fits { "accepted" } else { "set_aside" }
+  reply = say(@client, @case, @events[saying.event], saying.json(@events))
+  expect reply.text_at("status") == status
+  (id, contradicted) = (reply.text_at("id"), reply.json_at("contradicted"))
+  @said[id] = Said { saying, text: reply.text_at("text"), contradicted, status }
+  chain = json.decode<List<Text>>(contradicted)
+  if fits { expect chain.is_empty() } else { @expect_objection(id, chain) }
+}
+
+fn Trial.move(edit self, id: Str, status: Str) {
+  @said[id].status = status
+  @said[id].decisions.push(status)
+}
+
+// Withdraws or dismisses the statement, which has to work exactly when its status is in `from`.
+fn Trial.decide(edit self, id: Str, action: Str, from: [Str], to: Str) {
+  may = from.has(@said[id].status)
+  expect decide(@client, @case, id, action).status() == if may { 200 } else { 409 }
+  if may { @move(id, to) }
 }
 
 fn Trial.prefer(edit self, id: Str) {
   var losers = List<Text>()
-  while not model.are_consistent(@sayings_of(@accepted + [id])) {
-    loser = accept(@client, @case, id, losers).text_at("chain.0.id")
-    expect @accepted.has(loser)
-    @accepted.retain(other => other != loser)
-    losers.push(loser)
+  while not @fits(id) {
+    chain = ids_at(accept(@client, @case, id, losers), "chain")
+    @expect_objection(id, chain)
+    @move(chain[0], "withdrawn")
+    losers.push(chain[0])
   }
 
   expect accept(@client, @case, id, losers).status() == 200
-  @accepted.push(id)
-  @set_aside.retain(other => other != id)
+  @move(id, "accepted")
 }
 
-fn Trial.compare(self) {
-  most = model.most_days(@sayings_of(@accepted))
-  lines = ranges(@client, @case)
-  for a in 0..model.event_count {
-    earliest = most.get((a, model.calendar)).map(days => model.date(-days)) else "null"
-    latest = most.get((model.calendar, a)).map(days => model.date(days)) else "null"
-    expect lines.has("{a} {earliest} {latest}")
-    for b in 0..model.event_count {
-      is_before = most.get((b, a)) is some(days) and days < 0
-      expect order(@client, @case, @events[a], @events[b]).starts_with("before") == is_before
-      place = [a, b].map(event => lines.find_where(line => line.starts_with("{event} ")) else -1)
-      if is_before { expect place[0] < place[1] }
+fn pick(ids: List<Text>, n: u8) -> Text? { ids.get(n % max(ids.size, 1)) }
+
+fn Trial.act(edit self, action: Action) {
+  match action {
+    :say(saying) => @say(saying)
+    :say_three(first, second, third) => for saying in [first, second, third] { @say(saying) }
+    :withdraw(n) => if pick(@said.keys(), n) is some(id) {
+      @decide(id, "withdraw", ["accepted", "set_aside"], "withdrawn")
+    }
+    :prefer(n) => if pick(@with_status("set_aside"), n) is some(id) { @prefer(id) }
+    :dismiss(n) => if pick(@with_status("set_aside") + @said.keys().first_items(1), n) is some(id) {
+      @decide(id, "dismiss", ["set_aside"], "dismissed")
+    }
+    :rename(event) => {
+      title = object("title", "{event} #{@said.size}")
+      expect @client.patch("{@case}/events/{@events[event]}", title).status() == 200
     }
   }
 }
 
-test "the server agrees with a plain model after every step" (steps: Steps) {
+fn Trial.compare_ranges(self, most: Map<(Int, Int), Int>) {
+  listed = @client.get(@case)
+  in_order = ids_at(listed, "events")
+  expect in_order.sorted() == @events.sorted()
+  places = @events.map(id => in_order.find(id) else panic("it's listed"))
+  for a, id in @events {
+    (back, onward) = (most.get((a, model.calendar)), most.get((model.calendar, a)))
+    shown = @client.get("{@case}/events/{id}")
+    for (end, day) in [("earliest", back.map(days => -days)), ("latest", onward)] {
+      date = day.map(number => json.quote(model.date(number))) else "null"
+      expect listed.json_at("events.{places[a]}.{end}") == date and shown.json_at(end) == date
+    }
+
+    @expect_reason(ids_at(shown, "earliest_because"), a, model.calendar, back)
+    @expect_reason(ids_at(shown, "latest_because"), model.calendar, a, onward)
+    for b in 0..model.event_count {
+      if model.order(most, a, b) == "before" { expect places[a] < places[b] }
+    }
+  }
+}
+
+fn Trial.compare_orders(self, most: Map<(Int, Int), Int>) {
+  for a, first in @events {
+    for b, second in @events {
+      (back, onward) = (most.get((b, a)), most.get((a, b)))
+      reply = @client.get("{@case}/order?first={first}&second={second}")
+      expect reply.text_at("order") == model.order(most, a, b)
+      expect reply.json_at("min_days") == (back.map(days => "{-days}") else "null")
+      expect reply.json_at("max_days") == (onward.map(days => "{days}") else "null")
+      @expect_reason(ids_at(reply, "min_because"), b, a, back)
+      @expect_reason(ids_at(reply, "max_because"), a, b, onward)
+    }
+  }
+}
+
+// The pages are short, so that most lists take several.
+fn Trial.compare_conflicts(self) {
+  var listed = List<Text>(), from = ""
+  loop {
+    page = @client.get("{@case}/conflicts?limit=2&from={from}")
+    for i in 0..page.int_at("conflicts.size") {
+      (id, chain) =
+        (page.text_at("conflicts.{i}.statement.id"), ids_at(page, "conflicts.{i}.chain"))
+      expect page.json_at("conflicts.{i}.fits_now") == "{@fits(id)}"
+      if @fits(id) { expect chain.is_empty() } else { @expect_objection(id, chain) }
+      listed.push(id)
+    }
+
+    if page.json_at("next") == "null" { break }
+    from = page.text_at("next")
+  }
+
+  expect listed == @with_status("set_aside")
+  expect @client.get(@case).int_at("conflicts") == listed.size
+}
+
+fn Trial.compare_statements(self) {
+  listed = json.parse(@client.get("{@case}/statements?limit=100").body)
+  var ids = List<Text>()
+  for shown in listed.at("statements").items() {
+    id = shown.at("id").text()
+    said = @said[id]
+    expect shown.at("text").text() == said.text and shown.at("status").text() == said.status
+    expect shown.at("contradicted").json() == said.contradicted
+    expect shown.at("decisions").items().map(made => made.at("status").text()) == said.decisions
+    ids.push(id)
+  }
+
+  expect ids == @said.keys()
+}
+
+fn Trial.compare(self) {
+  most = model.most_days(@sayings_of(@with_status("accepted")))
+  @compare_ranges(most)
+  @compare_orders(most)
+  @compare_conflicts()
+  @compare_statements()
+}
+
+test "the server agrees with a plain model after every step, in each of two cases" (steps: Steps) {
   set_time_limit(5m)
   with_server(() => {
     client = log_in("ada")
-    case = open_case(client)
-    events = List.filled_by(model.event_count, i => add_event(client, case, "{i}"))
-    var trial = Trial { client, case, events }
+    var trials = [Trial(client), Trial(client)]
     for step in steps {
-      match step {
-        :say(saying) => trial.say(saying)
-        :say_two(first, second) => for saying in [first, second] { trial.say(saying) }
-        :withdraw(n) => if not trial.accepted.is_empty() {
-          trial.withdraw(trial.accepted[n % trial.accepted.size])
-        }
-        :prefer(n) => if not trial.set_aside.is_empty() {
-          trial.prefer(trial.set_aside[n % trial.set_aside.size])
-        }
-      }
-
+      edit trial = trials[if step.case == 3 { 1 } else { 0 }]
+      trial.act(step.action)
       trial.compare()
     }
+
+    power_loss()
+    start([])
+    for trial in trials { trial.compare() }
   })
 }
 

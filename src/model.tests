@@ -7,10 +7,41 @@ pub const calendar = event_count  // The point that stands for 2024-02-20, just 
 
 pub type EventNumber = Int where 0 <= it < event_count
 pub type FewDays = Int where 0 <= it <= 12
-pub type Kind = between | no_earlier | no_later | after | at_least_after | before | within
+
+pub type Kind =
+  | between
+  | no_earlier
+  | no_later
+  | on_day
+  | during
+  | from_period
+  | until_period
+  | after
+  | at_least_after
+  | just_after
+  | before
+  | at_least_before
+  | within
+
+// Some months and years, whose first and last days were counted from `calendar` by hand.
+pub table Period | text: Str | first: Int | last: Int {
+  february       | "2024-02" | -19        | 9
+  march          | "2024-03" | 10         | 40
+  leap_year      | "2024"    | -50        | 315
+  december       | "2023-12" | -81        | -51
+  last_year      | "2023"    | -415       | -51
+}
 
 // A statement. Its two numbers are `low` and `low + extra`, and an event is never its own other.
-pub data Saying { kind: Kind, event: EventNumber, skip: Skip, low: FewDays, extra: FewDays }
+pub data Saying {
+  kind: Kind,
+  event: EventNumber,
+  skip: Skip,
+  low: FewDays,
+  extra: FewDays,
+  period: Period,
+}
+
 pub type Skip = Int where 1 <= it < event_count
 
 fn Saying.other(self) -> Int { (@event + @skip) % event_count }
@@ -26,9 +57,15 @@ pub fn Saying.json(self, ids: [Text]) -> Text {
     :between => "'type':'between','earliest':'{date(@low)}','latest':'{date(high)}'"
     :no_earlier => "'type':'between','earliest':'{date(@low)}'"
     :no_later => "'type':'between','latest':'{date(high)}'"
+    :on_day => "'type':'during','period':'{date(@low)}'"
+    :during => "'type':'during','period':'{@period.text}'"
+    :from_period => "'type':'between','earliest':'{@period.text}'"
+    :until_period => "'type':'between','latest':'{@period.text}'"
     :after => "'type':'after','event':'{other}','min_days':{@low},'max_days':{high}"
     :at_least_after => "'type':'after','event':'{other}','min_days':{@low}"
+    :just_after => "'type':'after','event':'{other}'"
     :before => "'type':'before','event':'{other}','min_days':{@low},'max_days':{high}"
+    :at_least_before => "'type':'before','event':'{other}','min_days':{@low}"
     :within => "'type':'within','event':'{other}','days':{@low}"
   }
 
@@ -42,9 +79,15 @@ fn Saying.limits(self) -> List<(Int, Int, Int)> {
     :between => [(event, calendar, -low), (calendar, event, high)]
     :no_earlier => [(event, calendar, -low)]
     :no_later => [(calendar, event, high)]
+    :on_day => [(event, calendar, -low), (calendar, event, low)]
+    :during => [(event, calendar, -@period.first), (calendar, event, @period.last)]
+    :from_period => [(event, calendar, -@period.first)]
+    :until_period => [(calendar, event, @period.last)]
     :after => [(event, other, -low), (other, event, high)]
     :at_least_after => [(event, other, -low)]
+    :just_after => [(event, other, -1)]
     :before => [(other, event, -low), (event, other, high)]
+    :at_least_before => [(other, event, -low)]
     :within => [(event, other, low), (other, event, low)]
   }
 }
@@ -71,4 +114,14 @@ pub fn most_days(sayings: [Saying]) -> Map<(Int, Int), Int> {
 
 pub fn are_consistent(sayings: [Saying]) -> Bool {
   most_days(sayings).all((pair, days) => pair.0 != pair.1 or days == 0)
+}
+
+// Where a stands to b, given `most_days`.
+pub fn order(most: Map<(Int, Int), Int>, a: Int, b: Int) -> Text {
+  match (most.get((b, a)), most.get((a, b))) {
+    (some(back), _) if back < 0 => "before"
+    (_, some(onward)) if onward < 0 => "after"
+    (some(0), some(0)) => "same_day"
+    else => "unordered"
+  }
 }
