@@ -4,7 +4,7 @@
 // the days between two points. This is known as a simple temporal network. The most days by which
 // one point can follow another is the shortest path between them, which Bellman-Ford finds.
 
-part proofs/network
+part proofs/network, proofs/settling
 
 // The whole numbers from `least` to `most`. An end that's none is open.
 pub data Span { least: Int? = none, most: Int? = none }
@@ -50,10 +50,12 @@ pub type Network { pub readonly links: List<Link>, pub readonly sample: List<Int
 pub fn Network.of(size: Size, take links: List<Link>) -> Network? {
   require links.all(link => link.from < size and link.to < size)
   claim if result is some(network) { network.links == old links and network.sample.size == size }
+  claim (result is not none) == any dating: Dating { dating.meets_all(old links) }
 
   var limits = List<Limit?>.filled(size, Limit { days: 0 })
   if not settle(edit limits, links, :later) { return none }
   sample = limits.map(limit => limit?.days else panic("a limit is only lowered"))
+  prove Dating { days: sample }.meets_all(links)
   Network { links, sample }
 }
 
@@ -228,11 +230,25 @@ fn settle(edit limits: List<Limit?>, links: [Link], side: Side) -> Bool {
   claim if has_steps(old limits, links, side) { has_steps(limits, links, side) }
   claim keeps_datings(old limits, limits, links, side)
   claim if result { are_settled(limits, links, side) }
+  claim if not result {
+    every dating: Dating { not dating.meets_all(links) }
+  }
 
-  for _ in 0..=limits.size {
+  for round in 0..limits.size + 1 {
     invariant if has_steps(old limits, links, side) { has_steps(limits, links, side) }
+    invariant every dating: Dating {
+      if dating.meets_all(links) { final_count(limits, links, side, dating) >= round }
+    }
 
+    spec before = limits
     if not sweep(edit limits, links, side) { return true }
+    prove every dating: Dating {
+      if dating.meets_all(links) {
+        final_count(limits, links, side, dating) > final_count(before, links, side, dating)
+      }
+    } by {
+      sweep_finishes_a_point(before, limits, links, side, dating)
+    }
   }
 
   false
@@ -245,11 +261,23 @@ fn sweep(edit limits: List<Limit?>, links: [Link], side: Side) -> Bool {
   claim if has_steps(old limits, links, side) { has_steps(limits, links, side) }
   claim keeps_datings(old limits, limits, links, side)
   claim if not result { are_settled(limits, links, side) }
+  claim if result {
+    any point in 0..limits.size { has_moved(old limits, limits, point) }
+  }
+
+  claim are_followed(old limits, limits, links, side)
+  claim keeps_floors(old limits, limits, links, side)
 
   var has_changed = false
   for index, link in links {
     // A sweep that changes nothing has seen every link agree with the same limits.
     invariant if not has_changed { are_settled(limits, links[..index], side) }
+    invariant if has_changed {
+      any point in 0..limits.size { has_moved(old limits, limits, point) }
+    }
+
+    invariant are_followed(old limits, limits, links[..index], side)
+    invariant keeps_floors(old limits, limits, links, side)
 
     (onward, back) = (Step { from: link.from, link: index }, Step { from: link.to, link: index })
     if lower(edit limits, onward, link.to, link.span.reach(side)) { has_changed = true }

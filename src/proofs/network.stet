@@ -5,6 +5,11 @@ spec fn Side.count(self, days: Int) -> Int {
   if self is :later { days } else { -days }
 }
 
+// What `reach` returns, if it doesn't overflow.
+spec fn Span.exact_reach(self, side: Side) -> Int? {
+  if side is :later { @most } else if @least is some(least) { -least } else { none }
+}
+
 spec fn admits(limit: Limit?, days: Int) -> Bool { days <= (limit?.days else days) }
 
 // Whether the chain, by itself, keeps `to` at most that many days to that side of `from`.
@@ -54,15 +59,18 @@ spec fn are_settled(limits: [Limit?], links: [Link], side: Side) -> Bool {
   every link in links {
     link.from < limits.size
       and link.to < limits.size
-      and agrees(limits[link.from], limits[link.to], link.span.reach(side))
-      and agrees(limits[link.to], limits[link.from], link.span.reach(side.opposite()))
+      and agrees(limits[link.from], limits[link.to], link.span.exact_reach(side))
+      and agrees(limits[link.to], limits[link.from], link.span.exact_reach(side.opposite()))
   }
 }
 
 // Whether the link keeps `to` at most that many days beyond `from`.
 spec fn Link.keeps_within(self, from: Int, to: Int, side: Side, days: Int) -> Bool {
-  (@from == from and @to == to and @span.reach(side) is some(onward) and onward <= days)
-    or (@from == to and @to == from and @span.reach(side.opposite()) is some(back) and back <= days)
+  (@from == from and @to == to and @span.exact_reach(side) is some(onward) and onward <= days)
+    or (@from == to
+      and @to == from
+      and @span.exact_reach(side.opposite()) is some(back)
+      and back <= days)
 }
 
 // Whether each limit's step accounts for it.
