@@ -3,6 +3,8 @@ import json { Json }
 import time { Date, YearMonth }
 import ./network { Span }
 
+part proofs/timing
+
 // A date that's as vague as its source: 2026, 2026-03 or 2026-03-14.
 pub type Period = year(time.Year) | month(YearMonth) | day(Date)
 
@@ -28,6 +30,20 @@ pub Period is FromText {
   }
 }
 
+// Less than 0 if that day is before the period, 0 if it's in it, and more than 0 if it's after it.
+// This goes by the day's date, and not by where the code says that the period starts and ends.
+pub spec fn Period.place_of(self, day: Int) -> Int {
+  date = time.date_of_epoch_day(day)
+
+  // It's outside the calendar.
+  if day != time.epoch_day(date) { return day - time.epoch_day(date) }
+  match self {
+    :year(year) => date.year - year
+    :month(month) => 12 * (date.year - month.year) + date.month - month.month
+    :day(exact) => day - time.epoch_day(exact)
+  }
+}
+
 fn Period.first_day(self) -> time.DayNumber {
   match self {
     :year(year) => YearMonth { year, month: 1 }.first_day().day_number()
@@ -43,6 +59,9 @@ fn Period.last_day(self) -> time.DayNumber {
     :day(day) => day.day_number()
   }
 }
+
+// Every year, month and day can be given, and is read as itself.
+pub proof fn period_reads_back(period: Period) { claim Period.read(period.text()) == period }
 
 const days_in_400_years = 146_097
 
@@ -76,8 +95,43 @@ pub fn Timing.other_event(self) -> Str? {
   }
 }
 
+// The day numbers of an event, and of the one that it's timed from.
+pub spec data Occasion { day: Int, other_day: Int }
+
+// What each kind of timing means, as README.md gives it.
+pub spec fn Timing.is_true_of(self, occasion: Occasion) -> Bool {
+  Occasion { day, other_day } = occasion
+  match self {
+    :during(During { period }) => period.place_of(day) == 0
+    :between(Between { earliest, latest }) => {
+      not (earliest is some(first) and first.place_of(day) < 0)
+        and not (latest is some(last) and last.place_of(day) > 0)
+    }
+    :after(offset) => offset.allows(day - other_day)
+    :before(offset) => offset.allows(other_day - day)
+    :within(near) => (day - other_day).abs() <= near.days
+  }
+}
+
+spec fn Offset.allows(self, days: Int) -> Bool { @min_days <= days <= (@max_days else days) }
+
 // The days by which the event follows `other_event`, or else day 0, which is 1970-01-01.
 pub fn Timing.span(self) -> Span {
+  claim never panics
+  claim every occasion: Occasion {
+    origin = if @other_event() is none { 0 } else { occasion.other_day }
+    result.has(occasion.day - origin) == @is_true_of(occasion)
+  } by {
+    match self {
+      :during(During { period }) => period_has_its_ends(period, occasion.day)
+      :between(Between { earliest, latest }) => {
+        if earliest is some(first) { period_has_its_ends(first, occasion.day) }
+        if latest is some(last) { period_has_its_ends(last, occasion.day) }
+      }
+      else => {}
+    }
+  }
+
   match self {
     :during(During { period }) => Span { least: period.first_day(), most: period.last_day() }
     :between(Between { earliest, latest }) => Span {
@@ -116,13 +170,15 @@ fn Offset.describe(self) -> Text {
 // Writes a day number as a date. Gaps can add up to a day outside the years 0 to 9999, which gets
 // ISO 8601's expanded form, as in +012026-03-14, so that no range has to be cut short.
 pub fn date_text(day: Int) -> Text {
+  claim if time.DayNumber.of(day) is some(number) {
+    Date.parse(result) == Date.from_day_number(number)
+  }
+
+  if time.DayNumber.of(day) is some(number) { return "{Date.from_day_number(number)}" }
+
   // The calendar repeats itself every 400 years.
   date = Date.from_day_number(day.floor_mod(days_in_400_years))
   year = date.year + 400 * day.floor_div(days_in_400_years)
-  year_text = match year {
-    0..=9999 => year.zero_pad(4)
-    else => (if year < 0 { "-" } else { "+" }) + year.abs().zero_pad(6)
-  }
-
-  "{year_text}-{date.month.zero_pad(2)}-{date.day.zero_pad(2)}"
+  sign = if year < 0 { "-" } else { "+" }
+  "{sign}{year.abs().zero_pad(6)}-{date.month.zero_pad(2)}-{date.day.zero_pad(2)}"
 }

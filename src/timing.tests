@@ -53,6 +53,13 @@ test "a day is written as the library writes it" (day: time.DayNumber) {
   expect date_text(day) == "{Date.from_day_number(day)}"
 }
 
+test "the calendar repeats itself outside its own years" (day: time.DayNumber) {
+  (date, shift) = (Date.from_day_number(day), 25 * days_in_400_years)
+  rest = "{date}"[4..]
+  expect date_text(day + shift) == "+0{date.year + 10_000}{rest}"
+  expect date_text(day - shift) == "-{(10_000 - date.year).zero_pad(6)}{rest}"
+}
+
 test "a day outside the calendar gets an expanded year" {
   expect date_text(2_932_896) == "9999-12-31" and date_text(2_932_897) == "+010000-01-01"
   expect date_text(-719_528) == "0000-01-01" and date_text(-719_529) == "-000001-12-31"
