@@ -70,10 +70,11 @@ pub data Explained { days: Span, least_because: List<Text>, most_because: List<T
 // Returns the days by which `event` can follow `origin`, or with no origin, its day numbers.
 pub fn Chronology.explain(self, origin: Str?, event: Str) -> Explained {
   (from, to) = (origin_of(origin, @points), point_of(event, @points))
+  reasons = @network.explain(from, to)
   Explained {
-    days: @network.spans_from(from)[to],
-    least_because: @ids_of(@network.bound(from, to, :earlier)?.chain else []),
-    most_because: @ids_of(@network.bound(from, to, :later)?.chain else []),
+    days: reasons.span,
+    least_because: @ids_of(reasons.least_chain),
+    most_because: @ids_of(reasons.most_chain),
   }
 }
 

@@ -37,6 +37,13 @@ pub spec fn can_be(links: [Link], from: Int, to: Int, days: Int) -> Bool {
   any dating: Dating { dating.meets_all(links) and dating.gap(from, to) == days }
 }
 
+// Whether the chain, by itself, keeps the days from `from` to `to` in the span.
+pub spec fn is_forced(links: [Link], chain: [Size], from: Int, to: Int, span: Span) -> Bool {
+  (every index in chain { index < links.size }) and every dating: Dating {
+    if dating.meets_chain(links, chain) { span.has(dating.gap(from, to)) }
+  }
+}
+
 spec fn are_within(links: [Link], size: Int) -> Bool {
   every link in links { link.from < size and link.to < size }
 }
@@ -157,6 +164,26 @@ pub fn Network.bound(self, from: Size, to: Size, side: Side) -> Bound? {
   }
 
   Bound { days, chain: chain.reversed() }
+}
+
+// A span, and the chain of links behind each end. An open end has none.
+pub data Reasons { span: Span, least_chain: List<Size>, most_chain: List<Size> }
+
+// Returns the days by which `to` can follow `from`, and why.
+pub fn Network.explain(self, from: Size, to: Size) -> Reasons {
+  require from < @sample.size and to < @sample.size
+  claim every days: Int { result.span.has(days) == can_be(@links, from, to, days) }
+
+  // Each chain is enough to set its end.
+  claim is_forced(@links, result.least_chain, from, to, Span { least: result.span.least })
+  claim is_forced(@links, result.most_chain, from, to, Span { most: result.span.most })
+
+  (earlier, later) = (@bound(from, to, :earlier), @bound(from, to, :later))
+  Reasons {
+    span: Span { least: earlier.map(bound => -bound.days), most: later?.days },
+    least_chain: earlier?.chain else [],
+    most_chain: later?.chain else [],
+  }
 }
 
 // Returns the chain of links that `link` contradicts, or none if it fits.

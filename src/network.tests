@@ -56,7 +56,10 @@ test "the spans are those of the datings that meet every link" (drawn: Few, orig
 
   expect links.all(link => is_true_of(link, network.sample))
   spans = network.spans_from(origin)
-  for point in 0..4 { expect spans[point] == span_among(possible, point) }
+  for point in 0..4 {
+    expect spans[point] == span_among(possible, point)
+    expect network.explain(origin, point).span == spans[point]
+  }
 }
 
 test "a link is refused only if it can't fit, by a chain with nothing to spare" (drawn: Few) {
