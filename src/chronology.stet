@@ -1,85 +1,175 @@
 // What a case's accepted statements say together. It's worked out afresh for each request and never
 // stored, so nothing is left of a statement once it's no longer accepted.
-import ./network { Link, Network, Order, Span }
+import ./network { can_be, Dating, is_forced, Link, Network, Order, Reasons, Span }
+import ./points { day_zero, Points, same_gap, same_verdict }
 import ./state { Report, State, Status }
+import ./story { accepted, are_accepted, can_follow, Story }
 
-// The point that dates count from, which is 1970-01-01. The events are the points after it.
-const day_zero = 0
+part proofs/chronology
 
-// `statements` has the id of the statement behind each of the network's links.
-pub type Chronology { points: Map<Text, Size>, statements: List<Text>, network: Network }
+// `statements` has the id of the statement behind each of the network's links. `state` and `case`
+// are what it was worked out from.
+pub type Chronology {
+  pub readonly state: ProofOnly<State>,
+  pub readonly case: Text,
+  points: Points,
+  statements: List<Text>,
+  network: Network,
+}
+  claim @network.sample.size == @points.events.size + 1
+  claim every event: Text {
+    @points.events.has(event) == (@state.events.row((@case, event)) is not none)
+  }
+
+  // The links are those of the accepted statements, and no others.
+  claim are_links_of(@network.links, @statements, @points, @state, @case)
+  claim are_all_accepted(@statements, @state, @case)
 
 pub fn Chronology.new(state: State, case: Str) -> Chronology {
+  claim identical(result.state, state) and result.case == case
+
   Chronology.of(state, case) else panic("the rules keep the accepted statements consistent")
 }
 
 // Returns none if the accepted statements contradict each other.
 pub fn Chronology.of(state: State, case: Str) -> Chronology? {
-  points = points_of(state, case)
-  var statements = List<Text>(), links = List<Link>()
-  for row in state.statements.all_with_key(it => it.status, (case, Status.accepted.name)) {
-    statements.push(row.key().1)
-    links.push(link_for(row.value().report, points))
+  claim if result is some(found) { identical(found.state, state) and found.case == case }
+  claim (result is not none) == any story: Story { story.fits_case(state, case) }
+
+  points = Points.of(state, case)
+  statements = accepted_ids(state, case)
+  network = network_of(state, case, points, statements)
+  prove every story: Story {
+    story.fits_case(state, case) == story.fits_each(state, case, statements)
   }
 
-  network = try Network.of(points.size + 1, links)
-  Chronology { points, statements, network }
+  Chronology { state: proof_only(state), case, points, statements, network: try network }
+}
+
+fn accepted_ids(state: State, case: Str) -> List<Text> {
+  claim are_all_accepted(result, state, case)
+
+  rows = state.statements.all_with_key(it => it.status, (case, Status.accepted.name))
+  rows.keys().map(key => key.1)
 }
 
 // Whether those statements, whatever their status, leave some way for things to have happened.
 pub fn can_all_be_true(state: State, case: Str, ids: [Text]) -> Bool {
-  points = points_of(state, case)
-  links = ids.map(id => {
+  claim result == any story: Story { story.fits_each(state, case, ids) }
+
+  network_of(state, case, Points.of(state, case), ids) is not none
+}
+
+fn network_of(state: State, case: Str, points: Points, ids: [Text]) -> Network? {
+  claim (result is not none) == any story: Story { story.fits_each(state, case, ids) }
+  claim if result is some(network) {
+    network.sample.size == points.events.size + 1
+      and are_links_of(network.links, ids, points, state, case)
+  }
+
+  var links = List<Link>()
+  for index, id in ids {
+    invariant are_links_of(links, ids[..index], points, state, case)
+
     statement = state.statements.get((case, id)) else panic("the statement is in this case")
-    link_for(statement.report, points)
-  })
+    links.push(points.link_for(statement.report))
+  }
 
-  Network.of(points.size + 1, links) is not none
-}
-
-fn points_of(state: State, case: Str) -> Map<Text, Size> {
-  var points = Map<Text, Size>()
-  for index, (_, event) in state.events.all().under(case).keys() { points[event] = index + 1 }
-  points
-}
-
-fn point_of(event: Str, points: Map<Text, Size>) -> Size {
-  points.get(event) else panic("the event is in this case")
-}
-
-fn origin_of(event: Str?, points: Map<Text, Size>) -> Size {
-  if event is some(id) { point_of(id, points) } else { day_zero }
-}
-
-fn link_for(report: Report, points: Map<Text, Size>) -> Link {
-  from = origin_of(report.when.other_event(), points)
-  Link { from, to: point_of(report.event, points), span: report.when.span() }
+  proof equally_possible(links, ids, points, state, case)
+  Network.of(points.size(), links)
 }
 
 // Returns the ids of a chain of accepted statements that the report contradicts, or none if it
 // fits.
 pub fn Chronology.objection(self, report: Report) -> List<Text>? {
-  @ids_of(try @network.objection(link_for(report, @points)))
+  claim if result is none {
+    any story: Story { story.fits_case(@state, @case) and story.fits(report) }
+  }
+
+  claim if result is some(chain) {
+    are_accepted(@state, @case, chain) and every story: Story {
+      not (story.fits_each(@state, @case, chain) and story.fits(report))
+    }
+  }
+
+  link = @points.link_for(report)
+  chain = @network.objection(link) else {
+    proof link_fits(self, link, report)
+    return none
+  }
+
+  ids = @ids_of(chain)
+  prove every story: Story {
+    not (story.fits_each(@state, @case, ids) and story.fits(report))
+  } by {
+    chain_is_met(self, story, chain, ids)
+    same_verdict(@points, story, @points.dating_of(story), link, report)
+  }
+
+  ids
 }
 
-fn Chronology.ids_of(self, chain: [Size]) -> List<Text> { chain.map(index => @statements[index]) }
+fn Chronology.ids_of(self, chain: [Size]) -> List<Text> {
+  claim @are_ids_of(result, chain) and are_accepted(@state, @case, result)
+
+  chain.map(index => @statements[index])
+}
 
 // A span, and the ids of the statements behind each end. An open end has none.
 pub data Explained { days: Span, least_because: List<Text>, most_because: List<Text> }
 
 // Returns the days by which `event` can follow `origin`, or with no origin, its day numbers.
 pub fn Chronology.explain(self, origin: Str?, event: Str) -> Explained {
-  (from, to) = (origin_of(origin, @points), point_of(event, @points))
+  claim @is_exact(origin, event, result.days)
+  claim @is_reason(result.least_because, origin, event, Span { least: result.days.least })
+  claim @is_reason(result.most_because, origin, event, Span { most: result.days.most })
+
+  (from, to) = (@points.of_event(origin), @points.of_event(event))
   reasons = @network.explain(from, to)
-  Explained {
-    days: reasons.span,
-    least_because: @ids_of(reasons.least_chain),
-    most_because: @ids_of(reasons.most_chain),
+  Reasons { span, least_chain, most_chain } = reasons
+  (least_because, most_because) = (@ids_of(least_chain), @ids_of(most_chain))
+  proof span_is_exact(self, origin, event, from, to, span)
+  proof chain_is_reason(self, least_chain, least_because, origin, event, from, to, Span {
+    least: span.least,
+  })
+
+  proof chain_is_reason(self, most_chain, most_because, origin, event, from, to, Span {
+    most: span.most,
+  })
+
+  Explained { days: span, least_because, most_because }
+}
+
+// Whether the span has every number of days that the accepted statements allow, and no other.
+pub spec fn Chronology.is_exact(self, origin: Str?, event: Str, span: Span) -> Bool {
+  every days: Int {
+    span.has(days) == can_follow(@state, @case, origin, event, days)
+  }
+}
+
+// Whether those are accepted statements which, by themselves, keep the days in the span.
+pub spec fn Chronology.is_reason(self, ids: [Text], origin: Str?, event: Str, span: Span) -> Bool {
+  are_accepted(@state, @case, ids) and every story: Story {
+    if story.fits_each(@state, @case, ids) { span.has(story.gap(origin, event)) }
   }
 }
 
 pub fn Chronology.order(self, first: Str, second: Str) -> Order {
-  @network.order(point_of(first, @points), point_of(second, @points))
+  claim (result is :before) == every story: Story {
+    if story.fits_case(@state, @case) { story.day_of(first) < story.day_of(second) }
+  }
+
+  claim (result is :after) == every story: Story {
+    if story.fits_case(@state, @case) { story.day_of(first) > story.day_of(second) }
+  }
+
+  claim (result is :same_day) == every story: Story {
+    if story.fits_case(@state, @case) { story.day_of(first) == story.day_of(second) }
+  }
+
+  (from, to) = (@points.of_event(first), @points.of_event(second))
+  proof same_gaps(self, first, second, from, to)
+  @network.order(from, to)
 }
 
 // An event's id, and the day numbers that it can have.
@@ -88,8 +178,18 @@ pub data Entry { event: Text, days: Span }
 // Returns every event, by its earliest day and then its latest. The sample breaks ties, so no event
 // is listed above one that has to come before it.
 pub fn Chronology.entries(self) -> List<Entry> {
+  claim every entry in result { @is_exact(none, entry.event, entry.days) }
+  claim every event: Text {
+    (any entry in result { entry.event == event })
+      == (@state.events.row((@case, event)) is not none)
+  }
+
   spans = @network.spans_from(day_zero)
-  in_order = @points.entry_list().sorted_by(entry => {
+  prove every event, point in @points.numbers { @is_exact(none, event, spans[point]) } by {
+    span_is_exact(self, none, event, day_zero, point, spans[point])
+  }
+
+  in_order = @points.numbers.entry_list().sorted_by(entry => {
     Span { least, most } = spans[entry.value]
     (least else Int.min_value(), most else Int.max_value(), @network.sample[entry.value])
   })

@@ -1,0 +1,156 @@
+// Why what's proved of a network's points and links holds of a case's events and statements. Each
+// story has a dating with the same days, and each dating has a story.
+part of chronology
+
+// Whether each link stands for the statement whose id is at its position.
+spec fn are_links_of(links: [Link], ids: [Text], points: Points, state: State, case: Str) -> Bool {
+  links.size == ids.size and every index in 0..ids.size {
+    state.statements.row((case, ids[index])) is some(statement)
+      and points.stands_for(links[index], statement.report)
+  }
+}
+
+// Whether these are all of the case's accepted statements, and no others.
+spec fn are_all_accepted(ids: [Text], state: State, case: Str) -> Bool {
+  are_accepted(state, case, ids)
+    and every id: Text { accepted(state, case, id) is none or ids.has(id) }
+}
+
+spec fn Chronology.are_ids_of(self, ids: [Text], chain: [Size]) -> Bool {
+  ids.size == chain.size and every at in 0..chain.size {
+    chain[at] < @statements.size and ids[at] == @statements[chain[at]]
+  }
+}
+
+proof fn same_verdicts(
+  links: [Link],
+  ids: [Text],
+  points: Points,
+  state: State,
+  case: Str,
+  story: Story,
+  dating: Dating,
+) {
+  require are_links_of(links, ids, points, state, case), points.agree(story, dating)
+  claim every index in 0..ids.size {
+    state.statements.row((case, ids[index])) is some(statement)
+      and story.fits(statement.report) == dating.meets(links[index])
+  } by {
+    if state.statements.row((case, ids[index])) is some(statement) {
+      same_verdict(points, story, dating, links[index], statement.report)
+    }
+  }
+
+  claim story.fits_each(state, case, ids) == dating.meets_all(links)
+}
+
+proof fn equally_possible(links: [Link], ids: [Text], points: Points, state: State, case: Str) {
+  require are_links_of(links, ids, points, state, case)
+  claim (any story: Story { story.fits_each(state, case, ids) })
+    == any dating: Dating { dating.meets_all(links) }
+
+  prove every story: Story {
+    story.fits_each(state, case, ids) == points.dating_of(story).meets_all(links)
+  } by {
+    same_verdicts(links, ids, points, state, case, story, points.dating_of(story))
+  }
+
+  prove every dating: Dating {
+    points.story_of(dating).fits_each(state, case, ids) == dating.meets_all(links)
+  } by {
+    same_verdicts(links, ids, points, state, case, points.story_of(dating), dating)
+  }
+}
+
+proof fn same_case(it: Chronology, story: Story, dating: Dating) {
+  require it.points.agree(story, dating)
+  claim story.fits_case(it.state, it.case) == dating.meets_all(it.network.links)
+
+  same_verdicts(it.network.links, it.statements, it.points, it.state, it.case, story, dating)
+}
+
+proof fn link_fits(it: Chronology, link: Link, report: Report) {
+  require it.points.stands_for(link, report)
+  require any dating: Dating { dating.meets_all(it.network.links) and dating.meets(link) }
+  claim any story: Story { story.fits_case(it.state, it.case) and story.fits(report) }
+
+  prove every dating: Dating {
+    if dating.meets_all(it.network.links) and dating.meets(link) {
+      it.points.story_of(dating).fits_case(it.state, it.case)
+        and it.points.story_of(dating).fits(report)
+    }
+  } by {
+    same_case(it, it.points.story_of(dating), dating)
+    same_verdict(it.points, it.points.story_of(dating), dating, link, report)
+  }
+}
+
+proof fn chain_is_met(it: Chronology, story: Story, chain: [Size], ids: [Text]) {
+  require it.are_ids_of(ids, chain)
+  claim if story.fits_each(it.state, it.case, ids) {
+    it.points.dating_of(story).meets_chain(it.network.links, chain)
+  }
+
+  same_verdicts(
+    it.network.links,
+    it.statements,
+    it.points,
+    it.state,
+    it.case,
+    story,
+    it.points.dating_of(story),
+  )
+}
+
+proof fn same_gaps(it: Chronology, origin: Str?, event: Str, from: Int, to: Int) {
+  require it.points.is_point(from, origin), it.points.is_point(to, event)
+  claim every story: Story {
+    dating = it.points.dating_of(story)
+    story.fits_case(it.state, it.case) == dating.meets_all(it.network.links)
+      and story.gap(origin, event) == dating.gap(from, to)
+  } by {
+    same_case(it, story, it.points.dating_of(story))
+    same_gap(it.points, story, it.points.dating_of(story), origin, event, from, to)
+  }
+
+  claim every dating: Dating {
+    story = it.points.story_of(dating)
+    story.fits_case(it.state, it.case) == dating.meets_all(it.network.links)
+      and story.gap(origin, event) == dating.gap(from, to)
+  } by {
+    same_case(it, it.points.story_of(dating), dating)
+    same_gap(it.points, it.points.story_of(dating), dating, origin, event, from, to)
+  }
+}
+
+proof fn span_is_exact(it: Chronology, origin: Str?, event: Str, from: Int, to: Int, span: Span) {
+  require it.points.is_point(from, origin), it.points.is_point(to, event)
+  require every days: Int { span.has(days) == can_be(it.network.links, from, to, days) }
+  claim it.is_exact(origin, event, span)
+
+  same_gaps(it, origin, event, from, to)
+}
+
+proof fn chain_is_reason(
+  it: Chronology,
+  chain: [Size],
+  ids: [Text],
+  origin: Str?,
+  event: Str,
+  from: Int,
+  to: Int,
+  span: Span,
+) {
+  require it.points.is_point(from, origin), it.points.is_point(to, event)
+  require it.are_ids_of(ids, chain),
+    are_accepted(it.state, it.case, ids),
+    is_forced(it.network.links, chain, from, to, span)
+  claim it.is_reason(ids, origin, event, span)
+
+  prove every story: Story {
+    if story.fits_each(it.state, it.case, ids) { span.has(story.gap(origin, event)) }
+  } by {
+    chain_is_met(it, story, chain, ids)
+    same_gap(it.points, story, it.points.dating_of(story), origin, event, from, to)
+  }
+}
