@@ -196,3 +196,48 @@ pub fn Chronology.entries(self) -> List<Entry> {
 
   in_order.map(entry => Entry { event: entry.key, days: spans[entry.value] })
 }
+
+// Withdrawing a statement leaves every range and order as it would be if that statement had never
+// been made.
+pub proof fn withdrawal_leaves_nothing(
+  withdrawn: Chronology,
+  never_made: Chronology,
+  id: Text,
+  origin: Str?,
+  event: Str,
+) {
+  spec (case, rows) = (withdrawn.case, withdrawn.state.statements)
+
+  require never_made.case == case
+  require rows.row((case, id))?.status == :withdrawn
+  require never_made.state.statements.row((case, id)) is none
+  require every other: Text {
+    other == id
+      or identical(rows.row((case, other)), never_made.state.statements.row((case, other)))
+  }
+
+  claim if withdrawn.entries() returns these and never_made.entries() returns those {
+    every a in these {
+      every b in those {
+        if a.event == b.event {
+          every day: Int { a.days.has(day) == b.days.has(day) }
+        }
+      }
+    }
+  }
+
+  claim if withdrawn.explain(origin, event) returns a
+      and never_made.explain(origin, event) returns b {
+    every days: Int { a.days.has(days) == b.days.has(days) }
+  }
+
+  claim if origin is some(first)
+      and withdrawn.order(first, event) returns a
+      and never_made.order(first, event) returns b {
+    a == b
+  }
+
+  prove every story: Story {
+    story.fits_case(withdrawn.state, case) == story.fits_case(never_made.state, case)
+  }
+}

@@ -124,6 +124,9 @@ pub fn State.statement(self, case: Str, id: Str) -> Statement {
 }
 
 pub fn State.decide(edit self, case: Str, id: Str, take decision: Decision) {
+  claim if succeeds { @statements.row((case, id))?.status == old decision.status }
+  claim @statements.differs_only_at(old @statements, (case, id))
+
   var statement = @statement(case, id)
   statement.status = decision.status
   statement.decisions.push(decision)
