@@ -21,6 +21,11 @@ pub type Supervisor = verbs.HasRole<Text, supervisor_rank>
 
 pub fn is_supervisor(tx: Tx) -> Bool { tx.role >= supervisor_rank }
 
+// A `Supervisor` route has tested this already, but a proof only sees what its change tests.
+pub fn check_is_supervisor(tx: Tx) {
+  if not is_supervisor(tx) { fail error.forbidden() }
+}
+
 // An admin could use a code themselves, so it mustn't outlast their role.
 pub fn may_hold_code(tx: Tx, admin: Str) -> Bool {
   tx.members.get(admin) is some(member) and member.role >= Role.admin.rank and not member.disabled

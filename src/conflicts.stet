@@ -3,9 +3,9 @@ import error
 import json { Json }
 import server/http { Request, Response, SignedIn }
 import server/verbs { Verbs }
-import ./access { Supervisor }
+import ./access { check_is_supervisor, Supervisor }
 import ./chronology { Chronology }
-import ./state { database, Decision, Remark, Stamp, State, Statement, Status }
+import ./state { database, Decision, Key, Remark, Stamp, State, Statement, Status }
 import ./statements { Reasoned, searching }
 import ./views { StatementView }
 
@@ -50,18 +50,10 @@ data StillContradicted is Json { error: Text, message: Text, chain: List<Stateme
 
 fn accept(by: Supervisor, request: Request, case: Str, id: Str, given: Acceptance) -> Response {
   database.write(request, by.caller, (state, tx) => {
+    check_is_supervisor(tx)
     statement = waiting(state, case, id)
     (reason, made) = (given.reason, Stamp.of(tx))
-    for loser in given.withdraw {
-      if state.statements.get((case, loser))?.status != :accepted {
-        fail error.conflict(
-          "only this case's accepted statements can give way",
-          code: "wrong_status",
-        )
-      }
-
-      state.decide(case, loser, Decision { status: :withdrawn, reason, made })
-    }
+    give_way(edit state, case, given.withdraw, Decision { status: :withdrawn, reason, made })
 
     // A 409 discards the withdrawals too.
     if Chronology(state, case).objection(statement.report) is some(chain) {
@@ -79,8 +71,37 @@ fn accept(by: Supervisor, request: Request, case: Str, id: Str, given: Acceptanc
   })
 }
 
+// Withdraws each of the losers. Fails unless they're all accepted, and none is listed twice.
+fn give_way(edit state: State, case: Str, losers: [Text], withdrawal: Decision) {
+  require withdrawal.status is :withdrawn
+  claim only_gave_way(old state, state, case, withdrawal)
+
+  for loser in losers {
+    invariant only_gave_way(old state, state, case, withdrawal)
+
+    if state.statements.get((case, loser))?.status != :accepted {
+      fail error.conflict("only this case's accepted statements can give way", code: "wrong_status")
+    }
+
+    state.decide(case, loser, withdrawal)
+  }
+}
+
+// Whether all that's changed is that some of the case's accepted statements have that decision.
+spec fn only_gave_way(before: State, after: State, case: Str, withdrawal: Decision) -> Bool {
+  every key: Key {
+    identical(after.statements.row(key), before.statements.row(key))
+      or (key.0 == case
+        and before.statements.row(key) is some(was)
+        and was.status is :accepted
+        and after.statements.row(key) is some(now)
+        and now.follows(was, withdrawal))
+  }
+}
+
 fn dismiss(by: Supervisor, request: Request, case: Str, id: Str, given: Reasoned) -> Response {
   database.write(request, by.caller, (state, tx) => {
+    check_is_supervisor(tx)
     _ = waiting(state, case, id)
     state.decide(case, id, Decision {
       status: :dismissed,

@@ -26,6 +26,7 @@ fn add(caller: SignedIn<Text>, request: Request, case: Str, new: Titled) -> Resp
 
 fn rename(caller: SignedIn<Text>, request: Request, case: Str, id: Str, new: Titled) -> Response {
   database.write(request, caller, (state, tx) => {
+    _ = state.case(case)
     event = state.event(case, id)
     access.check_may_amend(tx, event.added.by)
     state.events.put((case, id), event.renamed(new.title, Stamp.of(tx)))
@@ -35,6 +36,7 @@ fn rename(caller: SignedIn<Text>, request: Request, case: Str, id: Str, new: Tit
 
 fn delete(caller: SignedIn<Text>, request: Request, case: Str, id: Str) -> Response {
   database.write(request, caller, (state, tx) => {
+    _ = state.case(case)
     access.check_may_amend(tx, state.event(case, id).added.by)
     if state.mentions((case, id)) {
       fail error.conflict("a statement names this event", code: "in_use")

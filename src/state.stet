@@ -88,6 +88,14 @@ pub data Statement {
   decisions: List<Decision> = [],
 }
 
+// Whether it's `earlier`, with that decision made.
+pub spec fn Statement.follows(self, earlier: Statement, decision: Decision) -> Bool {
+  @report == earlier.report
+    and @contradicted == earlier.contradicted
+    and @status == decision.status
+    and @decisions == earlier.decisions + [decision]
+}
+
 // A case's id, and the id of something in it.
 pub type Key = (Text, Text)
 
@@ -124,7 +132,12 @@ pub fn State.statement(self, case: Str, id: Str) -> Statement {
 }
 
 pub fn State.decide(edit self, case: Str, id: Str, take decision: Decision) {
-  claim if succeeds { @statements.row((case, id))?.status == old decision.status }
+  claim if succeeds {
+    (old @statements).row((case, id)) is some(was)
+      and @statements.row((case, id)) is some(now)
+      and now.follows(was, old decision)
+  }
+
   claim @statements.differs_only_at(old @statements, (case, id))
 
   var statement = @statement(case, id)
@@ -173,6 +186,14 @@ fn records_renaming(tx: Tx, earlier: Event, later: Event) -> Bool {
     and last.made.is_of(tx)
 }
 
+// No change that the rules allow alters a title that a statement uses.
+pub proof fn renaming_rewords_nothing(tx: Tx, earlier: Event, later: Event) {
+  require records_renaming(tx, earlier, later)
+  claim every version in 0..=earlier.version() {
+    later.title_at(version) == earlier.title_at(version)
+  }
+}
+
 fn State.is_first_status(self, case: Str, id: Str, new: Statement) -> Bool {
   match new.status {
     :accepted => new.contradicted.is_empty()
@@ -193,21 +214,28 @@ pub State is saved_state.Stored {
       (holder else member) == tx.user_id
     })
 
-    tx.guard_rule("a code is held by the admin who asked for it, until it's used", holds_own)
+    kept_holds_own =
+      tx.keeps_rule("a code is held by the admin who asked for it, until it's used", holds_own)
+    proved require kept_holds_own
 
     cases_stay = cases.all_changes(before.cases, (_, was, now) => {
       now is some(case)
         and if was is some(earlier) { case.opened == earlier.opened } else { case.opened.is_of(tx) }
     })
 
-    tx.guard_rule("a case is signed by whoever opened it, and never removed", cases_stay)
+    kept_cases_stay =
+      tx.keeps_rule("a case is signed by whoever opened it, and never removed", cases_stay)
+    proved require kept_cases_stay
 
     in_a_case = events.all_changes(before.events, ((case, _), _, _) => cases.has(case))
-    tx.guard_rule("an event belongs to a case", in_a_case)
+    kept_in_a_case = tx.keeps_rule("an event belongs to a case", in_a_case)
+    proved require kept_in_a_case
 
     amended_rightly =
       events.all_old_rows(before.events, event => access.may_amend(tx, event.added.by))
-    tx.guard_rule("only its author or a supervisor changes an event", amended_rightly)
+    kept_amended_rightly =
+      tx.keeps_rule("only its author or a supervisor changes an event", amended_rightly)
+    proved require kept_amended_rightly
 
     titles_stay = events.all_changes(before.events, (_, was, now) => match (was, now) {
       (none, some(new)) => new.added.is_of(tx) and new.renamings.is_empty()
@@ -215,7 +243,11 @@ pub State is saved_state.Stored {
       (_, none) => true
     })
 
-    tx.guard_rule("an event keeps its author, its former titles and who changed each", titles_stay)
+    kept_titles_stay = tx.keeps_rule(
+      "an event keeps its author, its former titles and who changed each",
+      titles_stay,
+    )
+    proved require kept_titles_stay
 
     few_events =
       events.all_changes(before.events, ((case, _), _, _) => events.count_under(case) <= max_events)
@@ -239,7 +271,8 @@ pub State is saved_state.Stored {
       before.statements,
       (_, was, now) => was is none or now?.report == was?.report,
     )
-    tx.guard_rule("a statement is never reworded or removed", reports_stay)
+    kept_reports_stay = tx.keeps_rule("a statement is never reworded or removed", reports_stay)
+    proved require kept_reports_stay
 
     moved_rightly = statements.all_changes(before.statements, (_, was, now) => {
       if was is some(earlier) and now is some(later) {
@@ -249,7 +282,9 @@ pub State is saved_state.Stored {
       }
     })
 
-    tx.guard_rule("a statement's status changes only as its changer may", moved_rightly)
+    kept_moved_rightly =
+      tx.keeps_rule("a statement's status changes only as its changer may", moved_rightly)
+    proved require kept_moved_rightly
 
     history_stays = statements.all_changes(before.statements, (_, was, now) => {
       if was is some(earlier) and now is some(later) {
@@ -259,17 +294,21 @@ pub State is saved_state.Stored {
       }
     })
 
-    tx.guard_rule("each change of status is recorded, and no record is altered", history_stays)
+    kept_history_stays =
+      tx.keeps_rule("each change of status is recorded, and no record is altered", history_stays)
+    proved require kept_history_stays
 
-    events_exist = statements.all_changes(before.statements, ((case, _), _, now) => {
-      now is some(statement) and statement.report.events().all(id => events.has((case, id)))
+    events_exist = statements.all_changes(before.statements, ((case, _), was, now) => {
+      now?.report == was?.report
+        or (now is some(statement) and statement.report.events().all(id => events.has((case, id))))
     })
       and events.all_changes(
         before.events,
         (key, _, _) => events.has(key) or not after.mentions(key),
       )
 
-    tx.guard_rule("a statement's events are in its case", events_exist)
+    kept_events_exist = tx.keeps_rule("a statement's events are in its case", events_exist)
+    proved require kept_events_exist
     if not events_exist { return }  // There's no chronology without them.
 
     starts_blank = statements.all_changes(before.statements, ((case, _), was, now) => {
@@ -280,22 +319,27 @@ pub State is saved_state.Stored {
           and new.decisions.is_empty())
     })
 
-    tx.guard_rule("a new statement is signed by its author, and has no decisions", starts_blank)
+    kept_starts_blank =
+      tx.keeps_rule("a new statement is signed by its author, and has no decisions", starts_blank)
+    proved require kept_starts_blank
 
     // This doesn't rely on the route's own search for a chain.
     is_consistent = statements.all_changes(before.statements, ((case, _), _, now) => {
       now?.status != :accepted or Chronology.of(after, case) is not none
     })
 
-    tx.guard_rule("the accepted statements don't contradict each other", is_consistent)
+    kept_is_consistent =
+      tx.keeps_rule("the accepted statements don't contradict each other", is_consistent)
+    proved require kept_is_consistent
 
     starts_rightly = statements.all_changes(before.statements, ((case, id), was, now) => {
       if was is none and now is some(new) { after.is_first_status(case, id, new) } else { true }
     })
 
-    tx.guard_rule(
+    kept_starts_rightly = tx.keeps_rule(
       "a new statement is accepted, or set aside for a chain that contradicts it",
       starts_rightly,
     )
+    proved require kept_starts_rightly
   }
 }
