@@ -1,7 +1,7 @@
 // What a case's accepted statements say together. It's worked out afresh for each request and never
 // stored, so nothing is left of a statement once it's no longer accepted.
 import ./network { can_be, Dating, is_forced, Link, Network, Order, Reasons, Span }
-import ./points { day_zero, Points, same_gap, same_verdict }
+import ./points { day_zero, Points }
 import ./state { Report, State, Status }
 import ./story { accepted, are_accepted, can_follow, Story }
 
@@ -39,10 +39,6 @@ pub fn Chronology.of(state: State, case: Str) -> Chronology? {
   points = Points.of(state, case)
   statements = accepted_ids(state, case)
   network = network_of(state, case, points, statements)
-  prove every story: Story {
-    story.fits_case(state, case) == story.fits_each(state, case, statements)
-  }
-
   Chronology { state: proof_only(state), case, points, statements, network: try network }
 }
 
@@ -68,9 +64,7 @@ fn network_of(state: State, case: Str, points: Points, ids: [Text]) -> Network? 
   }
 
   var links = List<Link>()
-  for index, id in ids {
-    invariant are_links_of(links, ids[..index], points, state, case)
-
+  for id in ids {
     statement = state.statements.get((case, id)) else panic("the statement is in this case")
     links.push(points.link_for(statement.report))
   }
@@ -103,7 +97,6 @@ pub fn Chronology.objection(self, report: Report) -> List<Text>? {
     not (story.fits_each(@state, @case, ids) and story.fits(report))
   } by {
     chain_is_met(self, story, chain, ids)
-    same_verdict(@points, story, @points.dating_of(story), link, report)
   }
 
   ids

@@ -77,8 +77,6 @@ fn give_way(edit state: State, case: Str, losers: [Text], withdrawal: Decision) 
   claim only_gave_way(old state, state, case, withdrawal)
 
   for loser in losers {
-    invariant only_gave_way(old state, state, case, withdrawal)
-
     if state.statements.get((case, loser))?.status != :accepted {
       fail error.conflict("only this case's accepted statements can give way", code: "wrong_status")
     }

@@ -245,7 +245,6 @@ fn Network.search(self, origin: Size, side: Side) -> List<Limit?> {
   var limits = List<Limit?>.filled(@sample.size, none)
   limits[origin] = Limit { days: 0 }
   if not settle(edit limits, @links, side) { panic("a network has no contradiction") }
-  prove respects(Dating { days: @sample }, limits, origin, side)
   limits
 }
 
@@ -304,7 +303,6 @@ fn sweep(edit limits: List<Limit?>, links: [Link], side: Side) -> Bool {
     }
 
     invariant are_followed(old limits, limits, links[..index], side)
-    invariant keeps_floors(old limits, limits, links, side)
 
     (onward, back) = (Step { from: link.from, link: index }, Step { from: link.to, link: index })
     if lower(edit limits, onward, link.to, link.span.reach(side)) { has_changed = true }

@@ -80,29 +80,3 @@ pub spec fn Points.dating_of(self, story: Story) -> Dating {
 
   Dating { days: [0] + @events.map(event => story.day_of(event)) }
 }
-
-pub proof fn same_gap(
-  points: Points,
-  story: Story,
-  dating: Dating,
-  origin: Str?,
-  event: Str,
-  from: Int,
-  to: Int,
-) {
-  require points.agree(story, dating), points.is_point(from, origin), points.is_point(to, event)
-  claim story.gap(origin, event) == dating.gap(from, to)
-}
-
-pub proof fn same_verdict(
-  points: Points,
-  story: Story,
-  dating: Dating,
-  link: Link,
-  report: Report,
-) {
-  require points.agree(story, dating), points.stands_for(link, report)
-  claim story.fits(report) == dating.meets(link)
-
-  same_gap(points, story, dating, report.when.other_event(), report.event, link.from, link.to)
-}

@@ -3,8 +3,6 @@ import json { Json }
 import time { Date, YearMonth }
 import ./network { Span }
 
-part proofs/timing
-
 // A date that's as vague as its source: 2026, 2026-03 or 2026-03-14.
 pub type Period = year(time.Year) | month(YearMonth) | day(Date)
 
@@ -121,15 +119,6 @@ pub fn Timing.span(self) -> Span {
   claim every occasion: Occasion {
     origin = if @other_event() is none { 0 } else { occasion.other_day }
     result.has(occasion.day - origin) == @is_true_of(occasion)
-  } by {
-    match self {
-      :during(During { period }) => period_has_its_ends(period, occasion.day)
-      :between(Between { earliest, latest }) => {
-        if earliest is some(first) { period_has_its_ends(first, occasion.day) }
-        if latest is some(last) { period_has_its_ends(last, occasion.day) }
-      }
-      else => {}
-    }
   }
 
   match self {

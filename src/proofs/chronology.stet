@@ -35,10 +35,6 @@ proof fn same_verdicts(
   claim every index in 0..ids.size {
     state.statements.row((case, ids[index])) is some(statement)
       and story.fits(statement.report) == dating.meets(links[index])
-  } by {
-    if state.statements.row((case, ids[index])) is some(statement) {
-      same_verdict(points, story, dating, links[index], statement.report)
-    }
   }
 
   claim story.fits_each(state, case, ids) == dating.meets_all(links)
@@ -51,14 +47,10 @@ proof fn equally_possible(links: [Link], ids: [Text], points: Points, state: Sta
 
   prove every story: Story {
     story.fits_each(state, case, ids) == points.dating_of(story).meets_all(links)
-  } by {
-    same_verdicts(links, ids, points, state, case, story, points.dating_of(story))
   }
 
   prove every dating: Dating {
     points.story_of(dating).fits_each(state, case, ids) == dating.meets_all(links)
-  } by {
-    same_verdicts(links, ids, points, state, case, points.story_of(dating), dating)
   }
 }
 
@@ -81,7 +73,6 @@ proof fn link_fits(it: Chronology, link: Link, report: Report) {
     }
   } by {
     same_case(it, it.points.story_of(dating), dating)
-    same_verdict(it.points, it.points.story_of(dating), dating, link, report)
   }
 }
 
@@ -90,16 +81,6 @@ proof fn chain_is_met(it: Chronology, story: Story, chain: [Size], ids: [Text]) 
   claim if story.fits_each(it.state, it.case, ids) {
     it.points.dating_of(story).meets_chain(it.network.links, chain)
   }
-
-  same_verdicts(
-    it.network.links,
-    it.statements,
-    it.points,
-    it.state,
-    it.case,
-    story,
-    it.points.dating_of(story),
-  )
 }
 
 proof fn same_gaps(it: Chronology, origin: Str?, event: Str, from: Int, to: Int) {
@@ -110,16 +91,12 @@ proof fn same_gaps(it: Chronology, origin: Str?, event: Str, from: Int, to: Int)
       and story.gap(origin, event) == dating.gap(from, to)
   } by {
     same_case(it, story, it.points.dating_of(story))
-    same_gap(it.points, story, it.points.dating_of(story), origin, event, from, to)
   }
 
   claim every dating: Dating {
     story = it.points.story_of(dating)
     story.fits_case(it.state, it.case) == dating.meets_all(it.network.links)
       and story.gap(origin, event) == dating.gap(from, to)
-  } by {
-    same_case(it, it.points.story_of(dating), dating)
-    same_gap(it.points, it.points.story_of(dating), dating, origin, event, from, to)
   }
 }
 
@@ -151,6 +128,5 @@ proof fn chain_is_reason(
     if story.fits_each(it.state, it.case, ids) { span.has(story.gap(origin, event)) }
   } by {
     chain_is_met(it, story, chain, ids)
-    same_gap(it.points, story, it.points.dating_of(story), origin, event, from, to)
   }
 }

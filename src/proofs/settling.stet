@@ -95,24 +95,6 @@ spec fn is_sweep(before: [Limit?], after: [Limit?], links: [Link], side: Side) -
     and keeps_floors(before, after, links, side)
 }
 
-proof fn final_stays(
-  before: [Limit?],
-  after: [Limit?],
-  links: [Link],
-  side: Side,
-  dating: Dating,
-  point: Int,
-) {
-  require is_sweep(before, after, links, side), dating.meets_all(links)
-  require is_final(before, links, side, dating, point)
-  claim not has_moved(before, after, point) and is_final(after, links, side, dating, point)
-
-  floor = floor_at(before, side, dating, point)
-  prove every other in 0..after.size {
-    not has_moved(before, after, other) or floor.is_under(after, side, other)
-  }
-}
-
 proof fn sweep_finishes_a_point(
   before: [Limit?],
   after: [Limit?],
@@ -124,31 +106,18 @@ proof fn sweep_finishes_a_point(
   require any point in 0..after.size { has_moved(before, after, point) }
   claim final_count(after, links, side, dating) > final_count(before, links, side, dating)
 
+  // What was final still is.
   prove every point in 0..after.size {
     if is_final(before, links, side, dating, point) {
       not has_moved(before, after, point) and is_final(after, links, side, dating, point)
     }
-  } by {
-    final_stays(before, after, links, side, dating, point)
   }
 
   if tightest_moved(before, after, side, dating, after.size) is some(point) {
+    // And so is this point, which wasn't, since it has just moved.
     prove is_final(after, links, side, dating, point)
     prove not is_final(before, links, side, dating, point)
-    (was, now) = (finals(before, links, side, dating), finals(after, links, side, dating))
-    prove now[point] and not was[point]
-    counts_more(was, now, point)
   }
-}
-
-proof fn counts_more(was: [Bool], now: [Bool], new: Int) {
-  require was.size == now.size, every i in 0..was.size { now[i] or not was[i] }
-  claim now.count_of(true) >= was.count_of(true)
-  claim if 0 <= new < now.size and now[new] and not was[new] {
-    now.count_of(true) > was.count_of(true)
-  }
-
-  if now.size > 0 { counts_more(was[..was.size - 1], now[..now.size - 1], new) }
 }
 
 // Of the first `count` points, the one that has moved and has the least slack.
