@@ -86,6 +86,11 @@ pub data Near { event: Text, days: Days }
 
 // The event that the timing counts from, or none if it gives dates.
 pub fn Timing.other_event(self) -> Str? {
+  // The claims about a chronology rely on this, and so does its code.
+  claim (result is none) == (self is (:during(_) | :between(_)))
+  claim if self is (:after(offset) | :before(offset)) { result == offset.event }
+  claim if self is :within(near) { result == near.event }
+
   match self {
     :during(_) | :between(_) => none
     :after(offset) | :before(offset) => offset.event
