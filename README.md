@@ -62,19 +62,33 @@ A statement's `when` has a `type`. A period is `"2026"`, `"2026-03"` or `"2026-0
 
 ## What's proved, and what isn't
 
-src/network.stet does the arithmetic, on numbered events and limits in days. For any number of those, whenever it gives an answer, it's **proved** that:
-- A range has every day that the statements allow, and no other.
-- A statement is let in only if there's a way for it and all the accepted ones to be true. Otherwise it really is impossible together with the chain that's returned.
-- One event is reported as before another exactly when the statements force it onto an earlier day. The same goes for after, and for the same day.
+The proofs cover calls that return, and take the server library's word for how it stores rows and signs people in.
 
-These are **checked on every change**, whichever route makes it (`State.rules` in src/state.stet):
-- The accepted statements don't contradict each other.
-- Only a supervisor accepts or dismisses a statement that was set aside, and only its author or a supervisor withdraws one.
-- No statement is removed or reworded.
+**The chronology is proved** against a case's stored statements, for any number of events and statements (src/chronology.stet). What each `when` means is in `Timing.is_true_of`, and src/story.stet has the other terms that the claims use.
+- A range has every day that the accepted statements allow, and no other. So do the days between two events. Every event of the case is listed.
+- No other statement counts. Once one is withdrawn, every range and order is as if it had never been made.
+- One event is before another exactly when the accepted statements force it onto an earlier day. The same goes for after, and for the same day.
+- The chain behind each end of a range has only accepted statements, and they're enough to set that end.
+- A statement fits exactly when it and all the accepted ones can be true together. Otherwise its chain has only accepted statements, and really does contradict it.
+- A year, a month or a day is read as what it spells, and a day in the years 0 to 9999 is written as its date.
+
+Those proofs stop at day numbers and ids. That each route asks the right question, and puts the answer in the right field of its reply, is only tested.
+
+**These are proved of every route that saves,** and checked on every change as well (`State.rules` in src/state.stet). They're about each change, so rows from before a rule was added weren't checked against it.
+- A statement is accepted only if the accepted ones can then all be true. A new one is set aside only for a chain of accepted statements that contradicts it, and can't start in any other status.
+- Only a supervisor accepts or dismisses a statement that was set aside, and only its author or a supervisor withdraws one. Withdrawing and dismissing are final.
+- No statement is removed, or has its event, `when`, source or author changed. Its events are in its case, and stay there.
+- Only its author or a supervisor renames or deletes an event. A rename keeps the earlier titles, and a statement keeps pointing at those that its events had when it was added. Putting them in its `text` is only tested.
+- Each change of status adds one decision, and no earlier decision or first chain is altered.
+- Each new case, event, statement, decision and renaming has the name of the member who made it, and the time. No case is removed.
+
+It's also proved that every route but `/login`, `/join` and `/healthz` needs a sign-in. The limits of 500 events and 10,000 statements are **checked on every change**, and not proved.
 
 The rest is **only tested**, much of it by comparing the whole server with a plain model:
-- Turning dates and stored statements into those limits, and the answers back into dates and ids. That includes leaving out withdrawn statements. No range is ever stored, so there's nothing else to undo.
-- That the search always gives an answer, and that a chain has no statement to spare.
-- Signing in and roles, requests that arrive together, and surviving a crash.
+- That a valid request is carried out, and that a search always gives an answer.
+- That a chain has no statement to spare, the order in which the chronology lists events, and dates outside the years 0 to 9999.
+- Passwords, codes and shutting someone out, requests that arrive together, and surviving a crash.
 
-On a case of the largest size, in a shape that's slow to search (slow/largest.sh), a page of conflicts took about half a second and every other request under 0.2 s.
+`stet test` notes that the access test couldn't try one case of `when`. It's `between`, which that test only sends with neither end, so a plain test covers it.
+
+On a case of the largest size, in a shape that's slow to search (slow/largest.sh), a page of conflicts took about 0.6 s and every other request up to about 0.2 s.
