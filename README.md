@@ -70,7 +70,7 @@ The proofs cover calls that return, and take the server library's word for how i
 - One event is before another exactly when the accepted statements force it onto an earlier day. The same goes for after, and for the same day.
 - The chain behind each end of a range has only accepted statements, and they're enough to set that end.
 - A statement fits exactly when it and all the accepted ones can be true together. Otherwise its chain has only accepted statements, and really does contradict it.
-- A year, a month or a day is read as what it spells, and a day in the years 0 to 9999 is written as its date.
+- Each year, month and day reads back from its own text, and a day number in the years 0 to 9999 is written as its date.
 
 Those proofs stop at day numbers and ids. That each route asks the right question, and puts the answer in the right field of its reply, is only tested.
 
@@ -87,7 +87,7 @@ It's also proved that every route but `/login`, `/join` and `/healthz` needs a s
 The rest is **only tested**, much of it by comparing the whole server with a plain model:
 - That a valid request is carried out, and that a search always gives an answer.
 - That a chain has no statement to spare, the order in which the chronology lists events, and dates outside the years 0 to 9999.
-- Passwords, codes and shutting someone out, requests that arrive together, and surviving a crash.
+- Who counts as a supervisor, passwords, codes and shutting someone out, requests that arrive together, and surviving a crash.
 
 `stet test` notes that the access test couldn't try one case of `when`. It's `between`, which that test only sends with neither end, so a plain test covers it.
 

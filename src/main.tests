@@ -205,6 +205,18 @@ test "everyone's statements narrow the events, in both directions" {
   })
 }
 
+test "an event stays while any statement names it, even a withdrawn one that only counts from it" {
+  with_server(() => {
+    ada = log_in("ada")
+    case = open_case(ada)
+    (letter, call) = (add_event(ada, case, "Letter"), add_event(ada, case, "Call"))
+    expect decide(ada, case, said(ada, case, call, after(letter, 10)), "withdraw").status() == 200
+    for event in [letter, call] {
+      expect ada.delete("{case}/events/{event}").text_at("error") == "in_use"
+    }
+  })
+}
+
 test "a statement that can't fit is set aside with its chain, and narrows nothing" {
   with_server(() => {
     ada = log_in("ada")

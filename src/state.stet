@@ -157,7 +157,16 @@ fn State.is_current(self, case: Str, report: Report) -> Bool {
 }
 
 // Whether any statement names the event, whatever its status.
-pub fn State.mentions(self, event: Key) -> Bool { @statements.count_by(it => it.event, event) > 0 }
+pub fn State.mentions(self, event: Key) -> Bool {
+  // The rules and the routes both rely on this, so neither would notice a slip in the index.
+  claim every id: Text {
+    if @statements.row((event.0, id))?.report is some(report) {
+      result or (report.event != event.1 and report.when.other_event() != event.1)
+    }
+  }
+
+  @statements.count_by(it => it.event, event) > 0
+}
 
 fn may_move(tx: Tx, statement: Statement, to: Status) -> Bool {
   match (statement.status, to) {
