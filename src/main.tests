@@ -2,15 +2,17 @@
 import json
 import tasks
 import server/access_test { Customer }
+import server/password_reset
 import server/request_search
-import server/scenarios { Reply, TestClient, anonymous, as_user, power_loss, start }
+import server/scenarios { Reply, TestClient, anonymous, as_user, kill, power_loss, start }
+import server/verbs { Verbs }
 import ./model { Saying }
 
 with scenarios
 
-fn with_server(scene: fn()) {
-  scenarios.run(main, settings: ["ADMIN_NAME=ada", "ADMIN_PASSWORD=ada password"], scene)
-}
+const first_admin: [Str] = ["ADMIN_NAME=ada", "ADMIN_PASSWORD=ada password"]
+
+fn with_server(scene: fn()) { scenarios.run(main, settings: first_admin, scene) }
 
 fn log_in(name: Str) -> TestClient {
   as_user(name)
@@ -107,6 +109,54 @@ test "a code stops working once the admin who was given it is shut out or demote
     }
 
     expect join("dee", adas_invitation.text_at("code")).status() == 204
+  })
+}
+
+// Stands for a build from before `code_holders`, which made codes and didn't record who had them.
+fn earlier_build() {
+  with saved_state.Store = database.open() {
+    http.serve(
+      "127.0.0.1",
+      scenarios.port,
+      http.Config { staff_role: Role.admin.rank },
+      sign_in,
+      http.coded_errors,
+      router => router.write("POST /staff", invite_unrecorded),
+      store: database.upkeep(),
+    )
+  }
+}
+
+fn invite_unrecorded(admin: http.Staff<Text>, request: http.Request) -> http.Response {
+  code = auth.new_token()
+  response = database.write(request, admin, (_, tx) => {
+    password_reset.invite_by_hand(edit tx, "eve", code, members.as_staff(admin), database)
+      .to_response()
+  })
+
+  response.with_token("code", code)
+}
+
+fn either_build() -> u8 {
+  if Env.get("BUILD") != "earlier" { return main() }
+  earlier_build() catch e { panic("the earlier build failed: {e}") }
+  0
+}
+
+test "a code that nobody is known to hold lets nobody in" {
+  scenarios.run(either_build, settings: first_admin, () => {
+    ada = log_in("ada")
+    (abe, abe_id) = hire(ada, "abe", "admin")
+    kill()
+    start(["BUILD=earlier"])
+    code = abe.post("/staff", "").text_at("code")
+    kill()
+    start(["BUILD=this"])
+
+    expect ada.patch("/staff/{abe_id}", `{"disabled":true}`).status() == 200
+    refusal = join("eve", code)
+    expect refusal.status() == 403 and refusal.text_at("error") == "bad_code"
+    expect hire(ada, "eve").0.get("/cases").status() == 200
   })
 }
 
