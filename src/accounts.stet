@@ -7,9 +7,10 @@ import server/auth
 import server/http { Anyone, Created, NoLimit, Reply, Request, Response, SignedIn, Staff }
 import server/members { Member }
 import server/password_reset
+import server/saved_state { Tx }
 import server/verbs { Verbs }
 import ./access { Role }
-import ./state { database }
+import ./state { database, State }
 
 pub fn add_routes(edit router: http.Router<Text>) {
   router.write("POST /logout", log_out)
@@ -97,17 +98,29 @@ data Joining is Json { code: Text, password: account.Password }
 
 // server/members limits the rate of this and of `log_in`.
 fn join(_: Anyone<NoLimit>, request: Request, joining: Joining) -> Response {
+  claim if succeeds { use_code returned _ }
+
   password_reset.finish(request, joining.code, joining.password, database, (draft, member) => {
-    if draft.state.code_holders.get(member.id) is some(admin) {
-      if not access.may_hold_code(draft.tx, admin) {
-        fail error.forbidden("ask an admin for a new code", code: "bad_code")
-      }
-
-      draft.state.code_holders.remove(member.id)
-    }
-
+    use_code(edit draft.state, draft.tx, member.id)
     http.empty(204)
   })
+}
+
+fn use_code(edit state: State, tx: Tx, member: Str) {
+  // A code is used only if it's known who holds it, and they're still an admin of this office.
+  claim succeeds
+    == ((old state.code_holders).row(member) is some(holder)
+      and tx.members.get(holder) is some(admin)
+      and admin.role >= Role.admin.rank
+      and not admin.disabled)
+
+  if state.code_holders.get(member) is some(admin) {
+    if not access.may_hold_code(tx, admin) {
+      fail error.forbidden("ask an admin for a new code", code: "bad_code")
+    }
+
+    state.code_holders.remove(member)
+  }
 }
 
 fn log_in(_: Anyone<NoLimit>, request: Request) -> Response {
