@@ -114,13 +114,11 @@ fn use_code(edit state: State, tx: Tx, member: Str) {
       and admin.role >= Role.admin.rank
       and not admin.disabled)
 
-  if state.code_holders.get(member) is some(admin) {
-    if not access.may_hold_code(tx, admin) {
-      fail error.forbidden("ask an admin for a new code", code: "bad_code")
-    }
-
-    state.code_holders.remove(member)
+  if not (state.code_holders.get(member) is some(holder) and access.may_hold_code(tx, holder)) {
+    fail error.forbidden("ask an admin for a new code", code: "bad_code")
   }
+
+  state.code_holders.remove(member)
 }
 
 fn log_in(_: Anyone<NoLimit>, request: Request) -> Response {
