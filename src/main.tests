@@ -351,6 +351,30 @@ test "renaming an event is recorded, and rewords no statement" {
   })
 }
 
+test "an event's history can't grow without limit, and a supervisor can still correct its title" {
+  with_server(() => {
+    ada = log_in("ada")
+    (sue, cal, case) = (hire(ada, "sue", "supervisor").0, hire(ada, "cal").0, open_case(ada))
+    id = add_event(cal, case, "Letter")
+    event = "{case}/events/{id}"
+    for (client, versions) in [(cal, (1, 40)), (sue, (41, 50))] {
+      for version in versions.0..=versions.1 {
+        expect client.patch(event, object("title", "Letter {version}")).status() == 200
+      }
+
+      refusal = client.patch(event, object("title", "One more"))
+      expect refusal.status() == 409 and refusal.text_at("error") == "too_many_renamings"
+
+      // A retry changes nothing, so it isn't refused.
+      expect client.patch(event, object("title", "Letter {versions.1}")).status() == 200
+    }
+
+    expect cal.get(event).int_at("renamings.size") == 50
+    _ = said(cal, case, id, during("2026"))
+    expect ranges(cal, case) == ["Letter 50 2026-01-01 2026-12-31"]
+  })
+}
+
 // The action is the last part of the route, such as "withdraw".
 fn decide(client: TestClient, case: Str, id: Str, action: Str) -> Reply {
   client.post("{case}/statements/{id}/{action}", `{"reason":"Checked the file"}`)
