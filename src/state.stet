@@ -11,6 +11,9 @@ import ./timing { Timing }
 const max_events = 500
 const max_statements = 10_000
 
+// An event's renamings are saved again with each new one, and copied whenever it's shown.
+pub const max_renamings = 50
+
 pub type Title = Text
   where 1 <= it.char_count() <= 200 and not unicode.trim(it).is_empty(),
     "must be 1 to 200 characters, and not blank"
@@ -257,6 +260,13 @@ pub State is saved_state.Stored {
       titles_stay,
     )
     proved require kept_titles_stay
+
+    few_renamings = events.all_changes(
+      before.events,
+      (_, _, now) => (now?.renamings.size else 0) <= max_renamings,
+    )
+    kept_few_renamings = tx.keeps_rule("an event is renamed at most 50 times", few_renamings)
+    proved require kept_few_renamings
 
     few_events =
       events.all_changes(before.events, ((case, _), _, _) => events.count_under(case) <= max_events)

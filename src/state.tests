@@ -19,7 +19,7 @@ fn Office.edit_event(edit self, id: Str, make_edit: fn(edit Event)) {
 
 fn Office.rename(edit self, id: Str) {
   made = @stamp("cal")
-  @edit_event(id, event => event = event.renamed("{event.title}, renamed", made))
+  @edit_event(id, event => event = event.renamed("Title {event.version() + 1}", made))
 }
 
 // Has Cal say that the event was in that year. It's set aside if there's a chain.
@@ -63,9 +63,15 @@ fn sample(edit tx: Tx) -> Office {
 // Returns the first rule that the member would break by making this edit to the sample, or "none".
 // Sue is a supervisor, and "" is the caller of a public route.
 fn broken(member: Str, make_edit: fn(edit Office)) -> Text {
+  broken_after(_ => {}, member, make_edit)
+}
+
+// The same, once `prepare` has edited the sample with no rules.
+fn broken_after(prepare: fn(edit Office), member: Str, make_edit: fn(edit Office)) -> Text {
   role: access.Role = if member == "sue" { :supervisor } else { :caseworker }
   var tx = saved_state.fake_tx("", Moment.epoch(), role.rank)
-  before = sample(edit tx)
+  var before = sample(edit tx)
+  prepare(edit before)
   saved_state.act_as(edit tx, before.stamps.get(member)?.by else "")
   var after = copy before
   make_edit(edit after)
@@ -137,6 +143,15 @@ test "an event keeps its author, its former titles and who changed each" {
       if forges_title { event.renamings[0].was = "Forged" } else { event.added.name = "dee" }
     })
   }) == rule
+}
+
+test "an event is renamed at most 50 times" {
+  count = each(50, 51)
+  expect broken_after(
+    office => for _ in 1..count { office.rename("letter") },
+    "cal",
+    office => office.rename("letter"),
+  ) == unless(count == 50, "an event is renamed at most 50 times")
 }
 
 test "a case has at most 500 events" {
