@@ -18,6 +18,7 @@
 
 ## Other rules
 - A case has at most 500 events and 10,000 statements, counting those that were withdrawn or dismissed. Past that, a write gets 409.
+- An event can be renamed 50 times, and only a supervisor makes the last 10 of those. Past that, a rename gets 409. Giving it the title that it has doesn't count.
 - A title has at most 200 characters, and a source or a reason 1,000. None may be blank.
 - Of two statements that disagree, the one that arrived first is accepted.
 - A statement that's impossible by itself, or that times an event from itself, gets 400 and isn't kept.

@@ -2,6 +2,7 @@
 import error
 import server/saved_state { Tx }
 import server/verbs
+import ./state { max_renamings }
 
 const supervisor_rank = 1
 
@@ -38,4 +39,9 @@ pub fn check_may_amend(tx: Tx, author: Str) {
   if not may_amend(tx, author) {
     fail error.forbidden("only its author or a supervisor may do that", code: "not_yours")
   }
+}
+
+// An event's last ten renamings are for supervisors, so its author can't make a wrong title final.
+pub fn renaming_limit(tx: Tx) -> Int {
+  if is_supervisor(tx) { max_renamings } else { max_renamings - 10 }
 }

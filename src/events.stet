@@ -29,7 +29,14 @@ fn rename(caller: SignedIn<Text>, request: Request, case: Str, id: Str, new: Tit
     _ = state.case(case)
     event = state.event(case, id)
     access.check_may_amend(tx, event.added.by)
-    state.events.put((case, id), event.renamed(new.title, Stamp.of(tx)))
+    if new.title != event.title {
+      if event.version() >= access.renaming_limit(tx) {
+        fail error.conflict("this event has been renamed too often", code: "too_many_renamings")
+      }
+
+      state.events.put((case, id), event.renamed(new.title, Stamp.of(tx)))
+    }
+
     http.json_of(200, EventName { id, title: new.title })
   })
 }

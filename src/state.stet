@@ -58,7 +58,6 @@ pub fn Event.renamed(self, title: Title, made: Stamp) -> Event {
   // What was said about the event keeps its words.
   claim every version in 0..=@version() { result.title_at(version) == @title_at(version) }
 
-  if title == @title { return self }
   Event { ..self, title, renamings: @renamings + [Renaming { was: @title, made }] }
 }
 

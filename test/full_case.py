@@ -4,6 +4,7 @@ before and after a kill. The argument is the number of statements: slow/largest.
 import datetime, http.client, json, os, subprocess, sys, time
 
 EVENTS = 500
+RENAMINGS = 50
 STATEMENTS = int(sys.argv[1]) if len(sys.argv) > 1 else 1_500
 SOURCE = "é" * 1000
 ADMIN = {"name": "ada", "password": "a long password"}
@@ -51,6 +52,12 @@ try:
     case = "/cases/" + call("POST", "/cases", {"title": "The largest"}, 201)["id"]
     events = [call("POST", f"{case}/events", {"title": f"{i:0200}"}, 201)["id"] for i in range(EVENTS)]
     call("POST", f"{case}/events", {"title": "One too many"}, 409)
+
+    # The longest history of titles, for every event of the largest case.
+    for event in events if STATEMENTS == 10_000 else events[:20]:
+        for version in range(RENAMINGS):
+            call("PATCH", f"{case}/events/{event}", {"title": f"{version:😀>200}"})
+        call("PATCH", f"{case}/events/{event}", {"title": "One too many"}, 409)
 
     # Loose statements, which every round of a search has to go through.
     conflicts = 21
