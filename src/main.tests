@@ -87,6 +87,16 @@ test "a password can be changed, or reset with a code that works once" {
   })
 }
 
+test "resetting someone who's shut out says why it's refused" {
+  with_server(() => {
+    ada = log_in("ada")
+    (_, cal_id) = hire(ada, "cal")
+    expect ada.patch("/staff/{cal_id}", `{"disabled":true}`).status() == 200
+    refusal = ada.post("/staff/{cal_id}/reset", "")
+    expect refusal.status() == 409 and refusal.text_at("error") == "shut_out"
+  })
+}
+
 test "a code stops working once the admin who was given it is shut out or demoted" {
   with_server(() => {
     ada = log_in("ada")
