@@ -97,6 +97,42 @@ test "resetting someone who's shut out says why it's refused" {
   })
 }
 
+fn can_log_in(name: Str, password: Str) -> Bool {
+  login = json.object().put("name", name).put("password", password).finish()
+  anonymous().post("/login", login).status() == 200
+}
+
+test "a reset either works or says why not and changes nothing, whoever it's for" {
+  with_server(() => {
+    ada = log_in("ada")
+    (role, has_joined, is_disabled) = (each(Role.all), each(true, false), each(true, false))
+    invitation = ada.post("/staff", object("name", "cal"))
+    member = "/staff/{invitation.text_at("id")}"
+    if has_joined {
+      expect join("cal", invitation.text_at("code")).status() == 204
+    }
+
+    before =
+      ada.patch(member, json.object().put("role", role.name).put("disabled", is_disabled).finish())
+    expect before.json_at("has_joined") == "{has_joined}"
+      and before.json_at("disabled") == "{is_disabled}"
+
+    reply = ada.post("{member}/reset", "")
+    if role is :admin or is_disabled {
+      refusal = if role is :admin { "403 outranked" } else { "409 shut_out" }
+      expect "{reply.status()} {reply.text_at("error")}" == refusal
+      expect ada.get("/staff").json_at("staff.1") == before.body
+      expect ada.patch(member, `{"disabled":false}`).status() == 200
+      expect can_log_in("cal", "cal password") == has_joined
+    } else {
+      expect reply.status() == 201 and reply.json_at("has_joined") == "false"
+      expect join("new", reply.text_at("code")).status() == 204
+      expect can_log_in("cal", "new password") and not can_log_in("cal", "cal password")
+      expect ada.get("/staff").text_at("staff.1.role") == role.name
+    }
+  })
+}
+
 test "a code stops working once the admin who was given it is shut out or demoted" {
   with_server(() => {
     ada = log_in("ada")
