@@ -31,3 +31,4 @@
 - A page has 50 items unless `limit` asks for 1 to 100. A page of conflicts has at most 20.
 - An admin is also a supervisor, and can't change their own role, disable themselves or reset another admin's password.
 - An invitation's or a reset's code works once, within a week. The admin who holds it could use it themselves, so it gets 403 while they're disabled or no longer an admin. Another admin's reset gives a new one.
+- Shutting someone out ends their sessions and any code for their account. Until they're enabled again, a reset gets 409.

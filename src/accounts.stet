@@ -61,6 +61,10 @@ fn reset(admin: Staff<Text>, request: Request, id: Str) -> Response {
   response = database.write(request, admin, (state, tx) => {
     (member, permission) = (error.found(tx.members.get(id)), members.as_staff(admin))
     members.set_password(edit tx, id, members.no_password(), permission, database)
+    if member.disabled {
+      fail error.conflict("they're shut out, so enable them before the reset", code: "shut_out")
+    }
+
     state.code_holders.put(id, tx.user_id)
     Created(view(password_reset.invite_by_hand(edit tx, member.name, code, permission, database)))
       .respond()

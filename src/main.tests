@@ -126,8 +126,8 @@ test "a reset either works or says why not and changes nothing, whoever it's for
       expect can_log_in("cal", "cal password") == has_joined
     } else {
       expect reply.status() == 201 and reply.json_at("has_joined") == "false"
-      expect join("new", reply.text_at("code")).status() == 204
-      expect can_log_in("cal", "new password") and not can_log_in("cal", "cal password")
+      expect join("cal second", reply.text_at("code")).status() == 204
+      expect can_log_in("cal", "cal second password") and not can_log_in("cal", "cal password")
       expect ada.get("/staff").text_at("staff.1.role") == role.name
     }
   })
