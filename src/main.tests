@@ -4,7 +4,7 @@ import tasks
 import server/access_test { Customer }
 import server/password_reset
 import server/request_search
-import server/scenarios { Reply, TestClient, anonymous, as_user, kill, power_loss, start }
+import server/scenarios { Reply, TestClient, anonymous, as_user, kill, power_loss, start, wait }
 import server/verbs { Verbs }
 import ./model { Saying }
 
@@ -84,6 +84,29 @@ test "a password can be changed, or reset with a code that works once" {
     expect join("cal", code).status() == 204
     expect join("eve", code).status() == 403
     expect log_in("cal").get("/staff").status() == 200
+  })
+}
+
+test "logging out ends that session and no other" {
+  with_server(() => {
+    (desk, laptop) = (log_in("ada"), log_in("ada"))
+    expect desk.post("/logout", "").status() == 204
+    expect desk.get("/cases").status() == 401 and laptop.get("/cases").status() == 200
+  })
+}
+
+test "a code lasts a week, and a session 30 days" {
+  with_server(() => {
+    ada = log_in("ada")
+    codes = ["cal", "dee"].map(name => ada.post("/staff", object("name", name)).text_at("code"))
+    wait(7 * 24h - 1m)
+    expect join("cal", codes[0]).status() == 204
+    wait(2m)
+    expect join("dee", codes[1]).status() == 403
+    wait(23 * 24h - 2m)
+    expect ada.get("/cases").status() == 200
+    wait(2m)
+    expect ada.get("/cases").status() == 401
   })
 }
 
@@ -235,6 +258,15 @@ test "cases are listed newest first, in pages" {
   })
 }
 
+test "a case that doesn't exist isn't shown as an empty one" {
+  with_server(() => {
+    ada = log_in("ada")
+    for list in ["", "/statements", "/conflicts"] {
+      expect ada.get("/cases/nothing{list}").status() == 404
+    }
+  })
+}
+
 test "an event is corrected by its author or a supervisor, and only in its own case" {
   with_server(() => {
     ada = log_in("ada")
@@ -247,7 +279,9 @@ test "an event is corrected by its author or a supervisor, and only in its own c
     expect dee.delete("{case}/events/{id}").status() == 403
 
     expect cal.patch("{case}/events/{id}", `{"title":"Letter"}`).status() == 200
-    expect dee.get(case).text_at("events.0.title") == "Letter"
+    shown = dee.get(case)
+    expect shown.text_at("events.0.title") == "Letter"
+    expect "/cases/{shown.text_at("id")}" == case and shown.text_at("title") == "Delayed passport"
     expect sue.delete("{case}/events/{id}").status() == 204
     expect dee.get(case).int_at("events.size") == 0
   })
@@ -310,6 +344,8 @@ test "an event stays while any statement names it, even a withdrawn one that onl
     for event in [letter, call] {
       expect ada.delete("{case}/events/{event}").text_at("error") == "in_use"
     }
+
+    expect ada.delete("{case}/events/{add_event(ada, case, "A mistake")}").status() == 204
   })
 }
 
@@ -379,6 +415,7 @@ test "renaming an event is recorded, and rewords no statement" {
 
     _ = said(cal, case, letter, during("2026"))
     _ = said(cal, case, call, after(letter, 1))
+    wait(1h)
     expect ada.patch("{case}/events/{letter}", object("title", "Reply")).status() == 200
 
     listed = ada.get("{case}/statements")
@@ -394,6 +431,7 @@ test "renaming an event is recorded, and rewords no statement" {
     expect shown.text_at("renamings.0.was") == "Letter" and shown.text_at("renamings.0.by") == "cal"
     expect shown.text_at("renamings.1.was") == "Approval granted"
       and shown.text_at("renamings.1.by") == "ada"
+    expect shown.is_time_near("renamings.0.at", -1h) and shown.is_time_near("renamings.1.at", 0s)
   })
 }
 
@@ -502,6 +540,45 @@ test "a statement stays aside until a supervisor settles it, even once it fits" 
     expect decide(ada, case, may, "dismiss").text_at("status") == "dismissed"
     expect decide(cal, case, may, "withdraw").status() == 409
     expect ranges(cal, case) == ["Letter 2026-04-01 2026-04-30"]
+  })
+}
+
+test "a supervisor who's demoted settles nothing more, even in the same session" {
+  with_server(() => {
+    ada = log_in("ada")
+    ((sue, sue_id), case) = (hire(ada, "sue", "supervisor"), open_case(ada))
+    letter = add_event(ada, case, "Letter")
+    _ = said(ada, case, letter, during("2026-03"))
+    april = said(ada, case, letter, during("2026-04"), "set_aside")
+    expect ada.patch("/staff/{sue_id}", object("role", "caseworker")).status() == 200
+    expect decide(sue, case, april, each("accept", "dismiss", "withdraw")).status() == 403
+  })
+}
+
+test "a statement is shown as it was given, with who decided what, when and why" {
+  with_server(() => {
+    ada = log_in("ada")
+    (sue, cal, case) = (hire(ada, "sue", "supervisor").0, hire(ada, "cal").0, open_case(ada))
+    (letter, call) = (add_event(cal, case, "Letter"), add_event(cal, case, "Call"))
+    same_day = said(ada, case, call, after(letter, 0, 0))
+    when = `{"type":"before","event":"ID","min_days":2,"max_days":5}`.replace("ID", letter)
+    body = "\{\"event\":\"{call}\",\"when\":{when},\"source\":\"The call log\"}"
+    statement = "{case}/statements/{cal.post("{case}/statements", body).text_at("id")}"
+
+    wait(1h)
+    (action, status) =
+      each(("accept", "accepted"), ("dismiss", "dismissed"), ("withdraw", "withdrawn"))
+    expect decide(ada, case, same_day, "withdraw").status() == 200
+    expect sue.post("{statement}/{action}", object("reason", "The postmark")).status() == 200
+
+    wait(1h)
+    shown = ada.get(statement)
+    expect shown.text_at("event") == call and shown.json_at("when") == when
+    expect shown.text_at("source") == "The call log" and shown.text_at("status") == status
+    expect shown.text_at("added.by") == "cal" and shown.is_time_near("added.at", -2h)
+    expect shown.int_at("decisions.size") == 1 and shown.text_at("decisions.0.status") == status
+    expect shown.text_at("decisions.0.reason") == "The postmark"
+    expect shown.text_at("decisions.0.by") == "sue" and shown.is_time_near("decisions.0.at", -1h)
   })
 }
 
