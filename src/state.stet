@@ -47,9 +47,10 @@ pub data Event { title: Title, added: Stamp, renamings: List<Renaming> = [] }
 pub fn Event.version(self) -> Size { @renamings.size }
 
 pub fn Event.title_at(self, version: Size) -> Title {
+  require version <= @version()
   claim if version == @version() { result == @title }
 
-  @renamings.get(version)?.was else @title
+  if version == @version() { @title } else { @renamings[version].was }
 }
 
 pub fn Event.renamed(self, title: Title, made: Stamp) -> Event {
