@@ -168,6 +168,13 @@ pub fn State.mentions(self, event: Key) -> Bool {
     }
   }
 
+  claim if result {
+    any id: Text {
+      @statements.row((event.0, id))?.report is some(report)
+        and (report.event == event.1 or report.when.other_event() == event.1)
+    }
+  }
+
   @statements.count_by(it => it.event, event) > 0
 }
 
