@@ -7,7 +7,7 @@ An HTTP service where a legislator's staff piece together what happened, and whe
     stet build
     ADMIN_NAME=ada ADMIN_PASSWORD='a long password' tmp/main
 
-It listens on 127.0.0.1:8080 and saves its data in data/. `HOST`, `PORT` and `DATA` change those. The `ADMIN_` settings add the first account, and aren't needed after that. Then, in another shell:
+It listens on 127.0.0.1:8080 and saves its data in data/. `HOST`, `PORT` and `DATA` change those. The `ADMIN_` settings add the first account, and aren't needed after that. If the only admin's password is lost, start it with a new name to add another. Then, in another shell:
 
     api() { route=$1; shift; curl -s "127.0.0.1:8080$route" -H "Authorization: Bearer $token" "$@"; }
     field() { python3 -c "import json, sys; print(json.load(sys.stdin)['$1'])"; }
@@ -66,7 +66,7 @@ The proofs cover calls that return, and take the server library's word for how i
 
 **The chronology is proved** against a case's stored statements, for any number of events and statements (src/chronology.stet). What each `when` means is in `Timing.is_true_of`, and src/story.stet has the other terms that the claims use.
 - A range has every day that the accepted statements allow, and no other. So do the days between two events. Every event of the case is listed.
-- No other statement counts. Once one is withdrawn, every range and order is as if it had never been made.
+- No other statement counts. Once one is withdrawn, every range and order is just what the other accepted statements give. One that was set aside because of it stays aside.
 - One event is before another exactly when the accepted statements force it onto an earlier day. The same goes for after, and for the same day.
 - The chain behind each end of a range has only accepted statements, and they're enough to set that end.
 - A statement fits exactly when it and all the accepted ones can be true together. Otherwise its chain has only accepted statements, and really does contradict it.
@@ -78,17 +78,19 @@ Those proofs stop at day numbers and ids. That each route asks the right questio
 - A statement is accepted only if the accepted ones can then all be true. A new one is set aside only for a chain of accepted statements that contradicts it, and can't start in any other status.
 - Only a supervisor accepts or dismisses a statement that was set aside, and only its author or a supervisor withdraws one. Withdrawing and dismissing are final.
 - No statement is removed, or has its event, `when`, source or author changed. Its events are in its case, and stay there.
-- Only its author or a supervisor renames or deletes an event. A rename keeps the earlier titles, and a statement keeps pointing at those that its events had when it was added. Putting them in its `text` is only tested.
+- Only its author or a supervisor renames or deletes an event. An event is renamed at most 50 times. A rename keeps the earlier titles, and a statement keeps pointing at those that its events had when it was added. Putting them in its `text` is only tested.
 - Each change of status adds one decision, and no earlier decision or first chain is altered.
 - Each new case, event, statement, decision and renaming has the name of the member who made it, and the time. No case is removed.
 
-It's also proved that every route but `/login`, `/join` and `/healthz` needs a sign-in. The limits of 500 events and 10,000 statements are **checked on every change**, and not proved.
+It's also proved that every route but `/login`, `/join` and `/healthz` needs a sign-in, and that `/join` succeeds only once it has found a recorded holder who's still an admin. That the right holder is recorded and looked up is only tested. The limits of 500 events and 10,000 statements are **checked on every change**, and not proved.
 
 The rest is **only tested**, much of it by comparing the whole server with a plain model:
 - That a valid request is carried out, and that a search always gives an answer.
 - That a chain has no statement to spare, the order in which the chronology lists events, and dates outside the years 0 to 9999.
-- Who counts as a supervisor, passwords, codes and shutting someone out, requests that arrive together, and surviving a crash.
+- That a statement or a decision is saved with the words that were sent.
+- Who counts as a supervisor, and the renamings that are kept for them.
+- Passwords, sessions, that a code works once and expires, shutting someone out, requests that arrive together, and surviving a crash.
 
 `stet test` notes that the access test couldn't try one case of `when`. It's `between`, which that test only sends with neither end, so a plain test covers it.
 
-On a case of the largest size, in a shape that's slow to search (slow/largest.sh), a page of conflicts took about 0.6 s and every other request up to about 0.2 s.
+On a case of the largest size, in a shape that's slow to search (slow/largest.sh), a page of conflicts took about 0.6 s and every other request up to about 0.2 s. Writes take turns, and searches share the cores: with 16 people asking for such a page at once, the slowest took 12 s.
