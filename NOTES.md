@@ -1,14 +1,8 @@
 # Notes
 
 ## Open questions about the spec
-- **Does a statement that was set aside come back by itself** when what it contradicted is withdrawn? Here it doesn't: it waits for a supervisor, and the list of conflicts says that it now fits.
-- **Is "on or before" an order?** Here it isn't. Dates are whole days, and two events that may share a day could have happened in either order on it.
-- **Who may see a case?** Here a server belongs to one office, and all of its staff see every case. Nobody can sign up without an invitation.
-- **Who may withdraw a statement?** Here its author or a supervisor.
 - **May an event be renamed once a statement names it?** Here it may, so that a title can be corrected. The statement keeps the old title in its `text`, and the event lists who renamed it. Its range still comes from every statement about it, under any title. So its author can rename "Letter" to "Approval granted", and the chronology then dates the approval by what colleagues said of the letter. The alternative is that only a supervisor renames an event that someone else's statement names.
-- **May an admin be trusted with everyone's account?** Here they are, since there's no mail. An admin can use a reset's code themselves and then write under that person's name, and can do so to another admin by demoting them first. An account that they invited and joined themselves still works once they've left, so check `GET /staff` then. The alternative is to mail each code to its owner.
 - **Should a reset work on someone who's shut out?** Here they have to be enabled first, so a stolen password works again until the reset that follows. The alternative is a reset that also lets them back in, which could readmit someone by mistake.
-- **How much may one person store?** Here there's no quota, and nothing that's said is deleted. So a caseworker can use up a case's statements for good, or fill the server's memory with cases. Writes then get 507, even withdrawals, until the server is given more. Reading and shutting someone out still work.
 
 ## Rules that must always hold
 1. An event's range has every date that the accepted statements allow, and no other.
@@ -20,19 +14,24 @@
 7. Nobody outside the office's current staff sees or changes a case.
 
 ## Other rules
+- A server belongs to one office, and all of its current staff see every case. Nobody can sign up without an invitation.
 - A case has at most 500 events and 10,000 statements, counting those that were withdrawn or dismissed. Past that, a write gets 409.
+- There's no quota, and nothing that's said is deleted, so one caseworker can use up a case's statements for good, or fill the server's memory. Writes then get 507, even withdrawals, until the server is given more.
 - An event can be renamed 50 times, and only a supervisor makes the last 10 of those. Past that, a rename gets 409. Giving it the title that it has doesn't count.
 - A title has at most 200 characters, and a source or a reason 1,000. None may be empty or only white space.
 - Of two statements that disagree, the one that arrived first is accepted.
+- A statement that was set aside waits for a supervisor, even once it fits. The list of conflicts says that it now fits.
 - A statement that's impossible by itself, or that times an event from itself, gets 400 and isn't kept.
 - Accepting a statement withdraws every one that the supervisor lists, even one that wasn't in its way.
 - Withdrawing and dismissing are final. To bring a statement back, add it again.
 - A statement may contradict several chains, and one is shown at a time. Its `contradicted` keeps the ids of the chain that it was first set aside for.
+- "On or before" isn't an order. Dates are whole days, and two events that may share a day could have happened in either order on it.
 - The chronology lists events by earliest date and then by latest, with no earliest first and no latest last. An event is never listed above one that has to precede it, but its place doesn't claim an order.
 - Today's date limits nothing, so an event may be in the future.
 - If gaps add up to a date outside the years 0 to 9999, it's written with a sign and at least six digits, as in +012026-03-14.
 - An event can't be deleted once any statement names it, even a withdrawn one. Deleting one deletes its renamings too. Cases and accounts are never deleted.
 - A page has 50 items unless `limit` asks for 1 to 100. A page of conflicts has at most 20. A page ends early if its items are large, so only a null `next` means that a list has ended.
+- Admins are trusted with everyone's account, and there's no mail. An admin can use a reset's code themselves, even another admin's by demoting them first. An account that they invited and joined themselves still works once they've left, so check `GET /staff` then.
 - An admin is also a supervisor, and can't change their own role, disable themselves or reset the password of anyone who's an admin at the time.
 - An invitation's or a reset's code works once, within a week. The admin who holds it could use it themselves, so it gets 403 while they're disabled or no longer an admin. So does a code from a build that didn't record its holder. Another admin's reset gives a new one.
 - Shutting someone out ends their sessions and any code for their account. Until they're enabled again, a reset gets 409.
