@@ -435,6 +435,79 @@ test "renaming an event is recorded, and rewords no statement" {
   })
 }
 
+// A reply's status, and its error if it has one, as in "403 not_yours".
+fn outcome(reply: Reply) -> Text {
+  if reply.status() < 400 {
+    "{reply.status()}"
+  } else {
+    "{reply.status()} {reply.text_at("error")}"
+  }
+}
+
+fn rename(client: TestClient, case: Str, event: Str, title: Str) -> Reply {
+  client.patch("{case}/events/{event}", object("title", title))
+}
+
+// An event's titles, from its first to its present one.
+fn titles(client: TestClient, case: Str, event: Str) -> List<Text> {
+  shown = client.get("{case}/events/{event}")
+  List.filled_by(shown.int_at("renamings.size"), i => shown.text_at("renamings.{i}.was"))
+    + [shown.text_at("title")]
+}
+
+test "once a colleague has dated an event, only a supervisor renames it" {
+  with_server(() => {
+    ada = log_in("ada")
+    (sue, bob, cyd) = (hire(ada, "sue", "supervisor").0, hire(ada, "bob").0, hire(ada, "cyd").0)
+    case = open_case(bob)
+    letter = add_event(bob, case, "Leter")
+    _ = said(bob, case, letter, during("2026-03"))
+    expect rename(bob, case, letter, "Letter").status() == 200
+    _ = said(cyd, case, letter, during("2026-03-14"))
+
+    refusal = rename(bob, case, letter, "Approval granted")
+    expect outcome(refusal) == "403 shared_event"
+    expect refusal.text_at("message").contains("ask a supervisor")
+    expect titles(bob, case, letter) == ["Leter", "Letter"]
+    expect rename(bob, case, letter, "Letter").status() == 200
+    expect outcome(rename(cyd, case, letter, "Approval granted")) == "403 not_yours"
+    expect titles(bob, case, letter) == ["Leter", "Letter"]
+    expect rename(sue, case, letter, "First letter").status() == 200
+    expect titles(bob, case, letter) == ["Leter", "Letter", "First letter"]
+  })
+}
+
+test "an event is shared by a colleague's statement that's timed from it, withdrawn or set aside" {
+  with_server(() => {
+    ada = log_in("ada")
+    (sue, bob, cyd) = (hire(ada, "sue", "supervisor").0, hire(ada, "bob").0, hire(ada, "cyd").0)
+    case = open_case(bob)
+    (denial, appeal) = (add_event(bob, case, "Denial"), add_event(cyd, case, "Appeal"))
+    expect decide(cyd, case, said(cyd, case, appeal, after(denial, 1)), "withdraw").status() == 200
+    expect outcome(rename(bob, case, denial, "Approval")) == "403 shared_event"
+    expect rename(cyd, case, appeal, "First appeal").status() == 200
+
+    call = add_event(bob, case, "Call")
+    _ = said(bob, case, call, during("2026-04"))
+    _ = said(sue, case, call, during("2026-05-01"), "set_aside")
+    expect outcome(rename(bob, case, call, "Visit")) == "403 shared_event"
+  })
+}
+
+test "an author who has used up a shared event's renamings is told that it's shared" {
+  with_server(() => {
+    ada = log_in("ada")
+    (bob, case) = (hire(ada, "bob").0, open_case(ada))
+    letter = add_event(bob, case, "Letter")
+    for version in 1..=40 {
+      expect rename(bob, case, letter, "Letter {version}").status() == 200
+    }
+
+    _ = said(ada, case, letter, during("2026"))
+    expect outcome(rename(bob, case, letter, "One more")) == "403 shared_event"
+  })
+}
+
 test "an event's history can't grow without limit, and a supervisor can still correct its title" {
   with_server(() => {
     ada = log_in("ada")
