@@ -1,7 +1,6 @@
 # Notes
 
 ## Open questions about the spec
-- **May an event be renamed once a statement names it?** Here it may, so that a title can be corrected. The statement keeps the old title in its `text`, and the event lists who renamed it. Its range still comes from every statement about it, under any title. So its author can rename "Letter" to "Approval granted", and the chronology then dates the approval by what colleagues said of the letter. The alternative is that only a supervisor renames an event that someone else's statement names.
 - **Should a reset work on someone who's shut out?** Here they have to be enabled first, so a stolen password works again until the reset that follows. The alternative is a reset that also lets them back in, which could readmit someone by mistake.
 
 ## Rules that must always hold
@@ -12,6 +11,7 @@
 5. Two events are reported as ordered only when the opposite order is impossible.
 6. Only a supervisor settles a conflict, and no statement is ever lost or reworded. Nor is the record of who said or settled what, or who renamed an event that's still in its case.
 7. Nobody outside the office's current staff sees or changes a case.
+8. Nobody but a supervisor renames an event that someone else's statement names.
 
 ## Other rules
 - A server belongs to one office, and all of its current staff see every case. Nobody can sign up without an invitation.

@@ -2,7 +2,7 @@
 import error
 import server/saved_state { Tx }
 import server/verbs
-import ./state { max_renamings }
+import ./state { Key, max_renamings, State }
 
 const supervisor_rank = 1
 
@@ -39,6 +39,12 @@ pub fn check_may_amend(tx: Tx, author: Str) {
   if not may_amend(tx, author) {
     fail error.forbidden("only its author or a supervisor may do that", code: "not_yours")
   }
+}
+
+// A new title changes what each statement about the event dates, even one that the member couldn't
+// withdraw.
+pub fn may_change_meaning(tx: Tx, state: State, event: Key) -> Bool {
+  is_supervisor(tx) or not state.others_mention(event, tx.user_id)
 }
 
 // An event's last ten renamings are for supervisors, so its author can't make a wrong title final.

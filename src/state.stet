@@ -178,6 +178,18 @@ pub fn State.mentions(self, event: Key) -> Bool {
   @statements.count_by(it => it.event, event) > 0
 }
 
+// Whether a statement by anyone but that member names the event, whatever its status.
+pub fn State.others_mention(self, event: Key, member: Str) -> Bool {
+  // The rules and the routes both rely on this too.
+  claim result == any id: Text {
+    @statements.row((event.0, id))?.report is some(report)
+      and report.added.by != member
+      and (report.event == event.1 or report.when.other_event() == event.1)
+  }
+
+  @statements.all_with_key(it => it.event, event).any(row => row.value().report.added.by != member)
+}
+
 fn may_move(tx: Tx, statement: Statement, to: Status) -> Bool {
   match (statement.status, to) {
     (:accepted | :set_aside, :withdrawn) => access.may_amend(tx, statement.report.added.by)
@@ -267,6 +279,16 @@ pub State is saved_state.Stored {
       titles_stay,
     )
     proved require kept_titles_stay
+
+    renamed_rightly = events.all_changes(before.events, (key, was, now) => {
+      was is none or now is none or access.may_change_meaning(tx, after, key)
+    })
+
+    kept_renamed_rightly = tx.keeps_rule(
+      "only a supervisor renames an event that someone else's statement names",
+      renamed_rightly,
+    )
+    proved require kept_renamed_rightly
 
     few_renamings = events.all_changes(
       before.events,

@@ -17,8 +17,8 @@ fn Office.edit_event(edit self, id: Str, make_edit: fn(edit Event)) {
   expect @state.events.update(("c", id), make_edit)
 }
 
-fn Office.rename(edit self, id: Str) {
-  made = @stamp("cal")
+fn Office.rename(edit self, id: Str, by: Str = "cal") {
+  made = @stamp(by)
   @edit_event(id, event => event = event.renamed("Title {event.version() + 1}", made))
 }
 
@@ -143,6 +143,25 @@ test "an event keeps its author, its former titles and who changed each" {
       if forges_title { event.renamings[0].was = "Forged" } else { event.added.name = "dee" }
     })
   }) == rule
+}
+
+test "only a supervisor renames an event that someone else's statement names" {
+  rule = "only a supervisor renames an event that someone else's statement names"
+  (member, speaker, status) = (each("cal", "sue"), each("cal", "dee", "sue"), each(Status.all))
+  events: List<Text> = each(["letter"], ["letter", "call"], ["call", "letter"], ["call"])
+  expect broken_after(
+    office => {
+      office.say("new", events[0], 2026)
+      added = office.stamp(speaker)
+      office.edit_statement("new", new => {
+        new.report.added = added
+        new.status = status
+        if events is [_, event] { new.report.when = :within(timing.Near { event, days: 1 }) }
+      })
+    },
+    member,
+    office => office.rename("letter", member),
+  ) == unless(member == "sue" or speaker == "cal" or not events.has("letter"), rule)
 }
 
 test "an event is renamed at most 50 times" {
