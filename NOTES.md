@@ -17,7 +17,8 @@
 - A server belongs to one office, and all of its current staff see every case. Nobody can sign up without an invitation.
 - A case has at most 500 events and 10,000 statements, counting those that were withdrawn or dismissed. Past that, a write gets 409.
 - There's no quota, and nothing that's said is deleted, so one caseworker can use up a case's statements for good, or fill the server's memory. Writes then get 507, even withdrawals, until the server is given more.
-- An event can be renamed 50 times, and only a supervisor makes the last 10 of those. Past that, a rename gets 409. Giving it the title that it has doesn't count.
+- An event can be renamed 50 times, and only a supervisor makes the last 10 of those. Past that, a rename gets 409. Giving it the title that it has doesn't count, and gets 200 even if someone else's statement names it. The 403 for such an event comes before the 409.
+- An event's range comes from every statement about it, under any title.
 - A title has at most 200 characters, and a source or a reason 1,000. None may be empty or only white space.
 - Of two statements that disagree, the one that arrived first is accepted.
 - A statement that was set aside waits for a supervisor, even once it fits. The list of conflicts says that it now fits.

@@ -36,7 +36,7 @@ Bodies are JSON, and every route but `/login`, `/join` and `/healthz` needs a to
 | `GET /cases/:case` | | The chronology: each event's `earliest` and `latest` (null if there's no limit), and the number of conflicts |
 | `POST /cases/:case/events` | `title` | Adds an event |
 | `GET /cases/:case/events/:id` | | Its range, the statements behind each end, and its `renamings` |
-| `PATCH`, `DELETE /cases/:case/events/:id` | `title` | Renames or deletes it (its author or a supervisor). A statement's `text` keeps the titles that its author saw |
+| `PATCH`, `DELETE /cases/:case/events/:id` | `title` | Renames or deletes it (its author or a supervisor). Once someone else's statement names it, only a supervisor renames it, and its author gets 403 `shared_event`. A statement's `text` keeps the titles that its author saw |
 | `GET /cases/:case/order?first=&second=` | | Whether the first event is `before`, `after`, on the `same_day` or `unordered`, the days from it to the second, and the statements behind those |
 | `POST /cases/:case/statements` | `event`, `when`, `source` | Adds a statement. It gets 201, with a `status` of `accepted` or `set_aside` |
 | `GET /cases/:case/statements`, `…/:id` | | Every statement, or one, with its author and the decisions about it |
@@ -78,7 +78,7 @@ Those proofs stop at day numbers and ids. That each route asks the right questio
 - A statement is accepted only if the accepted ones can then all be true. A new one is set aside only for a chain of accepted statements that contradicts it, and can't start in any other status.
 - Only a supervisor accepts or dismisses a statement that was set aside, and only its author or a supervisor withdraws one. Withdrawing and dismissing are final.
 - No statement is removed, or has its event, `when`, source or author changed. Its events are in its case, and stay there.
-- Only its author or a supervisor renames or deletes an event. An event is renamed at most 50 times. A rename keeps the earlier titles, and a statement keeps pointing at those that its events had when it was added. Putting them in its `text` is only tested.
+- Only its author or a supervisor renames or deletes an event, and only a supervisor renames one that someone else's statement names, in any status, as its own event or the one that it's timed from. An event is renamed at most 50 times. A rename keeps the earlier titles, and a statement keeps pointing at those that its events had when it was added. Putting them in its `text` is only tested.
 - Each change of status adds one decision, and no earlier decision or first chain is altered.
 - Each new case, event, statement, decision and renaming has the name of the member who made it, and the time. No case is removed.
 

@@ -30,6 +30,13 @@ fn rename(caller: SignedIn<Text>, request: Request, case: Str, id: Str, new: Tit
     event = state.event(case, id)
     access.check_may_amend(tx, event.added.by)
     if new.title != event.title {
+      if not access.may_change_meaning(tx, state, (case, id)) {
+        fail error.forbidden(
+          "someone else's statement names this event, so ask a supervisor to rename it",
+          code: "shared_event",
+        )
+      }
+
       if event.version() >= access.renaming_limit(tx) {
         fail error.conflict("this event has been renamed too often", code: "too_many_renamings")
       }

@@ -406,15 +406,15 @@ test "renaming an event is recorded, and rewords no statement" {
     ada = log_in("ada")
     (cal, case) = (hire(ada, "cal").0, open_case(ada))
     (letter, call) = (add_event(cal, case, "Letter"), add_event(cal, case, "Call"))
-    _ = said(ada, case, letter, during("2026-05"))
-    _ = said(ada, case, call, after(letter, 10))
+    _ = said(cal, case, letter, during("2026-05"))
+    _ = said(cal, case, call, after(letter, 10))
     for _ in 0..2 {
       expect cal.patch("{case}/events/{letter}", object("title", "Approval granted")).status()
         == 200
     }
 
-    _ = said(cal, case, letter, during("2026"))
-    _ = said(cal, case, call, after(letter, 1))
+    _ = said(ada, case, letter, during("2026"))
+    _ = said(ada, case, call, after(letter, 1))
     wait(1h)
     expect ada.patch("{case}/events/{letter}", object("title", "Reply")).status() == 200
 
@@ -933,6 +933,26 @@ test "of statements that arrive together and can't all be true, exactly one is a
     }))
 
     expect statuses.sorted() == ["accepted", "set_aside", "set_aside"]
+  })
+}
+
+test "a rename that arrives with a colleague's statement comes before it or is refused" {
+  with_server(() => {
+    ada = log_in("ada")
+    (bob, cyd, case) = (hire(ada, "bob").0, hire(ada, "cyd").0, open_case(ada))
+    letter = add_event(bob, case, "Letter")
+    (renamed, statement) = simulate(
+      only: [],
+      () => tasks.all(
+        () => rename(bob, case, letter, "Approval"),
+        () => say(cyd, case, letter, during("2026")),
+      ),
+    )
+
+    expect outcome(renamed) is ("200" | "403 shared_event")
+    title = if renamed.status() == 200 { "Approval" } else { "Letter" }
+    expect statement.text_at("text") == "“{title}” was in 2026."
+    expect ranges(ada, case) == ["{title} 2026-01-01 2026-12-31"]
   })
 }
 
