@@ -21,6 +21,15 @@ fn log_in(name: Str) -> TestClient {
 
 fn object(name: Str, value: Str) -> Text { json.object().put(name, value).finish() }
 
+// A reply's status, and its error if it has one, as in "403 not_yours".
+fn outcome(reply: Reply) -> Text {
+  if reply.status() < 400 {
+    "{reply.status()}"
+  } else {
+    "{reply.status()} {reply.text_at("error")}"
+  }
+}
+
 fn join(name: Str, code: Str) -> Reply {
   anonymous()
     .post("/join", json.object().put("code", code).put("password", "{name} password").finish())
@@ -120,10 +129,11 @@ test "resetting someone who's shut out says why it's refused" {
   })
 }
 
-fn can_log_in(name: Str, password: Str) -> Bool {
-  login = json.object().put("name", name).put("password", password).finish()
-  anonymous().post("/login", login).status() == 200
+fn try_log_in(name: Str, password: Str) -> Reply {
+  anonymous().post("/login", json.object().put("name", name).put("password", password).finish())
 }
+
+fn can_log_in(name: Str, password: Str) -> Bool { try_log_in(name, password).status() == 200 }
 
 test "a reset either works or says why not and changes nothing, whoever it's for" {
   with_server(() => {
@@ -178,6 +188,69 @@ test "a code stops working once the admin who was given it is shut out or demote
     }
 
     expect join("dee", adas_invitation.text_at("code")).status() == 204
+  })
+}
+
+fn shut_out(admin: TestClient, id: Str) {
+  expect admin.patch("/staff/{id}", `{"disabled":true}`).status() == 200
+}
+
+fn readmit(admin: TestClient, id: Str) -> Reply { admin.post("/staff/{id}/readmit", "") }
+
+test "someone whose password was stolen is readmitted without it" {
+  with_server(() => {
+    ada = log_in("ada")
+    (bob, bob_id) = hire(ada, "bob")
+    shut_out(ada, bob_id)
+    refusal = ada.post("/staff/{bob_id}/reset", "")
+    expect outcome(refusal) == "409 shut_out"
+
+    reply = readmit(ada, bob_id)
+    expect reply.status() == 201 and reply.text_at("role") == "caseworker"
+    expect reply.json_at("disabled") == "false" and reply.json_at("has_joined") == "false"
+    expect refusal.text_at("message").contains("readmit")
+    for _ in 0..2 {
+      expect bob.get("/cases").status() == 401 and try_log_in("bob", "bob password").status() == 401
+      power_loss()
+      start([])
+    }
+
+    expect join("bob second", reply.text_at("code")).status() == 204
+    expect outcome(join("bob third", reply.text_at("code"))) == "403 bad_code"
+    expect can_log_in("bob", "bob second password")
+  })
+}
+
+test "only an admin readmits, only someone who's shut out, and plain enabling keeps a password" {
+  with_server(() => {
+    ada = log_in("ada")
+    (sue, (cyd, cyd_id)) = (hire(ada, "sue", "supervisor").0, hire(ada, "cyd"))
+    expect outcome(readmit(ada, cyd_id)) == "409 not_shut_out"
+    expect cyd.get("/cases").status() == 200 and can_log_in("cyd", "cyd password")
+
+    shut_out(ada, cyd_id)
+    expect readmit(sue, cyd_id).status() == 403
+    expect ada.get("/staff").json_at("staff.2.disabled") == "true"
+    expect readmit(ada, "nobody").status() == 404
+    expect ada.patch("/staff/{cyd_id}", `{"disabled":false}`).status() == 200
+    expect can_log_in("cyd", "cyd password")
+  })
+}
+
+test "an admin is readmitted only once they've been demoted" {
+  with_server(() => {
+    ada = log_in("ada")
+    (_, sue_id) = hire(ada, "sue", "admin")
+    shut_out(ada, sue_id)
+    refusal = readmit(ada, sue_id)
+    expect outcome(refusal) == "403 outranked"
+    expect ada.post("/staff/{sue_id}/reset", "").body == refusal.body
+    expect readmit(ada, ada.get("/staff").text_at("staff.0.id")).body == refusal.body
+    expect ada.get("/staff").json_at("staff.1.disabled") == "true"
+
+    expect ada.patch("/staff/{sue_id}", object("role", "supervisor")).status() == 200
+    reply = readmit(ada, sue_id)
+    expect reply.status() == 201 and reply.text_at("role") == "supervisor"
   })
 }
 
@@ -433,15 +506,6 @@ test "renaming an event is recorded, and rewords no statement" {
       and shown.text_at("renamings.1.by") == "ada"
     expect shown.is_time_near("renamings.0.at", -1h) and shown.is_time_near("renamings.1.at", 0s)
   })
-}
-
-// A reply's status, and its error if it has one, as in "403 not_yours".
-fn outcome(reply: Reply) -> Text {
-  if reply.status() < 400 {
-    "{reply.status()}"
-  } else {
-    "{reply.status()} {reply.text_at("error")}"
-  }
 }
 
 fn rename(client: TestClient, case: Str, event: Str, title: Str) -> Reply {
