@@ -1,7 +1,7 @@
 # Notes
 
 ## Open questions about the spec
-- **Should a reset work on someone who's shut out?** Here they have to be enabled first, so a stolen password works again until the reset that follows. The alternative is a reset that also lets them back in, which could readmit someone by mistake.
+None.
 
 ## Rules that must always hold
 1. An event's range has every date that the accepted statements allow, and no other.
@@ -12,6 +12,7 @@
 6. Only a supervisor settles a conflict, and no statement is ever lost or reworded. Nor is the record of who said or settled what, or who renamed an event that's still in its case.
 7. Nobody outside the office's current staff sees or changes a case.
 8. Nobody but a supervisor renames an event that someone else's statement names.
+9. A readmitted member's old password, sessions and codes never work again, not even for a moment.
 
 ## Other rules
 - A server belongs to one office, and all of its current staff see every case. Nobody can sign up without an invitation.

@@ -254,6 +254,103 @@ test "an admin is readmitted only once they've been demoted" {
   })
 }
 
+// How far a member has got with their account.
+type Standing = invited | joined | reset
+
+test "readmitting ends every old way in, or says why not and changes nothing, whoever it's for" {
+  with_server(() => {
+    ada = log_in("ada")
+    (role, standing, is_disabled) = (each(Role.all), each(Standing.all), each(true, false))
+    invitation = ada.post("/staff", object("name", "cal"))
+    id = invitation.text_at("id")
+    var codes: List<Text> = [invitation.text_at("code")], sessions = List<TestClient>()
+    if standing is not :invited {
+      expect join("cal", codes[0]).status() == 204
+      sessions.push(log_in("cal"))
+    }
+
+    if standing is :reset {
+      codes.push(ada.post("/staff/{id}/reset", "").text_at("code"))
+    }
+
+    change = json.object().put("role", role.name).put("disabled", is_disabled).finish()
+    before = ada.patch("/staff/{id}", change)
+
+    reply = readmit(ada, id)
+    if role is :admin or not is_disabled {
+      expect outcome(reply) == if role is :admin { "403 outranked" } else { "409 not_shut_out" }
+      expect ada.get("/staff").json_at("staff.1") == before.body
+      expect ada.patch("/staff/{id}", `{"disabled":false}`).status() == 200
+      expect can_log_in("cal", "cal password") == (standing is :joined)
+      expect (join("cal", codes[codes.size - 1]).status() == 204)
+        == (standing is not :joined and not is_disabled)
+      return
+    }
+
+    expect reply.status() == 201 and reply.text_at("role") == role.name
+    for has_rejoined in [false, true] {
+      if has_rejoined {
+        expect join("cal second", reply.text_at("code")).status() == 204
+      }
+
+      expect try_log_in("cal", "cal password").status() == 401
+      for session in sessions { expect session.get("/cases").status() == 401 }
+      for code in codes { expect outcome(join("thief", code)) == "403 bad_code" }
+      expect can_log_in("cal", "cal second password") == has_rejoined
+    }
+  })
+}
+
+test "a stolen password doesn't work at any moment of a readmission, whatever fails" {
+  with_server(() => {
+    ada = log_in("ada")
+    (_, bob_id) = hire(ada, "bob")
+    shut_out(ada, bob_id)
+    replies = simulate(() => tasks.map_index(4, i => {
+      if i == 1 { readmit(ada, bob_id) } else { try_log_in("bob", "bob password") }
+    }))
+
+    expect not replies.any(reply => reply.end is :status(200))
+    expect not can_log_in("bob", "bob password")
+
+    // It was done whole or not at all, so an admin who wasn't answered can try again.
+    bob = ada.get("/staff")
+    expect bob.json_at("staff.1.disabled") == bob.json_at("staff.1.has_joined")
+    is_done = bob.json_at("staff.1.disabled") == "false"
+    if replies[1].end is :status(201) { expect is_done }
+    expect outcome(readmit(ada, bob_id)) == if is_done { "409 not_shut_out" } else { "201" }
+  })
+}
+
+test "a thief who's already signing in or changing the password keeps nothing after a readmission" {
+  with_server(() => {
+    ada = log_in("ada")
+    (thief, bob_id) = hire(ada, "bob")
+    change = `{"old_password":"bob password","password":"the thief's password"}`
+    (login, changed, readmitted) = simulate(
+      only: [],
+      () => tasks.all(
+        () => try_log_in("bob", "bob password"),
+        () => thief.post("/password", change),
+        () => {
+          shut_out(ada, bob_id)
+          readmit(ada, bob_id)
+        },
+      ),
+    )
+
+    expect readmitted.status() == 201
+    for reply in [login, changed] {
+      if reply.status() == 200 {
+        expect as_user("thief").with_login(reply).get("/cases").status() == 401
+      }
+    }
+
+    expect not can_log_in("bob", "bob password") and not can_log_in("bob", "the thief's password")
+    expect join("bob second", readmitted.text_at("code")).status() == 204
+  })
+}
+
 // Stands for a build from before `code_holders`, which made codes and didn't record who had them.
 fn earlier_build() {
   with saved_state.Store = database.open() {
