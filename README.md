@@ -48,8 +48,9 @@ Bodies are JSON, and every route but `/login`, `/join` and `/healthz` needs a to
 | `POST /password` | `old_password`, `password` | Changes your password |
 | `GET /staff` | | Lists the staff |
 | `POST /staff`, `POST /staff/:id/reset` | `name` | An admin invites a caseworker, or clears a forgotten password, and gets a `code` to hand over |
+| `POST /staff/:id/readmit` | | For a stolen password. An admin enables someone who's shut out and resets them, as one change, and gets a `code`. They keep their role. As with a reset, it's 403 `outranked` if they're an admin. Otherwise it's 409 `not_shut_out` if they aren't shut out |
 | `POST /join` | `code`, `password` | Sets a password with that code |
-| `PATCH /staff/:id` | `role`?, `disabled`? | An admin makes someone a `caseworker`, a `supervisor` or an `admin`, or shuts them out |
+| `PATCH /staff/:id` | `role`?, `disabled`? | An admin makes someone a `caseworker`, a `supervisor` or an `admin`, or shuts them out. Enabling them this way keeps their password, as for someone who's back from leave |
 
 A statement's `when` has a `type`. A period is `"2026"`, `"2026-03"` or `"2026-03-14"`, and every limit includes its ends.
 
@@ -89,7 +90,7 @@ The rest is **only tested**, much of it by comparing the whole server with a pla
 - That a chain has no statement to spare, the order in which the chronology lists events, and dates outside the years 0 to 9999.
 - That a statement or a decision is saved with the words that were sent.
 - Who counts as a supervisor, and the renamings that are kept for them.
-- Passwords, sessions, that a code works once and expires, shutting someone out, requests that arrive together, and surviving a crash.
+- Passwords, sessions, that a code works once and expires, shutting someone out, readmitting them, requests that arrive together, and surviving a crash.
 
 `stet test` notes that the access test couldn't try one case of `when`. It's `between`, which that test only sends with neither end, so a plain test covers it.
 

@@ -2,6 +2,7 @@
 // An account is disabled and never removed, so that what its owner said keeps their name.
 import error
 import json { Json }
+import client/new_token { NewToken }
 import server/account
 import server/auth
 import server/http { Anyone, Created, NoLimit, Reply, Request, Response, SignedIn, Staff }
@@ -18,6 +19,7 @@ pub fn add_routes(edit router: http.Router<Text>) {
   router.write("POST /staff", invite)
   router.write("PATCH /staff/:id", change)
   router.write("POST /staff/:id/reset", reset)
+  router.write("POST /staff/:id/readmit", readmit)
 
   // These hash a password, so they get a longer time limit.
   router.with(members.slow, group => {
@@ -46,10 +48,7 @@ data Invitee is Json { name: Text }
 fn invite(admin: Staff<Text>, request: Request, invitee: Invitee) -> Response {
   code = auth.new_token()
   response = database.write(request, admin, (state, tx) => {
-    permission = members.as_staff(admin)
-    member = password_reset.invite_by_hand(edit tx, invitee.name, code, permission, database)
-    state.code_holders.put(member.id, tx.user_id)
-    Created(view(member)).respond()
+    hand_out(edit state, edit tx, admin, invitee.name, code)
   })
 
   response.with_token("code", code)
@@ -59,18 +58,51 @@ fn invite(admin: Staff<Text>, request: Request, invitee: Invitee) -> Response {
 fn reset(admin: Staff<Text>, request: Request, id: Str) -> Response {
   code = auth.new_token()
   response = database.write(request, admin, (state, tx) => {
-    (member, permission) = (error.found(tx.members.get(id)), members.as_staff(admin))
-    members.set_password(edit tx, id, members.no_password(), permission, database)
+    member = clear_password(edit tx, admin, id)
     if member.disabled {
-      fail error.conflict("they're shut out, so enable them before the reset", code: "shut_out")
+      fail error.conflict("they're shut out, so readmit them instead", code: "shut_out")
     }
 
-    state.code_holders.put(id, tx.user_id)
-    Created(view(password_reset.invite_by_hand(edit tx, member.name, code, permission, database)))
-      .respond()
+    hand_out(edit state, edit tx, admin, member.name, code)
   })
 
   response.with_token("code", code)
+}
+
+// For a stolen password. It's one change, so they're never enabled with the password that they had.
+fn readmit(admin: Staff<Text>, request: Request, id: Str) -> Response {
+  code = auth.new_token()
+  response = database.write(request, admin, (state, tx) => {
+    member = clear_password(edit tx, admin, id)
+    if not member.disabled {
+      fail error.conflict("they aren't shut out, so reset them instead", code: "not_shut_out")
+    }
+
+    members.enable(edit tx, id, members.as_staff(admin), database)
+    hand_out(edit state, edit tx, admin, member.name, code)
+  })
+
+  response.with_token("code", code)
+}
+
+// Ends the member's password, sessions and code, and returns them as they were. Fails for an admin.
+fn clear_password(edit tx: Tx, admin: Staff<Text>, id: Str) -> Member {
+  member = error.found(tx.members.get(id))
+  members.set_password(edit tx, id, members.no_password(), members.as_staff(admin), database)
+  member
+}
+
+// Lets whoever has the code choose the password for that name.
+fn hand_out(
+  edit state: State,
+  edit tx: Tx,
+  admin: Staff<Text>,
+  name: Str,
+  code: NewToken,
+) -> Response {
+  member = password_reset.invite_by_hand(edit tx, name, code, members.as_staff(admin), database)
+  state.code_holders.put(member.id, tx.user_id)
+  Created(view(member)).respond()
 }
 
 data MemberChange is Json { role: Role?, disabled: Bool? }
