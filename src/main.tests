@@ -254,6 +254,33 @@ test "an admin is readmitted only once they've been demoted" {
   })
 }
 
+test "the codes that a thief got as an admin stay dead once that admin is readmitted and promoted" {
+  with_server(() => {
+    ada = log_in("ada")
+    ((thief, sue_id), (_, cal_id), (_, dee_id)) =
+      (hire(ada, "sue", "admin"), hire(ada, "cal"), hire(ada, "dee"))
+    shut_out(ada, dee_id)
+    stolen = [
+      thief.post("/staff", object("name", "eve")),
+      thief.post("/staff/{cal_id}/reset", ""),
+      readmit(thief, dee_id),
+    ]
+    adas_invitation = ada.post("/staff", object("name", "fay"))
+
+    expect ada.patch("/staff/{sue_id}", `{"role":"supervisor","disabled":true}`).status() == 200
+    expect join("sue second", readmit(ada, sue_id).text_at("code")).status() == 204
+    expect ada.patch("/staff/{sue_id}", object("role", "admin")).status() == 200
+
+    for given in stolen {
+      expect outcome(join("thief", given.text_at("code"))) == "403 bad_code"
+      code = ada.post("/staff/{given.text_at("id")}/reset", "").text_at("code")
+      expect join("owner", code).status() == 204
+    }
+
+    expect join("fay", adas_invitation.text_at("code")).status() == 204
+  })
+}
+
 // How far a member has got with their account.
 type Standing = invited | joined | reset
 
