@@ -36,5 +36,6 @@ None.
 - Admins are trusted with everyone's account, and there's no mail. An admin can use a reset's code themselves, even another admin's by demoting them first. An account that they invited and joined themselves still works once they've left, so check `GET /staff` then.
 - An admin is also a supervisor, and can't change their own role, disable themselves or reset or readmit anyone who's an admin at the time.
 - The code from an invitation, a reset or a readmission works once, within a week. The admin who holds it could use it themselves, so it gets 403 while they're disabled or no longer an admin. So does a code from a build that didn't record its holder. Another admin's reset gives a new one.
+- Readmitting a former admin ends for good the codes that they were given for other people, since a thief may have them. Those people need a reset. After plain enabling or promoting, with no readmission, an admin's codes work again.
 - Shutting someone out ends their sessions and any code for their account. While they're shut out, a reset gets 409, which points to readmitting.
 - A password has at least 8 characters, and can't be a common one. A session lasts 30 days.

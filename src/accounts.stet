@@ -79,10 +79,31 @@ fn readmit(admin: Staff<Text>, request: Request, id: Str) -> Response {
     }
 
     members.enable(edit tx, id, members.as_staff(admin), database)
-    hand_out(edit state, edit tx, admin, member.name, code)
+    end_codes_held_by(edit state, id)
+    reply = hand_out(edit state, edit tx, admin, member.name, code)
+
+    // A proof can't see that the library leaves their role alone.
+    if access.may_hold_code(tx, id) { panic("an admin is never readmitted") }
+    reply
   })
 
   response.with_token("code", code)
+}
+
+// A thief may have the codes that a former admin was given, and promoting them would revive those.
+fn end_codes_held_by(edit state: State, holder: Str) {
+  claim every member: Text {
+    state.code_holders.row(member)
+      == if (old state.code_holders).row(member) == holder {
+        none
+      } else {
+        (old state.code_holders).row(member)
+      }
+  }
+
+  for member in state.code_holders.all().keys() {
+    if state.code_holders.get(member) == holder { state.code_holders.remove(member) }
+  }
 }
 
 // Ends the member's password, sessions and code, and returns them as they were. Fails for an admin.

@@ -241,12 +241,15 @@ pub State is saved_state.Stored {
     // A new table won't compile until it's listed.
     State { cases, events, statements, code_holders } = after
 
-    holds_own = code_holders.all_changes(before.code_holders, (member, _, holder) => {
-      (holder else member) == tx.user_id
+    holds_own = code_holders.all_changes(before.code_holders, (member, was, now) => {
+      (now else member) == tx.user_id
+        or (now is none and was is some(holder) and not access.may_hold_code(tx, holder))
     })
 
-    kept_holds_own =
-      tx.keeps_rule("a code is held by the admin who asked for it, until it's used", holds_own)
+    kept_holds_own = tx.keeps_rule(
+      "a code is held by the admin who asked for it, until it's used or they stop being one",
+      holds_own,
+    )
     proved require kept_holds_own
 
     cases_stay = cases.all_changes(before.cases, (_, was, now) => {

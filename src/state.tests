@@ -40,7 +40,7 @@ fn Office.move(edit self, id: Str, status: Status, by: Str) {
 }
 
 // In case "c", Cal has added two events and renamed the call. "first" and "second" disagree about
-// the letter, and "first" won against "old". Ada has invited Eve.
+// the letter, and "first" won against "old". Ada, the admin, has invited Eve.
 fn sample(edit tx: Tx) -> Office {
   var office = Office { state: State {}, stamps: Map() }
   for name in ["ada", "cal", "dee", "eve", "sue"] {
@@ -48,6 +48,13 @@ fn sample(edit tx: Tx) -> Office {
     office.stamps[name] = Stamp { by: member.id, name, at: tx.now }
   }
 
+  members.set_role(
+    edit tx,
+    office.stamp("ada").by,
+    access.Role.admin.rank,
+    members.allowed_by_app(),
+    database,
+  )
   office.state.code_holders.put(office.stamp("eve").by, office.stamp("ada").by)
   office.state.cases.put("c", Case { title: "A case", opened: office.stamp("cal") })
   for id in ["letter", "call"] { office.put_event("c", id) }
@@ -83,13 +90,24 @@ fn unless(is_allowed: Bool, rule: Str) -> Text {
   if is_allowed { "none" } else { rule }
 }
 
-test "a code is held by the admin who asked for it, until it's used" {
-  rule = "a code is held by the admin who asked for it, until it's used"
+test "a code is held by the admin who asked for it, until it's used or they stop being one" {
+  rule = "a code is held by the admin who asked for it, until it's used or they stop being one"
   member = each("ada", "sue", "eve")
   expect broken(member, office => office.state.code_holders.put("new", office.stamp("ada").by))
     == unless(member == "ada", rule)
   expect broken(member, office => office.state.code_holders.remove(office.stamp("eve").by))
     == unless(member == "eve", rule)
+
+  // Dee is no longer an admin, so her code may be ended, but not passed to someone else.
+  heir: Text? = each(none, "dee's heir")
+  expect broken_after(
+    office => office.state.code_holders.put("new", office.stamp("dee").by),
+    member,
+    office => match heir {
+      some(id) => office.state.code_holders.put("new", id)
+      none => office.state.code_holders.remove("new")
+    },
+  ) == unless(heir is none, rule)
 }
 
 type Forgery = honest | id | name | time
