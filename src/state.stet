@@ -22,6 +22,13 @@ pub type Remark = Text
   where 1 <= it.char_count() <= 1_000 and not unicode.trim(it).is_empty(),
     "must be 1 to 1,000 characters, and not blank"
 
+// Whether it has a character that isn't white space, a control character or default ignorable.
+pub fn shows_something(text: Str) -> Bool {
+  text.chars.any(c => {
+    not (c.is_space() or unicode.category(c) is :control or unicode.is_default_ignorable(c))
+  })
+}
+
 // Who did something, and when. `by` is a member's id.
 pub data Stamp { by: Text, name: Text, at: Moment }
 
@@ -361,6 +368,29 @@ pub State is saved_state.Stored {
     kept_events_exist = tx.keeps_rule("a statement's events are in its case", events_exist)
     proved require kept_events_exist
     if not events_exist { return }  // There's no chronology without them.
+
+    // Text that was saved before this rule may show nothing, and stays as it is.
+    text_shows = cases.all_new_values(
+      before.cases,
+      case => case.title,
+      title => shows_something(title),
+    )
+      and events.all_new_values(
+        before.events,
+        event => event.title,
+        title => shows_something(title),
+      )
+      and statements.all_new_values(
+        before.statements,
+        it => it.report.source,
+        source => shows_something(source),
+      )
+      and statements.all_changes(before.statements, (_, _, now) => {
+        if now?.decisions.last() is some(last) { shows_something(last.reason) } else { true }
+      })
+
+    kept_text_shows = tx.keeps_rule("a new title, source or reason shows something", text_shows)
+    proved require kept_text_shows
 
     starts_blank = statements.all_changes(before.statements, ((case, _), was, now) => {
       was is not none
