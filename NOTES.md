@@ -13,6 +13,7 @@ None.
 7. Nobody outside the office's current staff sees or changes a case.
 8. Nobody but a supervisor renames an event that someone else's statement names.
 9. A readmitted member's old password, sessions and codes never work again, not even for a moment.
+10. Everything that's already saved opens and reads as before.
 
 ## Other rules
 - A server belongs to one office, and all of its current staff see every case. Nobody can sign up without an invitation.
@@ -20,7 +21,7 @@ None.
 - There's no quota, and nothing that's said is deleted, so one caseworker can use up a case's statements for good, or fill the server's memory. Writes then get 507, even withdrawals, until the server is given more.
 - An event can be renamed 50 times, and only a supervisor makes the last 10 of those. Past that, a rename gets 409. Giving it the title that it has doesn't count, and gets 200 even if someone else's statement names it. The 403 for such an event comes before the 409.
 - An event's range comes from every statement about it, under any title.
-- A title has at most 200 characters, and a source or a reason 1,000. None may be empty or only white space.
+- A title has at most 200 characters, and a source or a reason 1,000. A request with one that shows nothing gets 400, even a rename to the title that the event already has.
 - Of two statements that disagree, the one that arrived first is accepted.
 - A statement that was set aside waits for a supervisor, even once it fits. The list of conflicts says that it now fits.
 - A statement that's impossible by itself, or that times an event from itself, gets 400 and isn't kept.

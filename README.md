@@ -52,6 +52,8 @@ Bodies are JSON, and every route but `/login`, `/join` and `/healthz` needs a to
 | `POST /join` | `code`, `password` | Sets a password with that code |
 | `PATCH /staff/:id` | `role`?, `disabled`? | An admin makes someone a `caseworker`, a `supervisor` or an `admin`, or shuts them out. Enabling them this way keeps their password, as for someone who's back from leave |
 
+A new title, source or reason needs at least one character that isn't white space, a control character or one that Unicode calls default ignorable, such as U+200B. Otherwise it gets 400. That's the limit of the check: other text that looks empty, such as the Braille blank U+2800, is accepted. Text that passes is kept exactly as it was sent, and text that was saved before this check reads as it always did.
+
 A statement's `when` has a `type`. A period is `"2026"`, `"2026-03"` or `"2026-03-14"`, and every limit includes its ends.
 
 | `type` | Other fields | The event was |
@@ -80,6 +82,7 @@ Those proofs stop at day numbers and ids. That each route asks the right questio
 - Only a supervisor accepts or dismisses a statement that was set aside, and only its author or a supervisor withdraws one. Withdrawing and dismissing are final.
 - No statement is removed, or has its event, `when`, source or author changed. Its events are in its case, and stay there.
 - Only its author or a supervisor renames or deletes an event, and only a supervisor renames one that someone else's statement names, in any status, as its own event or the one that it's timed from. An event is renamed at most 50 times. A rename keeps the earlier titles, and a statement keeps pointing at those that its events had when it was added. Putting them in its `text` is only tested.
+- Each new title, source and reason has a character that shows. Which characters those are is only tested, for every one.
 - Each change of status adds one decision, and no earlier decision or first chain is altered.
 - Each new case, event, statement, decision and renaming has the name of the member who made it, and the time. No case is removed.
 
@@ -89,6 +92,7 @@ The rest is **only tested**, much of it by comparing the whole server with a pla
 - That a valid request is carried out, and that a search always gives an answer.
 - That a chain has no statement to spare, the order in which the chronology lists events, and dates outside the years 0 to 9999.
 - That a statement or a decision is saved with the words that were sent.
+- That data from an earlier build opens and reads as before (test/unseen_text.py).
 - Who counts as a supervisor, and the renamings that are kept for them.
 - Passwords, sessions, that a code works once and expires, shutting someone out, readmitting them, requests that arrive together, and surviving a crash.
 

@@ -3,7 +3,7 @@ import json { Json }
 import server/http { Created, Reply, Request, Response, SignedIn }
 import server/verbs { Verbs }
 import ./chronology { Chronology, Entry }
-import ./state { Case, database, Stamp, Status, Title }
+import ./state { Case, database, Stamp, Status, NewTitle }
 import ./timing { date_text }
 
 pub fn add_routes(edit router: http.Router<Text>) {
@@ -12,7 +12,7 @@ pub fn add_routes(edit router: http.Router<Text>) {
   router.read("GET /cases/:case", show)
 }
 
-data NewCase is Json { title: Title }
+data NewCase is Json { title: NewTitle }
 data CaseName is Json { id: Text, title: Text }
 
 fn open(caller: SignedIn<Text>, request: Request, new: NewCase) -> Response {

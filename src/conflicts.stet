@@ -5,7 +5,7 @@ import server/http { Request, Response, SignedIn }
 import server/verbs { Verbs }
 import ./access { check_is_supervisor, Supervisor }
 import ./chronology { Chronology }
-import ./state { database, Decision, Key, Remark, Stamp, State, Statement, Status }
+import ./state { database, Decision, Key, NewRemark, Stamp, State, Statement, Status }
 import ./statements { Reasoned, searching }
 import ./views { StatementView }
 
@@ -44,7 +44,7 @@ fn list(_: SignedIn<Text>, request: Request, case: Str, paging: Paging) -> Confl
 }
 
 // `withdraw` has the ids of the accepted statements that give way to this one.
-data Acceptance is Json { reason: Remark, withdraw: List<Text> = [] }
+data Acceptance is Json { reason: NewRemark, withdraw: List<Text> = [] }
 
 data StillContradicted is Json { error: Text, message: Text, chain: List<StatementView> }
 

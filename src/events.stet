@@ -4,7 +4,7 @@ import json { Json }
 import server/http { Created, Reply, Request, Response, SignedIn }
 import server/verbs { Verbs }
 import ./access
-import ./state { database, Event, Stamp, Title }
+import ./state { database, Event, Stamp, NewTitle }
 
 pub fn add_routes(edit router: http.Router<Text>) {
   router.write("POST /cases/:case/events", add)
@@ -12,7 +12,7 @@ pub fn add_routes(edit router: http.Router<Text>) {
   router.write("DELETE /cases/:case/events/:id", delete)
 }
 
-data Titled is Json { title: Title }
+data Titled is Json { title: NewTitle }
 data EventName is Json { id: Text, title: Text }
 
 fn add(caller: SignedIn<Text>, request: Request, case: Str, new: Titled) -> Response {

@@ -14,6 +14,7 @@ const max_statements = 10_000
 // An event's renamings are saved again with each new one, and copied whenever it's shown.
 pub const max_renamings = 50
 
+// Saved text may show nothing, if it's from before that was refused.
 pub type Title = Text
   where 1 <= it.char_count() <= 200 and not unicode.trim(it).is_empty(),
     "must be 1 to 200 characters, and not blank"
@@ -22,8 +23,14 @@ pub type Remark = Text
   where 1 <= it.char_count() <= 1_000 and not unicode.trim(it).is_empty(),
     "must be 1 to 1,000 characters, and not blank"
 
+// What a request may send.
+pub type NewTitle = Title where shows_something(it), "must be 1 to 200 characters, and not blank"
+
+pub type NewRemark = Remark
+  where shows_something(it), "must be 1 to 1,000 characters, and not blank"
+
 // Whether it has a character that isn't white space, a control character or default ignorable.
-pub fn shows_something(text: Str) -> Bool {
+fn shows_something(text: Str) -> Bool {
   text.chars.any(c => {
     not (c.is_space() or unicode.category(c) is :control or unicode.is_default_ignorable(c))
   })

@@ -6,7 +6,7 @@ import server/verbs { Verbs }
 import ./access
 import ./cases { Paging }
 import ./chronology { Chronology }
-import ./state { database, Decision, Remark, Report, Stamp, State, Statement }
+import ./state { database, Decision, NewRemark, Report, Stamp, State, Statement }
 import ./timing { Timing }
 import ./views { StatementView }
 
@@ -20,7 +20,7 @@ pub fn add_routes(edit router: http.Router<Text>) {
   router.write("POST /cases/:case/statements/:id/withdraw", withdraw)
 }
 
-data NewStatement is Json { event: Text, when: Timing, source: Remark }
+data NewStatement is Json { event: Text, when: Timing, source: NewRemark }
 
 // A statement that can't fit is saved too, so it gets 201 like any other.
 fn add(caller: SignedIn<Text>, request: Request, case: Str, new: NewStatement) -> Response {
@@ -81,7 +81,7 @@ fn show(_: SignedIn<Text>, request: Request, case: Str, id: Str) -> StatementVie
   database.read(request, state => views.statement(state, case, id))
 }
 
-pub data Reasoned is Json { reason: Remark }
+pub data Reasoned is Json { reason: NewRemark }
 
 fn withdraw(
   caller: SignedIn<Text>,
