@@ -129,6 +129,20 @@ test "resetting someone who's shut out says why it's refused" {
   })
 }
 
+test "resetting an admin, or yourself, says in a sentence why it's refused" {
+  with_server(() => {
+    ada = log_in("ada")
+    for id in [hire(ada, "abe", "admin").1, ada.get("/staff").text_at("staff.0.id")] {
+      for action in ["reset", "readmit"] {
+        refusal = ada.post("/staff/{id}/{action}", "")
+        expect outcome(refusal) == "403 outranked"
+        expect refusal.text_at("message")
+          == "an admin's password can't be reset while they're an admin"
+      }
+    }
+  })
+}
+
 fn try_log_in(name: Str, password: Str) -> Reply {
   anonymous().post("/login", json.object().put("name", name).put("password", password).finish())
 }
