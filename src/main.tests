@@ -21,13 +21,12 @@ fn log_in(name: Str) -> TestClient {
 
 fn object(name: Str, value: Str) -> Text { json.object().put(name, value).finish() }
 
-// A reply's status, and its error if it has one, as in "403 not_yours".
+// A reply's status, and its error if it has one, as in "403 not_yours". An error has to come with a
+// message in words.
 fn outcome(reply: Reply) -> Text {
-  if reply.status() < 400 {
-    "{reply.status()}"
-  } else {
-    "{reply.status()} {reply.text_at("error")}"
-  }
+  if reply.status() < 400 { return "{reply.status()}" }
+  expect reply.text_at("message").words().count() >= 3
+  "{reply.status()} {reply.text_at("error")}"
 }
 
 fn join(name: Str, code: Str) -> Reply {
@@ -389,6 +388,35 @@ test "a thief who's already signing in or changing the password keeps nothing af
 
     expect not can_log_in("bob", "bob password") and not can_log_in("bob", "the thief's password")
     expect join("bob second", readmitted.text_at("code")).status() == 204
+  })
+}
+
+test "every refusal about an account is explained, whoever it's for and whoever asks" {
+  with_server(() => {
+    ada = log_in("ada")
+    (role, has_joined, is_disabled) = (each(Role.all), each(true, false), each(true, false))
+    invitation = ada.post("/staff", object("name", "cal"))
+    (member, code) = ("/staff/{invitation.text_at("id")}", invitation.text_at("code"))
+    if has_joined { expect join("cal", code).status() == 204 }
+    change = json.object().put("role", role.name).put("disabled", is_disabled).finish()
+    expect ada.patch(member, change).status() == 200
+    _ = outcome(try_log_in("cal", "cal password"))
+
+    own = "/staff/{ada.get("/staff").text_at("staff.0.id")}"
+    for caller in [anonymous(), hire(ada, "sue", "supervisor").0, ada] {
+      for name in ["cal", "ada", ""] { _ = outcome(caller.post("/staff", object("name", name))) }
+      for path in [member, own, "/staff/nobody"] {
+        for action in ["reset", "readmit"] { _ = outcome(caller.post("{path}/{action}", "")) }
+        _ = outcome(caller.patch(path, change))
+      }
+
+      for old_password in ["a wrong guess", "ada password"] {
+        body = json.object().put("old_password", old_password).put("password", "password").finish()
+        _ = outcome(caller.post("/password", body))
+      }
+    }
+
+    for tried in [code, "a guess"] { _ = outcome(join("cal", tried)) }
   })
 }
 
