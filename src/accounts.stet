@@ -29,6 +29,20 @@ pub fn add_routes(edit router: http.Router<Text>) {
   })
 }
 
+// Gives a message to the library's refusals that have only a code. Only admins manage staff, so
+// `outranked` means that the member is an admin too.
+pub fn explained(failure: error.Error) -> error.Error {
+  match "{failure.reason}" {
+    "outranked" => error.forbidden(
+      "an admin's password can't be reset while they're an admin",
+      code: "outranked",
+    )
+    "bad_code" =>
+      error.forbidden("that code doesn't work, so ask an admin for a new one", code: "bad_code")
+    else => failure
+  }
+}
+
 data MemberView is Json { id: Text, name: Text, role: Role, has_joined: Bool, disabled: Bool }
 
 fn view(member: Member) -> MemberView {

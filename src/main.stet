@@ -54,7 +54,7 @@ fn main() {
         port,
         http_config,
         sign_in,
-        http.coded_errors,
+        (request, failure) => http.coded_errors(request, accounts.explained(failure)),
         add_routes,
         store: database.upkeep(),
       )
