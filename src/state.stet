@@ -377,21 +377,9 @@ pub State is saved_state.Stored {
     if not events_exist { return }  // There's no chronology without them.
 
     // Text that was saved before this rule may show nothing, and stays as it is.
-    text_shows = cases.all_new_values(
-      before.cases,
-      case => case.title,
-      title => shows_something(title),
-    )
-      and events.all_new_values(
-        before.events,
-        event => event.title,
-        title => shows_something(title),
-      )
-      and statements.all_new_values(
-        before.statements,
-        it => it.report.source,
-        source => shows_something(source),
-      )
+    text_shows = cases.all_new_values(before.cases, it => it.title, shows_something)
+      and events.all_new_values(before.events, it => it.title, shows_something)
+      and statements.all_new_values(before.statements, it => it.report.source, shows_something)
       and statements.all_changes(before.statements, (_, _, now) => {
         if now?.decisions.last() is some(last) { shows_something(last.reason) } else { true }
       })
