@@ -125,3 +125,31 @@ pub fn order(most: Map<(Int, Int), Int>, a: Int, b: Int) -> Text {
     else => "unordered"
   }
 }
+
+pub type Count = calendar | rolled | business
+pub type Holiday = Int where -5 <= it <= 30
+pub type Holidays = List<Holiday> where it.size <= 12
+
+// The time that a deadline allows.
+pub data Limit { days: Int where 1 <= it <= 15, count: Count, holidays: Holidays }
+
+// The holidays to send.
+pub fn Limit.dates(self) -> List<Text> {
+  if @count is :calendar { [] } else { @holidays.map(day => date(day)) }
+}
+
+// Day 0 was a Tuesday, so days 4 and 5 were a weekend.
+fn Limit.is_business_day(self, day: Int) -> Bool {
+  day.floor_mod(7) is not (4 | 5) and not @holidays.any(holiday => holiday == day)
+}
+
+pub fn Limit.due(self, start: Int) -> Int {
+  var day = start
+  for _ in 0..@days {
+    day += 1
+    while @count is :business and not @is_business_day(day) { day += 1 }
+  }
+
+  while @count is :rolled and not @is_business_day(day) { day += 1 }
+  day
+}
