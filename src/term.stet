@@ -1,5 +1,6 @@
 // How long a deadline allows, and so when it's due. Day 0 is 1970-01-01.
 import time { Date, DayNumber }
+import ./network { Span }
 
 pub type Count = calendar | rolled | business
 pub type TermDays = Int where 1 <= it <= 3_650
@@ -21,9 +22,51 @@ pub fn Calendar.new(take term: Term) -> Calendar {
 pub fn Calendar.due(self, start: Int) -> Int {
   match @term.count {
     :calendar => start + @term.days
-    :rolled => @business_days_after(start + @term.days - 1, 1)
+    :rolled => @business_days_after(@counts_from(start), 1)
     :business => @business_days_after(start, @term.days)
   }
+}
+
+// No holiday up to this day affects the due date.
+fn Calendar.counts_from(self, start: Int) -> Int {
+  if @term.count is :rolled { start + @term.days - 1 } else { start }
+}
+
+// A wait is the calendar days from a start to its due date.
+pub data Waits { shortest: Int, longest: Int }
+
+// A term that starts by this day is due before the year 0, and so before any holiday.
+const long_ago = -800_000
+
+// Returns the shortest and the longest wait of any start in the span. Starts that are whole weeks
+// apart wait equally long, unless a holiday comes between them or between their due dates. So this
+// tries some 1,400 at most, however wide the span is.
+pub fn Calendar.waits(self, starts: Span) -> Waits {
+  require not starts.is_empty()
+
+  first = starts.least else (min(starts.most else long_ago, long_ago) - 6)
+  var shortest = @due(first) - first, longest = shortest
+  for offset in 0..7 {
+    var start = first + offset
+    while start <= (starts.most else start) {
+      due = @due(start)
+      shortest = min(shortest, due - start)
+      longest = max(longest, due - start)
+      start += 7 * (@weeks_to_change(start, due) else break)
+    }
+  }
+
+  Waits { shortest, longest }
+}
+
+// How many weeks later a start can first have a different wait, or none if no later one can.
+fn Calendar.weeks_to_change(self, start: Int, due: Int) -> Int? {
+  near = try @days_to_holiday(@counts_from(start))
+  min(near, @days_to_holiday(due) else near).ceil_div(7)
+}
+
+fn Calendar.days_to_holiday(self, day: Int) -> Int? {
+  (try @closed.first_where(holiday => holiday > day)) - day
 }
 
 // Each holiday on the way puts it off by a weekday, which may bring the next one into the way.

@@ -46,3 +46,37 @@ test "a term is due when counting day by day says so" (limit: model.Limit) {
     expect calendar.due(model_zero + start) == model_zero + limit.due(start)
   }
 }
+
+type Nearby = Int where -60 <= it <= 60
+
+test "the waits are those of trying every start" (limit: model.Limit, from: Nearby?, to: Nearby?) {
+  // A fortnight further out, the model has nothing new.
+  (first, last) = (from else -75, to else 75)
+  if first > last { return }
+  tried = List.filled_by(last - first + 1, i => limit.due(first + i) - (first + i))
+  starts = Span { least: from.map(day => model_zero + day), most: to.map(day => model_zero + day) }
+  Waits { shortest, longest } = calendar_for(limit).waits(starts)
+  expect shortest == tried.min() and longest == tried.max()
+}
+
+test "the waits of the longest term are exact, with holidays at both ends of the calendar" {
+  ends = [-719_528, 20_000, 2_932_896 - 330]
+  holidays = List.filled_by(100, i => Date.from_day_number(ends[i % 3] + i * i / 30))
+  calendar = Calendar(Term { days: 3_650, count: each(:rolled, :business), holidays })
+  tried = ends
+    .map(end => List.filled_by(6_000, i => end - 5_500 + i))
+    .map(starts => starts.map(start => calendar.due(start) - start))
+
+  spans = [
+    (Span {}, tried.flat_map(waits => copy waits)),
+    (Span { most: 0 }, tried[0]),
+    (Span { least: -700_000, most: 2_000_000 }, tried[1]),
+    (Span { least: 30_000 }, tried[2]),
+    (Span { most: -9_000_000 }, tried[0].first_items(7)),
+  ]
+
+  for (starts, waits) in spans {
+    Waits { shortest, longest } = calendar.waits(starts)
+    expect shortest == waits.min() and longest == waits.max()
+  }
+}
