@@ -18,9 +18,9 @@ pub fn add_routes(edit router: http.Router<Text>) {
 // `chain` is what the statement contradicts today, which may not be what it was set aside for.
 data Conflict is Json { statement: StatementView, fits_now: Bool, chain: List<StatementView> }
 
-// Each conflict takes a search, so these pages are shorter than the others.
-type PageSize = Int where 1 <= it <= 20
-data Paging is http.Query { from: Text = "", limit: PageSize = 20 }
+// Each conflict or deadline takes a search, so these pages are shorter than the others.
+pub type PageSize = Int where 1 <= it <= 20
+pub data Paging is http.Query { from: Text = "", limit: PageSize = 20 }
 
 data ConflictList { conflicts: List<Conflict>, next: Text? }
 ConflictList is Json { writes_null = true }

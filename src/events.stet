@@ -56,6 +56,10 @@ fn delete(caller: SignedIn<Text>, request: Request, case: Str, id: Str) -> Respo
       fail error.conflict("a statement names this event", code: "in_use")
     }
 
+    if state.has_deadline((case, id)) {
+      fail error.conflict("a deadline names this event", code: "in_use")
+    }
+
     state.events.remove((case, id))
     http.empty(204)
   })

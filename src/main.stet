@@ -13,6 +13,7 @@ import ./access { Role }
 import ./accounts
 import ./cases
 import ./conflicts
+import ./deadlines
 import ./events
 import ./findings
 import ./state { database }
@@ -31,6 +32,7 @@ fn add_routes(edit router: http.Router<Text>) {
   statements.add_routes(edit router)
   conflicts.add_routes(edit router)
   findings.add_routes(edit router)
+  deadlines.add_routes(edit router)
   router.health("/healthz", () => true)
 }
 

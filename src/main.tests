@@ -500,7 +500,7 @@ test "cases are listed newest first, in pages" {
 test "a case that doesn't exist isn't shown as an empty one" {
   with_server(() => {
     ada = log_in("ada")
-    for list in ["", "/statements", "/conflicts"] {
+    for list in ["", "/statements", "/conflicts", "/deadlines"] {
       expect ada.get("/cases/nothing{list}").status() == 404
     }
   })
@@ -995,6 +995,117 @@ test "an event shows the statements behind each end of its range" {
   })
 }
 
+fn deadline_body(start: Str, end: Str, days: Int, count: Str, holidays: List<Text> = []) -> Text {
+  var body = json.object()
+    .put("title", "Reply")
+    .put("source", "The act")
+    .put("start", start)
+    .put("end", end)
+    .put("days", days)
+    .put("count", count)
+  if not holidays.is_empty() { body = body.put("holidays", holidays) }
+  body.finish()
+}
+
+// Adds a deadline, and returns its path.
+fn deadline(
+  client: TestClient,
+  case: Str,
+  start: Str,
+  end: Str,
+  days: Int,
+  count: Str = "calendar",
+  holidays: List<Text> = [],
+) -> Text {
+  reply = client.post("{case}/deadlines", deadline_body(start, end, days, count, holidays))
+  expect reply.status() == 201
+  path = "{case}/deadlines/{reply.text_at("id")}"
+  expect client.get(path).body == reply.body
+  path
+}
+
+// Sue is a supervisor. Bob has opened the case, and added its two events.
+data Desk { sue: TestClient, bob: TestClient, cyd: TestClient, case: Text, from: Text, to: Text }
+
+fn with_desk(scene: fn(Desk)) {
+  with_server(() => {
+    ada = log_in("ada")
+    (sue, bob, cyd) = (hire(ada, "sue", "supervisor").0, hire(ada, "bob").0, hire(ada, "cyd").0)
+    case = open_case(bob)
+    (from, to) = (add_event(bob, case, "Start"), add_event(bob, case, "End"))
+    scene(Desk { sue, bob, cyd, case, from, to })
+  })
+}
+
+test "a deadline is shown as it was sent, with who added it and when" {
+  with_desk(Desk { bob, cyd, case, from, to, .. } => {
+    holidays: List<Text> = ["2026-11-26", "2026-11-11", "2026-11-26"]
+    path = deadline(cyd, case, from, to, 20, "business", holidays)
+    wait(1h)
+    shown = bob.get(path)
+    expect ["title", "source", "start", "end", "count", "added.by"].map(name => shown.text_at(name))
+      == ["Reply", "The act", from, to, "business", "cyd"]
+    expect shown.int_at("days") == 20 and shown.json_at("holidays") == json.encode(holidays)
+    expect shown.is_time_near("added.at", -1h)
+    expect bob.get("{case}/deadlines").json_at("deadlines.0") == shown.body
+    expect bob.get(deadline(bob, case, to, from, 3_650)).json_at("holidays") == "[]"
+    expect bob.get(path.replace(case, open_case(bob))).status() == 404
+    for event in [from, to] {
+      expect outcome(bob.delete("{case}/events/{event}")) == "409 in_use"
+    }
+  })
+}
+
+test "a deadline that isn't well formed gets 400, and isn't kept" {
+  with_desk(Desk { bob, case, from, to, .. } => {
+    foreign = add_event(bob, open_case(bob), "Elsewhere")
+    good = deadline_body(from, to, 30, "rolled", List.filled(100, "2026-11-11"))
+    bodies = [
+      deadline_body(from, from, 30, "calendar"),
+      deadline_body(from, foreign, 30, "calendar"),
+      deadline_body(foreign, to, 30, "calendar"),
+      deadline_body(from, to, 0, "calendar"),
+      deadline_body(from, to, 3_651, "calendar"),
+      deadline_body(from, to, 30, "weekly"),
+      deadline_body(from, to, 30, "business", ["2026-11"]),
+      deadline_body(from, to, 30, "business", ["2026-02-30"]),
+      deadline_body(from, to, 30, "business", List.filled(101, "2026-11-11")),
+      deadline_body(from, to, 30, "calendar", ["2026-11-11"]),
+      good.replace("The act", "\u{200b}"),
+      good.replace("Reply", "\u{200b}"),
+      good.replace("holidays", "holiday"),
+      good.replace(`"count":"rolled",`, ""),
+    ]
+
+    for body in bodies { expect bob.post("{case}/deadlines", body).status() == 400 }
+    expect bob.get("{case}/deadlines").json_at("deadlines") == "[]"
+    expect bob.post("/cases/nothing/deadlines", good).status() == 404
+    expect bob.post("{case}/deadlines", good).status() == 201
+  })
+}
+
+test "a case holds 200 deadlines, which are listed oldest first, 20 to a page" {
+  with_desk(Desk { bob, case, from, to, .. } => {
+    paths = List.filled_by(200, i => deadline(bob, case, from, to, 200 - i))
+    expect bob.post("{case}/deadlines", deadline_body(from, to, 1, "calendar")).status() == 409
+
+    var listed = List<Text>(), next = ""
+    for _ in 0..10 {
+      page = bob.get("{case}/deadlines?from={next}")
+      listed.append(ids_at(page, "deadlines").map(id => "{case}/deadlines/{id}"))
+      next = page.json_at("next").replace("\"", "")
+    }
+
+    expect listed == paths and next == "null"
+    expect bob.get("{case}/deadlines?limit=3").int_at("deadlines.size") == 3
+    expect bob.get("{case}/deadlines?limit=21").status() == 400
+
+    other = open_case(bob)
+    _ = deadline(bob, other, add_event(bob, other, "Start"), add_event(bob, other, "End"), 1)
+    expect bob.get("{other}/deadlines").int_at("deadlines.size") == 1
+  })
+}
+
 // A number picks one of the statements so far. `prefer` accepts it, and withdraws whatever it
 // takes.
 type Action =
@@ -1315,6 +1426,7 @@ fn set_up_customer(name: Str) -> Customer {
   _ = decide(sue, case, aside[1], "dismiss")
   _ = decide(cal, case, aside[2], "withdraw")
   _ = order(cal, case, letter, call)
+  _ = deadline(cal, case, letter, call, 20, "business", ["2026-04-06", "2026-05-25"])
   for period in ["2026", "2026-04-02"] { _ = said(cal, case, letter, during(period)) }
   _ = said(cal, case, call, `{"type":"between","earliest":"2026-05"}`)
   _ = said(cal, case, letter, `{"type":"before","event":"ID"}`.replace("ID", call))

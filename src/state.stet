@@ -5,11 +5,13 @@ import server/saved_state { Tx }
 import server/store
 import ./access
 import ./chronology { Chronology }
+import ./term { Term }
 import ./timing { Timing }
 
 // A search takes time in proportion to a case's events times its statements.
 const max_events = 500
 const max_statements = 10_000
+const max_deadlines = 200
 
 // An event's renamings are saved again with each new one, and copied whenever it's shown.
 pub const max_renamings = 50
@@ -113,6 +115,9 @@ pub spec fn Statement.follows(self, earlier: Statement, decision: Decision) -> B
     and @decisions == earlier.decisions + [decision]
 }
 
+// The time that `source` allows from one event to another. It isn't evidence about either.
+pub data Deadline { title: Title, source: Remark, start: Text, end: Text, term: Term, added: Stamp }
+
 // A case's id, and the id of something in it.
 pub type Key = (Text, Text)
 
@@ -126,11 +131,21 @@ pub StatementIndexes is store.Indexes<Key, Statement> {
   }
 }
 
+pub data DeadlineIndexes { event: store.Index<Key> }
+
+pub DeadlineIndexes is store.Indexes<Key, Deadline> {
+  fn add_keys(edit self, key: Key, deadline: Deadline) {
+    @event.add((key.0, deadline.start))
+    @event.add((key.0, deadline.end))
+  }
+}
+
 // The whole office shares every row, so none of them is `Private`.
 pub type State {
   pub cases: store.Table<Text, Case> = store.Table(),
   pub events: store.Table<Key, Event> = store.Table(),
   pub statements: store.Table<Key, Statement, store.InMemory, StatementIndexes> = store.Table(),
+  pub deadlines: store.Table<Key, Deadline, store.InMemory, DeadlineIndexes> = store.Table(),
 
   // By member, the id of the admin who was given the code that they can join with.
   pub code_holders: store.Table<Text, Text> = store.Table(),
@@ -146,6 +161,10 @@ pub fn State.event(self, case: Str, id: Str) -> Event { error.found(@events.get(
 
 pub fn State.statement(self, case: Str, id: Str) -> Statement {
   error.found(@statements.get((case, id)))
+}
+
+pub fn State.deadline(self, case: Str, id: Str) -> Deadline {
+  error.found(@deadlines.get((case, id)))
 }
 
 pub fn State.decide(edit self, case: Str, id: Str, take decision: Decision) {
@@ -204,6 +223,17 @@ pub fn State.others_mention(self, event: Key, member: Str) -> Bool {
   @statements.all_with_key(it => it.event, event).any(row => row.value().report.added.by != member)
 }
 
+// Whether any deadline names the event, whatever its status.
+pub fn State.has_deadline(self, event: Key) -> Bool {
+  // The rules and the routes both rely on this too.
+  claim result == any id: Text {
+    @deadlines.row((event.0, id)) is some(deadline)
+      and (deadline.start == event.1 or deadline.end == event.1)
+  }
+
+  @deadlines.count_by(it => it.event, event) > 0
+}
+
 fn may_move(tx: Tx, statement: Statement, to: Status) -> Bool {
   match (statement.status, to) {
     (:accepted | :set_aside, :withdrawn) => access.may_amend(tx, statement.report.added.by)
@@ -253,7 +283,7 @@ pub State is saved_state.Stored {
 
   fn rules(before: State, after: State, edit tx: Tx) {
     // A new table won't compile until it's listed.
-    State { cases, events, statements, code_holders } = after
+    State { cases, events, statements, deadlines, code_holders } = after
 
     holds_own = code_holders.all_changes(before.code_holders, (member, was, now) => {
       (now else member) == tx.user_id
@@ -332,6 +362,41 @@ pub State is saved_state.Stored {
       message: "A case can have at most 10,000 statements.",
     )
 
+    few_deadlines = deadlines.all_changes(
+      before.deadlines,
+      ((case, _), _, _) => deadlines.count_under(case) <= max_deadlines,
+    )
+    tx.guard_rule(
+      "a case has at most 200 deadlines",
+      few_deadlines,
+      message: "A case can have at most 200 deadlines.",
+    )
+
+    deadlines_stay = deadlines.all_changes(before.deadlines, (_, was, now) => {
+      was is none and now is some(new) and new.added.is_of(tx)
+    })
+
+    kept_deadlines_stay = tx.keeps_rule(
+      "a deadline is signed by its author, and never reworded or removed",
+      deadlines_stay,
+    )
+    proved require kept_deadlines_stay
+
+    ends_exist = deadlines.all_changes(before.deadlines, ((case, _), was, now) => {
+      if was is none and now is some(new) {
+        new.start != new.end and events.has((case, new.start)) and events.has((case, new.end))
+      } else {
+        true
+      }
+    })
+      and events.all_changes(
+        before.events,
+        (key, _, _) => events.has(key) or not after.has_deadline(key),
+      )
+
+    kept_ends_exist = tx.keeps_rule("a deadline names two events of its case", ends_exist)
+    proved require kept_ends_exist
+
     reports_stay = statements.all_changes(
       before.statements,
       (_, was, now) => was is none or now?.report == was?.report,
@@ -383,6 +448,8 @@ pub State is saved_state.Stored {
       and statements.all_changes(before.statements, (_, _, now) => {
         if now?.decisions.last() is some(last) { shows_something(last.reason) } else { true }
       })
+      and deadlines.all_new_values(before.deadlines, it => it.title, shows_something)
+      and deadlines.all_new_values(before.deadlines, it => it.source, shows_something)
 
     kept_text_shows = tx.keeps_rule("a new title, source or reason shows something", text_shows)
     proved require kept_text_shows

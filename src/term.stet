@@ -1,4 +1,5 @@
 // How long a deadline allows, and so when it's due. Day 0 is 1970-01-01.
+import json { Json }
 import time { Date, DayNumber }
 import ./network { Span }
 
@@ -7,7 +8,8 @@ pub type TermDays = Int where 1 <= it <= 3_650
 pub type Holidays = List<Date> where it.size <= 100, "must be at most 100 dates"
 
 // `holidays` is as it was sent, in any order and with any repeats.
-pub data Term { days: TermDays, count: Count, holidays: Holidays }
+pub data Term is Json { days: TermDays, count: Count, holidays: Holidays = [] }
+  where count is not :calendar or holidays.is_empty(), "has holidays, but counts calendar days"
 
 // Counts a term from any start. `closed` has the holidays that fall on weekdays, once each and in
 // order.

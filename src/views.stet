@@ -5,7 +5,7 @@ import ./timing { Timing }
 
 pub data StampView is Json { by: Text, at: Moment }
 
-fn stamp_view(stamp: Stamp) -> StampView { StampView { by: stamp.name, at: stamp.at } }
+pub fn stamp_view(stamp: Stamp) -> StampView { StampView { by: stamp.name, at: stamp.at } }
 
 pub data DecisionView is Json { status: Status, reason: Text, by: Text, at: Moment }
 

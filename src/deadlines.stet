@@ -1,0 +1,81 @@
+// The routes that add and show deadlines.
+import error
+import format
+import json { Json }
+import server/http { Created, Reply, Request, Response, SignedIn }
+import server/verbs { Verbs }
+import ./conflicts { Paging }
+import ./state { database, Deadline, NewRemark, NewTitle, Stamp, State }
+import ./term { Term }
+import ./views { StampView }
+
+pub fn add_routes(edit router: http.Router<Text>) {
+  router.write("POST /cases/:case/deadlines", add)
+  router.read("GET /cases/:case/deadlines", list)
+  router.read("GET /cases/:case/deadlines/:id", show)
+}
+
+data NewDeadline is Json {
+  title: NewTitle,
+  source: NewRemark,
+  start: Text,
+  end: Text,
+  term: format.Flat<Term>,
+}
+
+fn add(caller: SignedIn<Text>, request: Request, case: Str, new: NewDeadline) -> Response {
+  database.write(request, caller, (state, tx) => {
+    _ = state.case(case)
+    NewDeadline { title, source, start, end, term } = new
+    error.check(start != end, "a deadline needs two different events", code: "same_event")
+    error.check(
+      state.events.has((case, start)) and state.events.has((case, end)),
+      "the deadline names an event that isn't in this case",
+      code: "no_such_event",
+    )
+
+    id = tx.new_id()
+    deadline = Deadline { title, source, start, end, term: term.value, added: Stamp.of(tx) }
+    state.deadlines.insert((case, id), deadline)
+    Created(view(id, deadline)).respond()
+  })
+}
+
+data DeadlineList { deadlines: List<DeadlineView>, next: Text? }
+DeadlineList is Json { writes_null = true }
+
+fn list(_: SignedIn<Text>, request: Request, case: Str, paging: Paging) -> DeadlineList {
+  database.read(request, state => {
+    _ = state.case(case)
+    rows = state.deadlines.all().under(case)
+    page = rows.page(paging.from, paging.limit, ((_, id), deadline) => view(id, deadline))
+    DeadlineList { deadlines: page.items, next: page.next }
+  })
+}
+
+fn show(_: SignedIn<Text>, request: Request, case: Str, id: Str) -> DeadlineView {
+  database.read(request, state => view(id, state.deadline(case, id)))
+}
+
+data DeadlineView is Json {
+  id: Text,
+  title: Text,
+  source: Text,
+  start: Text,
+  end: Text,
+  term: format.Flat<Term>,
+  added: StampView,
+}
+
+fn view(id: Str, deadline: Deadline) -> DeadlineView {
+  Deadline { title, source, start, end, term, added } = deadline
+  DeadlineView {
+    id,
+    title,
+    source,
+    start,
+    end,
+    term: format.Flat(term),
+    added: views.stamp_view(added),
+  }
+}
