@@ -41,10 +41,11 @@ pub fn check_may_amend(tx: Tx, author: Str) {
   }
 }
 
-// A new title changes what each statement about the event dates, even one that the member couldn't
-// withdraw.
+// A new title changes what each statement or deadline that names the event is about, even one that
+// the member couldn't withdraw.
 pub fn may_change_meaning(tx: Tx, state: State, event: Key) -> Bool {
-  is_supervisor(tx) or not state.others_mention(event, tx.user_id)
+  is_supervisor(tx)
+    or not (state.others_mention(event, tx.user_id) or state.has_others_deadline(event, tx.user_id))
 }
 
 // An event's last ten renamings are for supervisors, so its author can't make a wrong title final.

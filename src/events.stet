@@ -32,7 +32,7 @@ fn rename(caller: SignedIn<Text>, request: Request, case: Str, id: Str, new: Tit
     if new.title != event.title {
       if not access.may_change_meaning(tx, state, (case, id)) {
         fail error.forbidden(
-          "someone else's statement names this event, so ask a supervisor to rename it",
+          "someone else's statement or deadline names this event, so ask a supervisor to rename it",
           code: "shared_event",
         )
       }

@@ -1106,6 +1106,22 @@ test "a case holds 200 deadlines, which are listed oldest first, 20 to a page" {
   })
 }
 
+test "once a colleague's deadline names an event, only a supervisor renames it" {
+  with_desk(Desk { sue, bob, cyd, case, from, to } => {
+    _ = deadline(bob, case, from, to, 30)
+    expect rename(bob, case, from, "Denial").status() == 200
+    path = deadline(cyd, case, from, to, 60)
+    before = bob.get(path).body
+    for event in [from, to] {
+      expect outcome(rename(bob, case, event, "Approval")) == "403 shared_event"
+      expect rename(sue, case, event, "Approval").status() == 200
+    }
+
+    expect bob.get(path).body == before
+    expect rename(bob, case, add_event(bob, case, "Cal"), "Call").status() == 200
+  })
+}
+
 // A number picks one of the statements so far. `prefer` accepts it, and withdraws whatever it
 // takes.
 type Action =

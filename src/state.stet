@@ -234,6 +234,18 @@ pub fn State.has_deadline(self, event: Key) -> Bool {
   @deadlines.count_by(it => it.event, event) > 0
 }
 
+// Whether a deadline by anyone but that member names the event, whatever its status.
+pub fn State.has_others_deadline(self, event: Key, member: Str) -> Bool {
+  // The rules and the routes both rely on this too.
+  claim result == any id: Text {
+    @deadlines.row((event.0, id)) is some(deadline)
+      and deadline.added.by != member
+      and (deadline.start == event.1 or deadline.end == event.1)
+  }
+
+  @deadlines.all_with_key(it => it.event, event).any(row => row.value().added.by != member)
+}
+
 fn may_move(tx: Tx, statement: Statement, to: Status) -> Bool {
   match (statement.status, to) {
     (:accepted | :set_aside, :withdrawn) => access.may_amend(tx, statement.report.added.by)
@@ -332,7 +344,7 @@ pub State is saved_state.Stored {
     })
 
     kept_renamed_rightly = tx.keeps_rule(
-      "only a supervisor renames an event that someone else's statement names",
+      "only a supervisor renames an event that someone else's statement or deadline names",
       renamed_rightly,
     )
     proved require kept_renamed_rightly

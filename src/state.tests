@@ -180,8 +180,10 @@ test "an event keeps its author, its former titles and who changed each" {
   }) == rule
 }
 
+const sharing_rule =
+  "only a supervisor renames an event that someone else's statement or deadline names"
+
 test "only a supervisor renames an event that someone else's statement names" {
-  rule = "only a supervisor renames an event that someone else's statement names"
   (member, speaker, status) = (each("cal", "sue"), each("cal", "dee", "sue"), each(Status.all))
   events: List<Text> = each(["letter"], ["letter", "call"], ["call", "letter"], ["call"])
   expect broken_after(
@@ -196,7 +198,17 @@ test "only a supervisor renames an event that someone else's statement names" {
     },
     member,
     office => office.rename("letter", member),
-  ) == unless(member == "sue" or speaker == "cal" or not events.has("letter"), rule)
+  ) == unless(member == "sue" or speaker == "cal" or not events.has("letter"), sharing_rule)
+}
+
+test "only a supervisor renames an event that someone else's deadline names" {
+  (member, author) = (each("cal", "sue"), each("cal", "dee", "sue"))
+  (start, end) = each(("letter", "call"), ("call", "letter"), ("call", "visit"))
+  expect broken_after(
+    office => office.put_deadline("new", start, end, author),
+    member,
+    office => office.rename("letter", member),
+  ) == unless(member == "sue" or author == "cal" or end == "visit", sharing_rule)
 }
 
 test "an event is renamed at most 50 times" {
