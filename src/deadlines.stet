@@ -1,18 +1,21 @@
-// The routes that add and show deadlines.
+// The routes that add, show and withdraw deadlines.
 import error
 import format
 import json { Json }
 import server/http { Created, Reply, Request, Response, SignedIn }
 import server/verbs { Verbs }
+import ./access
 import ./conflicts { Paging }
-import ./state { database, Deadline, NewRemark, NewTitle, Stamp, State }
+import ./state { database, Deadline, NewRemark, NewTitle, Stamp, State, Withdrawal }
+import ./statements { Reasoned }
 import ./term { Term }
-import ./views { StampView }
+import ./views { DecisionView, StampView }
 
 pub fn add_routes(edit router: http.Router<Text>) {
   router.write("POST /cases/:case/deadlines", add)
   router.read("GET /cases/:case/deadlines", list)
   router.read("GET /cases/:case/deadlines/:id", show)
+  router.write("POST /cases/:case/deadlines/:id/withdraw", withdraw)
 }
 
 data NewDeadline is Json {
@@ -57,6 +60,28 @@ fn show(_: SignedIn<Text>, request: Request, case: Str, id: Str) -> DeadlineView
   database.read(request, state => view(id, state.deadline(case, id)))
 }
 
+fn withdraw(
+  caller: SignedIn<Text>,
+  request: Request,
+  case: Str,
+  id: Str,
+  given: Reasoned,
+) -> Response {
+  database.write(request, caller, (state, tx) => {
+    var deadline = state.deadline(case, id)
+    access.check_may_amend(tx, deadline.added.by)
+    if deadline.withdrawal is not none {
+      fail error.conflict("the deadline no longer stands", code: "wrong_status")
+    }
+
+    deadline.withdrawal = Withdrawal { reason: given.reason, made: Stamp.of(tx) }
+    state.deadlines.put((case, id), deadline)
+    http.json_of(200, view(id, deadline))
+  })
+}
+
+type DeadlineStatus = standing | withdrawn
+
 data DeadlineView is Json {
   id: Text,
   title: Text,
@@ -65,10 +90,12 @@ data DeadlineView is Json {
   end: Text,
   term: format.Flat<Term>,
   added: StampView,
+  status: DeadlineStatus,
+  decisions: List<DecisionView>,
 }
 
 fn view(id: Str, deadline: Deadline) -> DeadlineView {
-  Deadline { title, source, start, end, term, added } = deadline
+  Deadline { title, source, start, end, term, added, withdrawal } = deadline
   DeadlineView {
     id,
     title,
@@ -77,5 +104,11 @@ fn view(id: Str, deadline: Deadline) -> DeadlineView {
     end,
     term: format.Flat(term),
     added: views.stamp_view(added),
+    status: if withdrawal is none { :standing } else { :withdrawn },
+    decisions: if withdrawal is some(it) {
+      [views.decision(:withdrawn, it.reason, it.made)]
+    } else {
+      []
+    },
   }
 }

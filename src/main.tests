@@ -1024,6 +1024,10 @@ fn deadline(
   path
 }
 
+fn withdraw(client: TestClient, path: Str, reason: Str = "The wrong law") -> Reply {
+  client.post("{path}/withdraw", object("reason", reason))
+}
+
 // Sue is a supervisor. Bob has opened the case, and added its two events.
 data Desk { sue: TestClient, bob: TestClient, cyd: TestClient, case: Text, from: Text, to: Text }
 
@@ -1047,9 +1051,11 @@ test "a deadline is shown as it was sent, with who added it and when" {
       == ["Reply", "The act", from, to, "business", "cyd"]
     expect shown.int_at("days") == 20 and shown.json_at("holidays") == json.encode(holidays)
     expect shown.is_time_near("added.at", -1h)
+    expect shown.text_at("status") == "standing" and shown.json_at("decisions") == "[]"
     expect bob.get("{case}/deadlines").json_at("deadlines.0") == shown.body
     expect bob.get(deadline(bob, case, to, from, 3_650)).json_at("holidays") == "[]"
-    expect bob.get(path.replace(case, open_case(bob))).status() == 404
+    elsewhere = path.replace(case, open_case(bob))
+    expect bob.get(elsewhere).status() == 404 and withdraw(cyd, elsewhere).status() == 404
     for event in [from, to] {
       expect outcome(bob.delete("{case}/events/{event}")) == "409 in_use"
     }
@@ -1087,7 +1093,10 @@ test "a deadline that isn't well formed gets 400, and isn't kept" {
 test "a case holds 200 deadlines, which are listed oldest first, 20 to a page" {
   with_desk(Desk { bob, case, from, to, .. } => {
     paths = List.filled_by(200, i => deadline(bob, case, from, to, 200 - i))
-    expect bob.post("{case}/deadlines", deadline_body(from, to, 1, "calendar")).status() == 409
+    for path in paths.first_items(2) {
+      expect bob.post("{case}/deadlines", deadline_body(from, to, 1, "calendar")).status() == 409
+      expect withdraw(bob, path).status() == 200
+    }
 
     var listed = List<Text>(), next = ""
     for _ in 0..10 {
@@ -1119,6 +1128,49 @@ test "once a colleague's deadline names an event, only a supervisor renames it" 
 
     expect bob.get(path).body == before
     expect rename(bob, case, add_event(bob, case, "Cal"), "Call").status() == 200
+  })
+}
+
+test "a withdrawn deadline stays listed, and goes on naming its events" {
+  with_desk(Desk { sue, bob, cyd, case, from, to } => {
+    path = deadline(cyd, case, from, to, 60)
+    expect outcome(withdraw(bob, path)) == "403 not_yours"
+    expect withdraw(cyd, path, "\u{200b}").status() == 400
+    for is_withdrawn in [false, true] {
+      if is_withdrawn {
+        wait(1h)
+        reply = withdraw(cyd, path)
+        expect reply.status() == 200 and reply.text_at("status") == "withdrawn"
+        expect ["status", "by", "reason"].map(name => reply.text_at("decisions.0.{name}"))
+          == ["withdrawn", "cyd", "The wrong law"]
+        expect reply.int_at("decisions.size") == 1 and reply.is_time_near("decisions.0.at", 0s)
+        expect outcome(withdraw(sue, path)) == "409 wrong_status"
+        expect outcome(withdraw(bob, path)) == "403 not_yours"
+        expect bob.get("{case}/deadlines").json_at("deadlines.0") == reply.body
+      }
+
+      for event in [from, to] {
+        expect outcome(bob.delete("{case}/events/{event}")) == "409 in_use"
+        expect outcome(rename(bob, case, event, "Approval")) == "403 shared_event"
+      }
+    }
+
+    for event in [from, to] { expect rename(sue, case, event, "Approval").status() == 200 }
+    expect withdraw(sue, deadline(bob, case, from, to, 1)).text_at("decisions.0.by") == "sue"
+  })
+}
+
+test "each route for deadlines needs a token" {
+  with_desk(Desk { bob, case, from, to, .. } => {
+    path = deadline(bob, case, from, to, 60)
+    replies = [
+      anonymous().post("{case}/deadlines", deadline_body(from, to, 60, "calendar")),
+      anonymous().get("{case}/deadlines"),
+      anonymous().get(path),
+      withdraw(anonymous(), path),
+    ]
+
+    expect replies.all(reply => reply.status() == 401)
   })
 }
 
@@ -1442,6 +1494,7 @@ fn set_up_customer(name: Str) -> Customer {
   _ = decide(sue, case, aside[1], "dismiss")
   _ = decide(cal, case, aside[2], "withdraw")
   _ = order(cal, case, letter, call)
+  _ = withdraw(cal, deadline(cal, case, letter, call, 30))
   _ = deadline(cal, case, letter, call, 20, "business", ["2026-04-06", "2026-05-25"])
   for period in ["2026", "2026-04-02"] { _ = said(cal, case, letter, during(period)) }
   _ = said(cal, case, call, `{"type":"between","earliest":"2026-05"}`)

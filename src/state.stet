@@ -115,8 +115,18 @@ pub spec fn Statement.follows(self, earlier: Statement, decision: Decision) -> B
     and @decisions == earlier.decisions + [decision]
 }
 
+pub data Withdrawal { reason: Remark, made: Stamp }
+
 // The time that `source` allows from one event to another. It isn't evidence about either.
-pub data Deadline { title: Title, source: Remark, start: Text, end: Text, term: Term, added: Stamp }
+pub data Deadline {
+  title: Title,
+  source: Remark,
+  start: Text,
+  end: Text,
+  term: Term,
+  added: Stamp,
+  withdrawal: Withdrawal? = none,
+}
 
 // A case's id, and the id of something in it.
 pub type Key = (Text, Text)
@@ -384,8 +394,11 @@ pub State is saved_state.Stored {
       message: "A case can have at most 200 deadlines.",
     )
 
-    deadlines_stay = deadlines.all_changes(before.deadlines, (_, was, now) => {
-      was is none and now is some(new) and new.added.is_of(tx)
+    deadlines_stay = deadlines.all_changes(before.deadlines, (_, was, now) => match (was, now) {
+      (none, some(new)) => new.added.is_of(tx) and new.withdrawal is none
+      (some(earlier), some(later)) =>
+        Deadline { ..later, withdrawal: earlier.withdrawal } == earlier
+      (_, none) => false
     })
 
     kept_deadlines_stay = tx.keeps_rule(
@@ -393,6 +406,23 @@ pub State is saved_state.Stored {
       deadlines_stay,
     )
     proved require kept_deadlines_stay
+
+    withdrawn_rightly = deadlines.all_changes(before.deadlines, (_, was, now) => {
+      if was is some(earlier) and now is some(later) {
+        earlier.withdrawal is none
+          and access.may_amend(tx, earlier.added.by)
+          and later.withdrawal is some(withdrawal)
+          and withdrawal.made.is_of(tx)
+      } else {
+        true
+      }
+    })
+
+    kept_withdrawn_rightly = tx.keeps_rule(
+      "only its author or a supervisor withdraws a deadline, which is signed and final",
+      withdrawn_rightly,
+    )
+    proved require kept_withdrawn_rightly
 
     ends_exist = deadlines.all_changes(before.deadlines, ((case, _), was, now) => {
       if was is none and now is some(new) {
@@ -462,6 +492,9 @@ pub State is saved_state.Stored {
       })
       and deadlines.all_new_values(before.deadlines, it => it.title, shows_something)
       and deadlines.all_new_values(before.deadlines, it => it.source, shows_something)
+      and deadlines.all_changes(before.deadlines, (_, _, now) => {
+        if now?.withdrawal is some(withdrawal) { shows_something(withdrawal.reason) } else { true }
+      })
 
     kept_text_shows = tx.keeps_rule("a new title, source or reason shows something", text_shows)
     proved require kept_text_shows

@@ -264,15 +264,48 @@ fn Deadline.reword(edit self, how: Rewording) {
   }
 }
 
-test "a deadline is never reworded or removed" {
-  (member, how) = (each("cal", "sue"), each(Rewording.all))
+fn Office.withdraw_reply(edit self, made: Stamp, reason: Remark = "A reason") {
+  @edit_deadline("reply", it => it.withdrawal = Withdrawal { reason, made })
+}
+
+test "a deadline is never reworded or removed, with a withdrawal or without" {
+  (member, how, withdraws) = (each("cal", "sue"), each(Rewording.all), each(true, false))
+  expect broken_after(add_reply, member, office => {
+    if withdraws { office.withdraw_reply(office.stamp(member)) }
+    office.edit_deadline("reply", it => it.reword(how))
+  }) == deadline_rule
+
+  expect broken_after(add_reply, member, office => office.state.deadlines.remove(("c", "reply")))
+    == deadline_rule
+}
+
+test "only its author or a supervisor withdraws a deadline, which is signed and final" {
+  rule = "only its author or a supervisor withdraws a deadline, which is signed and final"
+  (member, how) = (each("cal", "sue", "dee"), each(Forgery.all))
   expect broken_after(
     add_reply,
     member,
-    office => office.edit_deadline("reply", it => it.reword(how)),
-  ) == deadline_rule
-  expect broken_after(add_reply, member, office => office.state.deadlines.remove(("c", "reply")))
-    == deadline_rule
+    office => office.withdraw_reply(office.stamp(member).forged(how)),
+  ) == unless(member != "dee" and (how is :honest or (member == "sue" and how is :name)), rule)
+
+  restores = each(true, false)
+  expect broken_after(
+    office => {
+      add_reply(edit office)
+      office.withdraw_reply(office.stamp("cal"))
+    },
+    member,
+    office => if restores {
+      office.edit_deadline("reply", it => it.withdrawal = none)
+    } else {
+      office.withdraw_reply(office.stamp(member), "Another reason")
+    },
+  ) == rule
+
+  expect broken("cal", office => {
+    add_reply(edit office)
+    office.withdraw_reply(office.stamp("cal"))
+  }) == deadline_rule
 }
 
 test "a deadline names two events of its case" {
@@ -464,6 +497,9 @@ test "a new title, source or reason shows something" {
     add_reply(edit office)
     office.edit_deadline("reply", it => if id == "c" { it.title = text } else { it.source = text })
   }) == expected
+
+  expect broken_after(add_reply, "cal", office => office.withdraw_reply(office.stamp("cal"), text))
+    == expected
 }
 
 test "text that shows nothing stops no change if it was saved already" {

@@ -33,13 +33,12 @@ pub fn statement(state: State, case: Str, id: Str) -> StatementView {
     added: stamp_view(report.added),
     status,
     contradicted,
-    decisions: decisions.map(decision => DecisionView {
-      status: decision.status,
-      reason: decision.reason,
-      by: decision.made.name,
-      at: decision.made.at,
-    }),
+    decisions: decisions.map(it => decision(it.status, it.reason, it.made)),
   }
+}
+
+pub fn decision(status: Status, reason: Str, made: Stamp) -> DecisionView {
+  DecisionView { status, reason, by: made.name, at: made.at }
 }
 
 pub fn chain(state: State, case: Str, ids: [Text]) -> List<StatementView> {
