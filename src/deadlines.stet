@@ -5,17 +5,20 @@ import json { Json }
 import server/http { Created, Reply, Request, Response, SignedIn }
 import server/verbs { Verbs }
 import ./access
+import ./chronology { Chronology }
 import ./conflicts { Paging }
+import ./lateness { Verdict }
 import ./state { database, Deadline, NewRemark, NewTitle, Stamp, State, Withdrawal }
-import ./statements { Reasoned }
+import ./statements { Reasoned, searching }
 import ./term { Term }
-import ./views { DecisionView, StampView }
+import ./timing { date_text }
+import ./views { DecisionView, StampView, StatementView }
 
 pub fn add_routes(edit router: http.Router<Text>) {
-  router.write("POST /cases/:case/deadlines", add)
+  router.with(searching, group => group.write("POST /cases/:case/deadlines", add))
   router.read("GET /cases/:case/deadlines", list)
   router.read("GET /cases/:case/deadlines/:id", show)
-  router.write("POST /cases/:case/deadlines/:id/withdraw", withdraw)
+  router.with(searching, group => group.write("POST /cases/:case/deadlines/:id/withdraw", withdraw))
 }
 
 data NewDeadline is Json {
@@ -40,7 +43,7 @@ fn add(caller: SignedIn<Text>, request: Request, case: Str, new: NewDeadline) ->
     id = tx.new_id()
     deadline = Deadline { title, source, start, end, term: term.value, added: Stamp.of(tx) }
     state.deadlines.insert((case, id), deadline)
-    Created(view(id, deadline)).respond()
+    Created(view(state, Chronology(state, case), id)).respond()
   })
 }
 
@@ -50,14 +53,15 @@ DeadlineList is Json { writes_null = true }
 fn list(_: SignedIn<Text>, request: Request, case: Str, paging: Paging) -> DeadlineList {
   database.read(request, state => {
     _ = state.case(case)
+    chronology = Chronology(state, case)
     rows = state.deadlines.all().under(case)
-    page = rows.page(paging.from, paging.limit, ((_, id), deadline) => view(id, deadline))
+    page = rows.page(paging.from, paging.limit, ((_, id), _) => view(state, chronology, id))
     DeadlineList { deadlines: page.items, next: page.next }
   })
 }
 
 fn show(_: SignedIn<Text>, request: Request, case: Str, id: Str) -> DeadlineView {
-  database.read(request, state => view(id, state.deadline(case, id)))
+  database.read(request, state => view(state, Chronology(state, case), id))
 }
 
 fn withdraw(
@@ -76,13 +80,14 @@ fn withdraw(
 
     deadline.withdrawal = Withdrawal { reason: given.reason, made: Stamp.of(tx) }
     state.deadlines.put((case, id), deadline)
-    http.json_of(200, view(id, deadline))
+    http.json_of(200, view(state, Chronology(state, case), id))
   })
 }
 
 type DeadlineStatus = standing | withdrawn
 
-data DeadlineView is Json {
+// A finding is null if nothing limits it, or if the deadline is withdrawn.
+data DeadlineView {
   id: Text,
   title: Text,
   source: Text,
@@ -92,10 +97,20 @@ data DeadlineView is Json {
   added: StampView,
   status: DeadlineStatus,
   decisions: List<DecisionView>,
+  verdict: Verdict?,
+  due_earliest: Text?,
+  due_latest: Text?,
+  min_days_late: Int?,
+  max_days_late: Int?,
+  because: List<StatementView>,
 }
 
-fn view(id: Str, deadline: Deadline) -> DeadlineView {
+DeadlineView is Json { writes_null = true }
+
+fn view(state: State, chronology: Chronology, id: Str) -> DeadlineView {
+  deadline = state.deadline(chronology.case, id)
   Deadline { title, source, start, end, term, added, withdrawal } = deadline
+  found = if withdrawal is none { lateness.judge(chronology, deadline) } else { none }
   DeadlineView {
     id,
     title,
@@ -110,5 +125,11 @@ fn view(id: Str, deadline: Deadline) -> DeadlineView {
     } else {
       []
     },
+    verdict: found?.verdict,
+    due_earliest: found?.due.least.map(day => date_text(day)),
+    due_latest: found?.due.most.map(day => date_text(day)),
+    min_days_late: found?.days_late.least,
+    max_days_late: found?.days_late.most,
+    because: views.chain(state, chronology.case, found?.because else []),
   }
 }
