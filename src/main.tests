@@ -1527,6 +1527,76 @@ test "the server agrees with a plain model after every step, in each of two case
   })
 }
 
+// A deadline from one of a trial's events to another.
+data Watch { limit: model.Limit, start: model.EventNumber, skip: model.Skip }
+type Actions = List<Action> where it.size <= 12
+
+fn Watch.end(self) -> Int { (@start + @skip) % model.event_count }
+
+// The ids in the chains behind the two events' ranges and the days between them.
+fn Trial.chains_between(self, first: Str, second: Str) -> List<Text> {
+  gap = @client.get("{@case}/order?first={first}&second={second}")
+  var ids = ids_at(gap, "min_because") + ids_at(gap, "max_because")
+  for event in [first, second] {
+    shown = @client.get("{@case}/events/{event}")
+    ids.append(ids_at(shown, "earliest_because") + ids_at(shown, "latest_because"))
+  }
+
+  ids
+}
+
+fn Trial.compare_deadline(self, watch: Watch, path: Str) {
+  expected = watch.limit.findings(@sayings_of(@with_status("accepted")), watch.start, watch.end())
+  dates =
+    [expected.due_earliest, expected.due_latest].map(day => day.map(n => model.date(n)) else "null")
+  numbers = [expected.min_late, expected.max_late].map(days => days.map(n => "{n}") else "null")
+  expect findings(@client, path) == "{expected.verdict()} {dates.join(" ")} {numbers.join(" ")}"
+
+  ids = because(@client, path)
+  if expected.verdict() == "unknown" {
+    expect ids.is_empty()
+    return
+  }
+
+  chains = @chains_between(@events[watch.start], @events[watch.end()])
+  expect ids.all(
+    id => chains.has(id) and @with_status("accepted").has(id) and ids.count(it => it == id) == 1
+  )
+  expect watch.limit.findings(@sayings_of(ids), watch.start, watch.end()).verdict()
+    == expected.verdict()
+}
+
+// The model of the ranges, orders and conflicts knows nothing of the deadlines.
+test "deadlines agree with a plain model after every step, and change nothing else" (
+  watches: [Watch; 4],
+  actions: Actions,
+) {
+  set_time_limit(5m)
+  with_server(() => {
+    var trial = Trial(log_in("ada"))
+    paths = watches.map(it => {
+      (from, to) = (trial.events[it.start], trial.events[it.end()])
+      deadline(
+        trial.client,
+        trial.case,
+        from,
+        to,
+        it.limit.days,
+        it.limit.count.name,
+        it.limit.dates(),
+      )
+    })
+
+    for action in actions {
+      trial.act(action)
+      for i, watch in watches { trial.compare_deadline(watch, paths[i]) }
+    }
+
+    expect withdraw(trial.client, paths[0]).status() == 200
+    trial.compare()
+  })
+}
+
 // With `only: []` there are no faults, and just the order of the server's tasks changes.
 test "of statements that arrive together and can't all be true, exactly one is accepted" {
   with_server(() => {
@@ -1609,6 +1679,50 @@ test "whatever fails, a settlement is whole, an acknowledged write is kept, and 
     power_loss()
     start([])
     expect ada.get("{case}/statements").int_at("statements.size") == 3
+  })
+}
+
+test "a deadline that arrives with the deletion of its event comes before it or is refused" {
+  with_desk(Desk { bob, cyd, case, from, to, .. } => {
+    (deleted, added) = simulate(
+      only: [],
+      () => tasks.all(
+        () => bob.delete("{case}/events/{to}"),
+        () => cyd.post("{case}/deadlines", deadline_body(from, to, 30, "calendar")),
+      ),
+    )
+
+    expect "{outcome(deleted)}, {outcome(added)}" is ("409 in_use, 201" | "204, 400 no_such_event")
+    expect bob.get("{case}/deadlines").int_at("deadlines.size")
+      == if added.status() == 201 { 1 } else { 0 }
+  })
+}
+
+test "of two people who withdraw a deadline at once, just the one who's told so is recorded" {
+  with_desk(Desk { sue, bob, case, from, to, .. } => {
+    path = deadline(bob, case, from, to, 30)
+    statuses =
+      simulate(only: [], () => tasks.map_index(2, i => withdraw([bob, sue][i], path).status()))
+    expect statuses.sorted() == [200, 409]
+    expect bob.get(path).text_at("decisions.0.by") == if statuses[0] == 200 { "bob" } else { "sue" }
+  })
+}
+
+test "whatever fails, an acknowledged deadline or withdrawal is kept, and a retry adds no second one" {
+  with_desk(Desk { bob, case, from, to, .. } => {
+    path = deadline(bob, case, from, to, 30)
+    (keyed, body) =
+      (bob.with_header("idempotency-key", "once"), deadline_body(from, to, 60, "rolled"))
+    (withdrawn, added) = simulate(() => (withdraw(bob, path), keyed.post("{case}/deadlines", body)))
+    if withdrawn.end is :status(200) { expect bob.get(path).body == withdrawn.body }
+    if added.end is :status(201) {
+      expect bob.get("{case}/deadlines").json_at("deadlines.1") == added.body
+    }
+
+    expect keyed.post("{case}/deadlines", body).status() == 201
+    power_loss()
+    start([])
+    expect bob.get("{case}/deadlines").int_at("deadlines.size") == 2
   })
 }
 

@@ -153,3 +153,38 @@ pub fn Limit.due(self, start: Int) -> Int {
   while @count is :rolled and not @is_business_day(day) { day += 1 }
   day
 }
+
+// The first and last due dates, and the fewest and most days late, with none for no limit.
+pub data Findings { due_earliest: Int?, due_latest: Int?, min_late: Int?, max_late: Int? }
+
+pub fn Findings.verdict(self) -> Text {
+  if @max_late is some(days) and days <= 0 { return "met" }
+  if @min_late is some(days) and days > 0 { "missed" } else { "unknown" }
+}
+
+// Tries each day that the start can have, with the first and last ends that go with it. No saying
+// or holiday reaches as far as day -500 or 400, so an open range is cut off there.
+pub fn Limit.findings(self, sayings: [Saying], start: Int, end: Int) -> Findings {
+  most = most_days(sayings)
+  (first, last) = (most.get((start, calendar)).map(days => -days), most.get((calendar, start)))
+  (end_back, end_onward) = (most.get((end, calendar)), most.get((calendar, end)))
+  (gap_back, gap_onward) = (most.get((end, start)), most.get((start, end)))
+  var earliest = List<Int>(), latest = List<Int>()
+  for day in (first else -500)..=(last else 400) {
+    due = @due(day)
+    if gap_back is some(back) {
+      earliest.push(max(day - back, -(end_back else (back - day))) - due)
+    }
+
+    if gap_onward is some(onward) {
+      latest.push(min(day + onward, end_onward else (day + onward)) - due)
+    }
+  }
+
+  Findings {
+    due_earliest: first.map(day => @due(day)),
+    due_latest: last.map(day => @due(day)),
+    min_late: earliest.min(),
+    max_late: latest.max(),
+  }
+}
