@@ -38,6 +38,15 @@ def say(event, when, status="accepted"):
     return statement
 
 
+def deadline(start, end, days, count="calendar", holidays=(), status=201):
+    body = {"title": "😀" * 200, "source": SOURCE, "start": start, "end": end, "days": days, "count": count}
+    return call("POST", f"{case}/deadlines", {**body, "holidays": holidays}, status)
+
+
+def findings(shown):
+    return shown["verdict"], shown["min_days_late"], shown["max_days_late"], len(shown["because"])
+
+
 def day(number):
     return str(datetime.date(2026, 1, 1) + datetime.timedelta(number))
 
@@ -81,6 +90,18 @@ try:
         extra = {"event": events[0], "when": {"type": "during", "period": "2026"}, "source": SOURCE}
         call("POST", f"{case}/statements", extra, 409)
 
+    # A whole page of deadlines that each take long searches, and then one with the longest chain.
+    # Then the longest terms, with holidays so far apart that each has to be looked at by itself.
+    for i in range(21):
+        assert findings(deadline(events[i], events[i + 1], 1)) == ("unknown", 0, 1, 0)
+    missed = deadline(events[0], events[-1], EVENTS - 2)
+    assert findings(missed) == ("missed", 1, EVENTS, EVENTS)
+    holidays = [str(datetime.date(50 + 100 * i, 1, 1 + i % 7)) for i in range(100)]
+    for i in range(178 if STATEMENTS == 10_000 else 20):
+        assert deadline(events[i], events[i + 1], 3650, "business", holidays)["verdict"] == "met"
+    if STATEMENTS == 10_000:
+        deadline(events[0], events[1], 1, status=409)
+
     server.kill()
     server.wait()
     start()
@@ -92,12 +113,24 @@ try:
     assert len(call("GET", f"{case}/events/{events[-1]}")["latest_because"]) == EVENTS
     assert call("GET", f"{case}/order?first={events[0]}&second={events[-1]}")["order"] == "before"
 
+    assert len(call("GET", f"{case}/deadlines")["deadlines"]) == 20
+    assert call("GET", f"{case}/deadlines/{missed['id']}") == missed
+
     accept = f"{case}/statements/{early['id']}/accept"
     assert len(call("POST", accept, {"reason": SOURCE}, 409)["chain"]) == EVENTS
     call("POST", accept, {"reason": SOURCE, "withdraw": [anchor["id"]]})
     assert ranges()[0] == (day(-EVENTS), day(-1))
     call("POST", f"{case}/statements/{early['id']}/withdraw", {"reason": SOURCE})
     assert ranges() == [(None, None)] * EVENTS
+
+    # Now no start has any dates. 3,650 business days are 5,108 to 5,113 days, with a holiday or none.
+    assert call("POST", f"{case}/deadlines/{missed['id']}/withdraw", {"reason": SOURCE})["verdict"] is None
+    listed, cursor = [], ""
+    while cursor is not None:
+        page = call("GET", f"{case}/deadlines?from={cursor}")
+        listed, cursor = listed + page["deadlines"], page["next"]
+    assert len(listed) == (200 if STATEMENTS == 10_000 else 42)
+    assert all(findings(shown) == ("met", 1 - 5113, 2 - 5108, 1) for shown in listed[22:])
 
     server.terminate()
     assert server.wait(10) == 0, "the server didn't stop cleanly"
