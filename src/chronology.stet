@@ -1,6 +1,6 @@
 // What a case's accepted statements say together. It's worked out afresh for each request and never
 // stored, so nothing is left of a statement once it's no longer accepted.
-import ./network { can_be, Dating, is_forced, Link, Network, Order, Reasons, Span }
+import ./network { can_be, Dating, is_forced, Link, Network, Order, Reasons, Span, Survey }
 import ./points { day_zero, Points }
 import ./state { Report, State, Status }
 import ./story { accepted, are_accepted, can_follow, Story }
@@ -113,12 +113,36 @@ pub data Explained { days: Span, least_because: List<Text>, most_because: List<T
 
 // Returns the days by which `event` can follow `origin`, or with no origin, its day numbers.
 pub fn Chronology.explain(self, origin: Str?, event: Str) -> Explained {
-  claim @is_exact(origin, event, result.days)
-  claim @is_reason(result.least_because, origin, event, Span { least: result.days.least })
-  claim @is_reason(result.most_because, origin, event, Span { most: result.days.most })
+  claim @is_explained(origin, event, result)
 
-  (from, to) = (@points.of_event(origin), @points.of_event(event))
-  reasons = @network.explain(from, to)
+  from = @points.of_event(origin)
+  @explain_in(@network.survey(from), from, origin, event)
+}
+
+// A chronology with the searches that all of its ranges share, for explaining many of them.
+pub type Ranges { pub readonly chronology: Chronology, survey: Survey }
+  claim @survey.is_of(@chronology.network, day_zero)
+
+pub fn Ranges.new(state: State, case: Str) -> Ranges {
+  claim identical(result.chronology.state, state) and result.chronology.case == case
+
+  chronology = Chronology(state, case)
+  survey = chronology.network.survey(day_zero)
+  Ranges { chronology, survey }
+}
+
+pub fn Ranges.explain(self, event: Str) -> Explained {
+  claim @chronology.is_explained(none, event, result)
+
+  @chronology.explain_in(@survey, day_zero, none, event)
+}
+
+fn Chronology.explain_in(self, survey: Survey, from: Size, origin: Str?, event: Str) -> Explained {
+  proved require @points.is_point(from, origin), survey.is_of(@network, from)
+  claim @is_explained(origin, event, result)
+
+  to = @points.of_event(event)
+  reasons = @network.explain(survey, from, to)
   Reasons { span, least_chain, most_chain } = reasons
   (least_because, most_because) = (@ids_of(least_chain), @ids_of(most_chain))
   proof span_is_exact(self, origin, event, from, to, span)
@@ -131,6 +155,12 @@ pub fn Chronology.explain(self, origin: Str?, event: Str) -> Explained {
   })
 
   Explained { days: span, least_because, most_because }
+}
+
+pub spec fn Chronology.is_explained(self, origin: Str?, event: Str, found: Explained) -> Bool {
+  @is_exact(origin, event, found.days)
+    and @is_reason(found.least_because, origin, event, Span { least: found.days.least })
+    and @is_reason(found.most_because, origin, event, Span { most: found.days.most })
 }
 
 // Whether the span has every number of days that the accepted statements allow, and no other.

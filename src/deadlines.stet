@@ -5,9 +5,9 @@ import json { Json }
 import server/http { Created, Reply, Request, Response, SignedIn }
 import server/verbs { Verbs }
 import ./access
-import ./chronology { Chronology }
+import ./chronology { Ranges }
 import ./conflicts { Paging }
-import ./lateness { Verdict }
+import ./lateness { Findings, Verdict }
 import ./state { database, Deadline, NewRemark, NewTitle, Stamp, State, Withdrawal }
 import ./statements { Reasoned, searching }
 import ./term { Term }
@@ -18,7 +18,7 @@ pub fn add_routes(edit router: http.Router<Text>) {
   router.with(searching, group => group.write("POST /cases/:case/deadlines", add))
   router.read("GET /cases/:case/deadlines", list)
   router.read("GET /cases/:case/deadlines/:id", show)
-  router.with(searching, group => group.write("POST /cases/:case/deadlines/:id/withdraw", withdraw))
+  router.write("POST /cases/:case/deadlines/:id/withdraw", withdraw)
 }
 
 data NewDeadline is Json {
@@ -43,7 +43,7 @@ fn add(caller: SignedIn<Text>, request: Request, case: Str, new: NewDeadline) ->
     id = tx.new_id()
     deadline = Deadline { title, source, start, end, term: term.value, added: Stamp.of(tx) }
     state.deadlines.insert((case, id), deadline)
-    Created(view(state, Chronology(state, case), id)).respond()
+    Created(judged(state, Ranges(state, case), id)).respond()
   })
 }
 
@@ -53,15 +53,15 @@ DeadlineList is Json { writes_null = true }
 fn list(_: SignedIn<Text>, request: Request, case: Str, paging: Paging) -> DeadlineList {
   database.read(request, state => {
     _ = state.case(case)
-    chronology = Chronology(state, case)
+    ranges = Ranges(state, case)
     rows = state.deadlines.all().under(case)
-    page = rows.page(paging.from, paging.limit, ((_, id), _) => view(state, chronology, id))
+    page = rows.page(paging.from, paging.limit, ((_, id), _) => judged(state, ranges, id))
     DeadlineList { deadlines: page.items, next: page.next }
   })
 }
 
 fn show(_: SignedIn<Text>, request: Request, case: Str, id: Str) -> DeadlineView {
-  database.read(request, state => view(state, Chronology(state, case), id))
+  database.read(request, state => judged(state, Ranges(state, case), id))
 }
 
 fn withdraw(
@@ -80,7 +80,7 @@ fn withdraw(
 
     deadline.withdrawal = Withdrawal { reason: given.reason, made: Stamp.of(tx) }
     state.deadlines.put((case, id), deadline)
-    http.json_of(200, view(state, Chronology(state, case), id))
+    http.json_of(200, view(state, case, id, none))
   })
 }
 
@@ -107,10 +107,15 @@ data DeadlineView {
 
 DeadlineView is Json { writes_null = true }
 
-fn view(state: State, chronology: Chronology, id: Str) -> DeadlineView {
-  deadline = state.deadline(chronology.case, id)
-  Deadline { title, source, start, end, term, added, withdrawal } = deadline
-  found = if withdrawal is none { lateness.judge(chronology, deadline) } else { none }
+fn judged(state: State, ranges: Ranges, id: Str) -> DeadlineView {
+  case = ranges.chronology.case
+  deadline = state.deadline(case, id)
+  found = if deadline.withdrawal is none { lateness.judge(ranges, deadline) } else { none }
+  view(state, case, id, found)
+}
+
+fn view(state: State, case: Str, id: Str, found: Findings?) -> DeadlineView {
+  Deadline { title, source, start, end, term, added, withdrawal } = state.deadline(case, id)
   DeadlineView {
     id,
     title,
@@ -130,6 +135,6 @@ fn view(state: State, chronology: Chronology, id: Str) -> DeadlineView {
     due_latest: found?.due.most.map(day => date_text(day)),
     min_days_late: found?.days_late.least,
     max_days_late: found?.days_late.most,
-    because: views.chain(state, chronology.case, found?.because else []),
+    because: views.chain(state, case, found?.because else []),
   }
 }

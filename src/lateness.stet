@@ -1,5 +1,5 @@
 // Whether a deadline was met. Like a range, that's worked out afresh for each request.
-import ./chronology { Chronology }
+import ./chronology { Ranges }
 import ./network { Span }
 import ./state { Deadline }
 import ./term { Calendar }
@@ -10,10 +10,9 @@ pub type Verdict = met | missed | unknown
 // the most. Not everything in between need be possible. `because` has the ids of statements.
 pub data Findings { verdict: Verdict, due: Span, days_late: Span, because: List<Text> }
 
-pub fn judge(chronology: Chronology, deadline: Deadline) -> Findings {
-  start = chronology.explain(none, deadline.start)
-  end = chronology.explain(none, deadline.end)
-  gap = chronology.explain(deadline.start, deadline.end)
+pub fn judge(ranges: Ranges, deadline: Deadline) -> Findings {
+  (start, end) = (ranges.explain(deadline.start), ranges.explain(deadline.end))
+  gap = ranges.chronology.explain(deadline.start, deadline.end)
   (calendar, pairs) =
     (Calendar(deadline.term), Pairs { start: start.days, end: end.days, gap: gap.days })
   due = Span {

@@ -144,7 +144,18 @@ pub fn Network.bound(self, from: Size, to: Size, side: Side) -> Bound? {
     if @can_slide(from, to, side, result?.days, days) { can_be(@links, from, to, days) }
   }
 
-  limits = @search(from, side)
+  @bound_in(@search(from, side), from, to, side)
+}
+
+// The same, given the search from `from`.
+fn Network.bound_in(self, limits: [Limit?], from: Size, to: Size, side: Side) -> Bound? {
+  require to < @sample.size
+  proved require is_search(limits, self, from, side)
+  claim if result is some(bound) { limits_gap(@links, bound.chain, from, to, side, bound.days) }
+  claim every days: Int {
+    if @can_slide(from, to, side, result?.days, days) { can_be(@links, from, to, days) }
+  }
+
   prove every days: Int {
     if @can_slide(from, to, side, limits[to]?.days, days) { can_be(@links, from, to, days) }
   } by {
@@ -169,16 +180,32 @@ pub fn Network.bound(self, from: Size, to: Size, side: Side) -> Bound? {
 // A span, and the chain of links behind each end. An open end has none.
 pub data Reasons { span: Span, least_chain: List<Size>, most_chain: List<Size> }
 
+// Both searches from one point, which serve for any number of others.
+pub type Survey { earlier: List<Limit?>, later: List<Limit?> }
+
+pub spec fn Survey.is_of(self, network: Network, origin: Int) -> Bool {
+  is_search(@earlier, network, origin, :earlier) and is_search(@later, network, origin, :later)
+}
+
+pub fn Network.survey(self, origin: Size) -> Survey {
+  require origin < @sample.size
+  claim result.is_of(self, origin)
+
+  Survey { earlier: @search(origin, :earlier), later: @search(origin, :later) }
+}
+
 // Returns the days by which `to` can follow `from`, and why.
-pub fn Network.explain(self, from: Size, to: Size) -> Reasons {
+pub fn Network.explain(self, survey: Survey, from: Size, to: Size) -> Reasons {
   require from < @sample.size and to < @sample.size
+  proved require survey.is_of(self, from)
   claim every days: Int { result.span.has(days) == can_be(@links, from, to, days) }
 
   // Each chain is enough to set its end.
   claim is_forced(@links, result.least_chain, from, to, Span { least: result.span.least })
   claim is_forced(@links, result.most_chain, from, to, Span { most: result.span.most })
 
-  (earlier, later) = (@bound(from, to, :earlier), @bound(from, to, :later))
+  earlier = @bound_in(survey.earlier, from, to, :earlier)
+  later = @bound_in(survey.later, from, to, :later)
   Reasons {
     span: Span { least: earlier.map(bound => -bound.days), most: later?.days },
     least_chain: earlier?.chain else [],

@@ -58,7 +58,7 @@ test "the spans are those of the datings that meet every link" (drawn: Few, orig
   spans = network.spans_from(origin)
   for point in 0..4 {
     expect spans[point] == span_among(possible, point)
-    expect network.explain(origin, point).span == spans[point]
+    expect network.explain(network.survey(origin), origin, point).span == spans[point]
   }
 }
 
