@@ -3,6 +3,8 @@ import json { Json }
 import time { Date, DayNumber }
 import ./network { Span }
 
+part proofs/term
+
 pub type Count = calendar | rolled | business
 pub type TermDays = Int where 1 <= it <= 3_650
 pub type Holidays = List<Date> where it.size <= 100, "must be at most 100 dates"
@@ -11,17 +13,61 @@ pub type Holidays = List<Date> where it.size <= 100, "must be at most 100 dates"
 pub data Term is Json { days: TermDays, count: Count, holidays: Holidays = [] }
   where count is not :calendar or holidays.is_empty(), "has holidays, but counts calendar days"
 
+// What each way of counting means, as README.md gives it.
+pub spec fn Term.due(self, start: Int) -> Int {
+  match @count {
+    :calendar => start + @days
+    :rolled => if @is_business_day(start + @days) {
+      start + @days
+    } else {
+      @next_business_day(start + @days)
+    }
+    :business => @nth_business_day(start, @days)
+  }
+}
+
+spec fn Term.nth_business_day(self, start: Int, n: Int) -> Int {
+  if n <= 0 { start } else { @next_business_day(@nth_business_day(start, n - 1)) }
+}
+
+spec fn Term.next_business_day(self, day: Int) -> Int {
+  decreases days_off_at_most(day + 1)
+
+  if @is_business_day(day + 1) { day + 1 } else { @next_business_day(day + 1) }
+}
+
+spec fn Term.is_business_day(self, day: Int) -> Bool { is_weekday(day) and not @is_holiday(day) }
+
+spec fn Term.is_holiday(self, day: Int) -> Bool {
+  any date in @holidays { date.day_number() == day }
+}
+
+spec fn is_weekday(day: Int) -> Bool { (day + 3).floor_mod(7) < 5 }
+
+pub proof fn weekdays_are_monday_to_friday(date: Date) {
+  claim is_weekday(date.day_number()) == (date.weekday() <= 5)
+}
+
 // Counts a term from any start. `closed` has the holidays that fall on weekdays, once each and in
 // order.
 pub type Calendar { pub readonly term: Term, closed: List<DayNumber> }
+  claim @closed.size <= 100 and are_rising(@closed)
+  claim every day in @closed { is_weekday(day) and @term.is_holiday(day) }
+  claim every date in @term.holidays {
+    not is_weekday(date.day_number()) or is_closed(@closed, date.day_number())
+  }
 
 pub fn Calendar.new(take term: Term) -> Calendar {
+  claim result.term == old term
+
   var closed = term.holidays.map(date => date.day_number()).filter(day => weekday(day) < 5).sorted()
   closed.dedup()
   Calendar { term, closed }
 }
 
 pub fn Calendar.due(self, start: Int) -> Int {
+  claim result == @term.due(start)
+
   match @term.count {
     :calendar => start + @term.days
     :rolled => @business_days_after(@counts_from(start), 1)
@@ -73,15 +119,23 @@ fn Calendar.days_to_holiday(self, day: Int) -> Int? {
 
 // Each holiday on the way puts it off by a weekday, which may bring the next one into the way.
 fn Calendar.business_days_after(self, start: Int, count: TermDays) -> Int {
+  claim result == @term.nth_business_day(start, count)
+
   var day = weekdays_after(start, count)
-  for holiday in @closed {
+  for at, holiday in @closed {
+    invariant day > start and is_weekday(day) and not is_closed(@closed[..at], day)
+    invariant rank(@closed[..at], day) == rank(@closed[..at], start) + count
+
     if start < holiday <= day { day = weekdays_after(day, 1) }
   }
 
+  proof rank_fixes_day(self, start, count, day)
   day
 }
 
 fn weekdays_after(start: Int, count: TermDays) -> Int {
+  claim result > start and is_weekday(result) and weekdays_to(result) == weekdays_to(start) + count
+
   monday = start - weekday(start)
 
   // Counting from a weekend is the same as counting from its Friday.
