@@ -2,7 +2,7 @@
 import ./chronology { Ranges }
 import ./network { Span }
 import ./state { Deadline }
-import ./term { Calendar }
+import ./term { Calendar, Wait }
 
 pub type Verdict = met | missed | unknown
 
@@ -42,12 +42,14 @@ data Pairs { start: Span, end: Span, gap: Span }
 fn Pairs.most_late(self, calendar: Calendar) -> Int? {
   widest = try @gap.most
   starts = Span { least: @start.least, most: @end.most.map(day => day - widest) }
-  widest - calendar.waits(starts).shortest
+  Wait { start, due } = calendar.waits(starts).shortest
+  start + widest - due
 }
 
 // The same, the other way round.
 fn Pairs.least_late(self, calendar: Calendar) -> Int? {
   narrowest = try @gap.least
   starts = Span { least: @end.least.map(day => day - narrowest), most: @start.most }
-  narrowest - calendar.waits(starts).longest
+  Wait { start, due } = calendar.waits(starts).longest
+  start + narrowest - due
 }

@@ -80,8 +80,23 @@ fn Calendar.counts_from(self, start: Int) -> Int {
   if @term.count is :rolled { start + @term.days - 1 } else { start }
 }
 
-// A wait is the calendar days from a start to its due date.
-pub data Waits { shortest: Int, longest: Int }
+// The calendar days from a start to its due date.
+pub data Wait { start: Int, due: Int }
+
+pub data Waits { shortest: Wait, longest: Wait }
+
+fn Wait.days(self) -> Int { @due - @start }
+
+// Any day at all, since an Int in an `every` stops at 64 bits.
+pub spec data Day { number: Int }
+
+pub spec fn Wait.is_of(self, term: Term, starts: Span) -> Bool {
+  starts.has(@start) and @due == term.due(@start)
+}
+
+pub spec fn Waits.cover(self, term: Term, start: Int) -> Bool {
+  @shortest.due - @shortest.start <= term.due(start) - start <= @longest.due - @longest.start
+}
 
 // A term that starts by this day is due before the year 0, and so before any holiday.
 const long_ago = -800_000
@@ -91,29 +106,90 @@ const long_ago = -800_000
 // tries some 1,400 at most, however wide the span is.
 pub fn Calendar.waits(self, starts: Span) -> Waits {
   require not starts.is_empty()
+  claim result.shortest.is_of(@term, starts) and result.longest.is_of(@term, starts)
+  claim every start: Day {
+    if starts.has(start.number) { result.cover(@term, start.number) }
+  }
 
   first = starts.least else (min(starts.most else long_ago, long_ago) - 6)
-  var shortest = @due(first) - first, longest = shortest
+  wait = Wait { start: first, due: @due(first) }
+  var waits = Waits { shortest: wait, longest: wait }
   for offset in 0..7 {
-    var start = first + offset
-    while start <= (starts.most else start) {
-      due = @due(start)
-      shortest = min(shortest, due - start)
-      longest = max(longest, due - start)
-      start += 7 * (@weeks_to_change(start, due) else break)
+    invariant waits.shortest.is_of(@term, starts) and waits.longest.is_of(@term, starts)
+    invariant every start: Day {
+      if first <= start.number
+          and starts.has(start.number)
+          and (start.number - first) % 7 < offset {
+        waits.cover(@term, start.number)
+      }
+    }
+
+    @widen(edit waits, starts, first + offset)
+  }
+
+  prove every start: Day {
+    if starts.has(start.number) { waits.cover(@term, start.number) }
+  } by {
+    if start.number < first {
+      spec twin = Day { number: first + (start.number - first).floor_mod(7) }
+      same_wait_long_ago(self, start.number, twin.number)
+      prove waits.cover(@term, twin.number)
     }
   }
 
-  Waits { shortest, longest }
+  waits
+}
+
+// Has the waits cover the start `first`, and those in the span that are whole weeks after it.
+fn Calendar.widen(self, edit waits: Waits, starts: Span, first: Int) {
+  proved require (starts.least else first) <= first
+  proved require waits.shortest.is_of(@term, starts) and waits.longest.is_of(@term, starts)
+  claim waits.shortest.is_of(@term, starts) and waits.longest.is_of(@term, starts)
+  claim waits.are_wider_than(old waits)
+  claim every day: Day {
+    if starts.has(day.number) and is_weeks_after(first, day.number) {
+      waits.cover(@term, day.number)
+    }
+  }
+
+  var start = first
+  while start <= (starts.most else start) {
+    invariant is_weeks_after(first, start) and waits.are_wider_than(old waits)
+    invariant waits.shortest.is_of(@term, starts) and waits.longest.is_of(@term, starts)
+    invariant every day: Day {
+      if day.number < start and is_weeks_after(first, day.number) { waits.cover(@term, day.number) }
+    }
+
+    wait = Wait { start, due: @due(start) }
+    if wait.days() < waits.shortest.days() { waits.shortest = wait }
+    if wait.days() > waits.longest.days() { waits.longest = wait }
+    start += 7 * (@weeks_to_change(wait) else break)
+  }
 }
 
 // How many weeks later a start can first have a different wait, or none if no later one can.
-fn Calendar.weeks_to_change(self, start: Int, due: Int) -> Int? {
-  near = try @days_to_holiday(@counts_from(start))
-  min(near, @days_to_holiday(due) else near).ceil_div(7)
+fn Calendar.weeks_to_change(self, wait: Wait) -> Int? {
+  proved require wait.due == @term.due(wait.start)
+  claim (result else 1) >= 1
+  claim every day: Day {
+    if is_weeks_after(wait.start, day.number)
+        and not (result is some(weeks) and day.number >= wait.start + 7 * weeks) {
+      @term.due(day.number) - day.number == wait.due - wait.start
+    }
+  } by {
+    same_wait(self, wait.start, day.number)
+  }
+
+  near = try @days_to_holiday(@counts_from(wait.start))
+  min(near, @days_to_holiday(wait.due) else near).ceil_div(7)
 }
 
 fn Calendar.days_to_holiday(self, day: Int) -> Int? {
+  claim (result else 1) >= 1
+  claim every holiday in @closed {
+    holiday <= day or (result is some(days) and day + days <= holiday)
+  }
+
   (try @closed.first_where(holiday => holiday > day)) - day
 }
 

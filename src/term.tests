@@ -56,7 +56,7 @@ test "the waits are those of trying every start" (limit: model.Limit, from: Near
   tried = List.filled_by(last - first + 1, i => limit.due(first + i) - (first + i))
   starts = Span { least: from.map(day => model_zero + day), most: to.map(day => model_zero + day) }
   Waits { shortest, longest } = calendar_for(limit).waits(starts)
-  expect shortest == tried.min() and longest == tried.max()
+  expect shortest.days() == tried.min() and longest.days() == tried.max()
 }
 
 test "the waits of the longest term are exact, with holidays at both ends of the calendar" {
@@ -77,6 +77,6 @@ test "the waits of the longest term are exact, with holidays at both ends of the
 
   for (starts, waits) in spans {
     Waits { shortest, longest } = calendar.waits(starts)
-    expect shortest == waits.min() and longest == waits.max()
+    expect shortest.days() == waits.min() and longest.days() == waits.max()
   }
 }

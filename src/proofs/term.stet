@@ -79,3 +79,98 @@ proof fn rank_fixes_day(it: Calendar, start: Int, n: Int, day: Int) {
   nth_has_rank(it, start, n)
   if day < nth { rank_rises(it, day, nth) } else { rank_rises(it, nth, day) }
 }
+
+// The day that business days are counted from, and how many there are, unless it's a calendar term.
+spec fn Term.origin(self, start: Int) -> Int {
+  if @count is :rolled { start + @days - 1 } else { start }
+}
+
+spec fn Term.steps(self) -> Int {
+  if @count is :rolled { 1 } else { @days }
+}
+
+proof fn due_has_rank(it: Calendar, start: Int) {
+  claim it.term.due(start) > it.term.origin(start)
+  claim if it.term.count is not :calendar {
+    it.term.due(start) == it.term.nth_business_day(it.term.origin(start), it.term.steps())
+      and it.is_nth(it.term.origin(start), it.term.steps(), it.term.due(start))
+  }
+
+  (origin, due) = (it.term.origin(start), it.term.due(start))
+  if it.term.count is not :calendar {
+    nth_has_rank(it, origin, it.term.steps())
+    if due <= origin { rank_rises(it, due, origin) }
+  }
+}
+
+// A later start is never due sooner.
+pub proof fn due_rises(it: Calendar, start: Int, later: Int) {
+  claim if start <= later { it.term.due(start) <= it.term.due(later) }
+
+  if start <= later {
+    due_has_rank(it, start)
+    due_has_rank(it, later)
+    rank_rises(it, it.term.origin(start), it.term.origin(later))
+    if it.term.due(later) < it.term.due(start) {
+      rank_rises(it, it.term.due(later), it.term.due(start))
+    }
+  }
+}
+
+pub proof fn wait_is_limited(it: Calendar, start: Int) {
+  claim start < it.term.due(start) <= start + 10_000
+
+  // These weeks have 3,650 business days, even if they have every holiday.
+  (origin, due) = (it.term.origin(start), it.term.due(start))
+  due_has_rank(it, start)
+  if due > origin + 7 * 750 { rank_rises(it, origin + 7 * 750, due) }
+}
+
+spec fn Waits.are_wider_than(self, other: Waits) -> Bool {
+  @shortest.due - @shortest.start <= other.shortest.due - other.shortest.start
+    and @longest.due - @longest.start >= other.longest.due - other.longest.start
+}
+
+spec fn is_weeks_after(day: Int, later: Int) -> Bool { day <= later and (later - day) % 7 == 0 }
+
+// Whether no holiday is in that many days after this one.
+spec fn is_clear(closed: [DayNumber], day: Int, days: Int) -> Bool {
+  every holiday in closed { holiday <= day or holiday > day + days }
+}
+
+proof fn clear_weeks(it: Calendar, day: Int, weeks: Int) {
+  require weeks >= 0, is_clear(it.closed, day, 7 * weeks)
+  claim rank(it.closed, day + 7 * weeks) == rank(it.closed, day) + 5 * weeks
+  claim if it.term.is_business_day(day) { it.term.is_business_day(day + 7 * weeks) }
+
+  prove closed_by(it.closed, day + 7 * weeks) == closed_by(it.closed, day)
+}
+
+proof fn same_wait(it: Calendar, start: Int, later: Int) {
+  claim it.term.due(start) > it.term.origin(start)
+  claim if is_weeks_after(start, later)
+      and is_clear(it.closed, it.term.origin(start), later - start)
+      and is_clear(it.closed, it.term.due(start), later - start) {
+    it.term.due(later) - later == it.term.due(start) - start
+  }
+
+  (origin, due, weeks) = (it.term.origin(start), it.term.due(start), (later - start) / 7)
+  due_has_rank(it, start)
+  if it.term.count is not :calendar
+      and is_weeks_after(start, later)
+      and is_clear(it.closed, origin, later - start)
+      and is_clear(it.closed, due, later - start) {
+    clear_weeks(it, origin, weeks)
+    clear_weeks(it, due, weeks)
+    due_has_rank(it, later)
+    rank_fixes_day(it, it.term.origin(later), it.term.steps(), due + 7 * weeks)
+  }
+}
+
+proof fn same_wait_long_ago(it: Calendar, start: Int, later: Int) {
+  require is_weeks_after(start, later), later <= long_ago
+  claim it.term.due(later) - later == it.term.due(start) - start
+
+  wait_is_limited(it, start)
+  same_wait(it, start, later)
+}
