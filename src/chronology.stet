@@ -1,6 +1,8 @@
 // What a case's accepted statements say together. It's worked out afresh for each request and never
 // stored, so nothing is left of a statement once it's no longer accepted.
-import ./network { can_be, Dating, is_forced, Link, Network, Order, Reasons, Span, Survey }
+import ./network {
+  can_be, can_both_be, Dating, gaps_combine, is_forced, Link, Network, Order, Reasons, Span, Survey,
+}
 import ./points { day_zero, Points }
 import ./state { Report, State, Status }
 import ./story { accepted, are_accepted, can_follow, Story }
@@ -132,14 +134,14 @@ pub fn Ranges.new(state: State, case: Str) -> Ranges {
 }
 
 pub fn Ranges.explain(self, event: Str) -> Explained {
-  claim @chronology.is_explained(none, event, result)
+  claim @chronology.has_event(event) and @chronology.is_explained(none, event, result)
 
   @chronology.explain_in(@survey, day_zero, none, event)
 }
 
 fn Chronology.explain_in(self, survey: Survey, from: Size, origin: Str?, event: Str) -> Explained {
   proved require @points.is_point(from, origin), survey.is_of(@network, from)
-  claim @is_explained(origin, event, result)
+  claim @has_event(event) and @is_explained(origin, event, result)
 
   to = @points.of_event(event)
   reasons = @network.explain(survey, from, to)
@@ -155,6 +157,10 @@ fn Chronology.explain_in(self, survey: Survey, from: Size, origin: Str?, event: 
   })
 
   Explained { days: span, least_because, most_because }
+}
+
+pub spec fn Chronology.has_event(self, event: Str) -> Bool {
+  @points.numbers.get(event) is not none
 }
 
 pub spec fn Chronology.is_explained(self, origin: Str?, event: Str, found: Explained) -> Bool {

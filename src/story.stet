@@ -1,7 +1,7 @@
 // What a case's stored statements mean. The claims about a chronology are made in these terms, and
 // none of this is ever run.
-import ./network { Dating }
-import ./state { Report, State }
+import ./network { Dating, Span }
+import ./state { Deadline, Report, State }
 import ./timing { Occasion }
 
 // One way that things might have happened: a day for each event. Any days can be written like this,
@@ -52,5 +52,28 @@ pub spec fn Story.fits_case(self, state: State, case: Str) -> Bool {
 pub spec fn can_follow(state: State, case: Str, origin: Str?, event: Str, days: Int) -> Bool {
   any story: Story {
     story.fits_case(state, case) and story.gap(origin, event) == days
+  }
+}
+
+pub spec fn Story.due(self, deadline: Deadline) -> Int {
+  deadline.term.due(@day_of(deadline.start))
+}
+
+// The calendar days from the due date to the end, which is on time unless this is over 0.
+pub spec fn Story.days_late(self, deadline: Deadline) -> Int {
+  @day_of(deadline.end) - @due(deadline)
+}
+
+// Whether the accepted statements allow the deadline to be due on one of those days.
+pub spec fn can_be_due(state: State, case: Str, deadline: Deadline, days: Span) -> Bool {
+  any story: Story {
+    story.fits_case(state, case) and days.has(story.due(deadline))
+  }
+}
+
+// Whether they allow its end to be late by one of those numbers of days.
+pub spec fn can_be_late(state: State, case: Str, deadline: Deadline, days: Span) -> Bool {
+  any story: Story {
+    story.fits_case(state, case) and days.has(story.days_late(deadline))
   }
 }

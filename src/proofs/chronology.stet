@@ -130,3 +130,40 @@ proof fn chain_is_reason(
     chain_is_met(it, story, chain, ids)
   }
 }
+
+pub proof fn has_a_story(it: Chronology) {
+  claim any story: Story { story.fits_case(it.state, it.case) }
+
+  sample = Dating { days: it.network.sample }
+  same_case(it, it.points.story_of(sample), sample)
+}
+
+// Two events can have any days that are in their ranges, if the days between those are possible.
+pub proof fn days_combine(it: Chronology, first: Str, second: Str, day: Int, other_day: Int) {
+  require it.has_event(first), it.has_event(second)
+  require can_follow(it.state, it.case, none, first, day),
+    can_follow(it.state, it.case, none, second, other_day),
+    can_follow(it.state, it.case, first, second, other_day - day)
+  claim any story: Story {
+    story.fits_case(it.state, it.case)
+      and story.day_of(first) == day
+      and story.day_of(second) == other_day
+  }
+
+  (a, b) = (it.points.numbers[first], it.points.numbers[second])
+  prove can_be(it.network.links, day_zero, a, day) by { same_gaps(it, none, first, day_zero, a) }
+  prove can_be(it.network.links, day_zero, b, other_day) by {
+    same_gaps(it, none, second, day_zero, b)
+  }
+
+  prove can_be(it.network.links, a, b, other_day - day) by { same_gaps(it, first, second, a, b) }
+  gaps_combine(it.network, day_zero, a, b, day, other_day)
+  prove every dating: Dating {
+    story = it.points.story_of(dating)
+    story.fits_case(it.state, it.case) == dating.meets_all(it.network.links)
+      and story.day_of(first) == dating.gap(day_zero, a)
+      and story.day_of(second) == dating.gap(day_zero, b)
+  } by {
+    same_case(it, it.points.story_of(dating), dating)
+  }
+}

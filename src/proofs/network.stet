@@ -157,3 +157,63 @@ proof fn limits_are_exact(
     }
   }
 }
+
+pub spec fn can_both_be(links: [Link], origin: Int, a: Int, b: Int, to_a: Int, to_b: Int) -> Bool {
+  any dating: Dating {
+    dating.meets_all(links) and dating.gap(origin, a) == to_a and dating.gap(origin, b) == to_b
+  }
+}
+
+// If two points can each be that far from an origin, and that far apart, it can all be so at once.
+pub proof fn gaps_combine(it: Network, origin: Size, a: Size, b: Size, to_a: Int, to_b: Int) {
+  require origin < it.sample.size, a < it.sample.size, b < it.sample.size
+  require can_be(it.links, origin, a, to_a),
+    can_be(it.links, origin, b, to_b),
+    can_be(it.links, a, b, to_b - to_a)
+  claim can_both_be(it.links, origin, a, b, to_a, to_b)
+
+  prove every x: Dating {
+    every y: Dating {
+      every z: Dating {
+        if x.meets_all(it.links)
+            and y.meets_all(it.links)
+            and z.meets_all(it.links)
+            and x.gap(origin, a) == to_a
+            and y.gap(origin, b) == to_b
+            and z.gap(a, b) == to_b - to_a {
+          can_both_be(it.links, origin, a, b, to_a, to_b)
+        }
+      }
+    }
+  } by {
+    medians_combine(it, origin, a, b, x, y, z)
+  }
+}
+
+spec fn median(x: Int, y: Int, z: Int) -> Int { max(min(x, y), min(max(x, y), z)) }
+
+// Slide three datings until each of the three points has the same day in two of them, and give
+// every point the middle one of its three days. A link that all three meet is still met.
+proof fn medians_combine(
+  it: Network,
+  origin: Size,
+  a: Size,
+  b: Size,
+  x: Dating,
+  y: Dating,
+  z: Dating,
+) {
+  require origin < it.sample.size, a < it.sample.size, b < it.sample.size
+  require x.meets_all(it.links), y.meets_all(it.links), z.meets_all(it.links)
+  require z.gap(a, b) == y.gap(origin, b) - x.gap(origin, a)
+  claim can_both_be(it.links, origin, a, b, x.gap(origin, a), y.gap(origin, b))
+
+  middle = Dating {
+    days: range_list(0, it.sample.size).map(point => {
+      median(x.gap(origin, point), y.gap(origin, point), x.gap(origin, a) + z.gap(a, point))
+    }),
+  }
+
+  prove middle.meets_all(it.links)
+  prove middle.gap(origin, a) == x.gap(origin, a) and middle.gap(origin, b) == y.gap(origin, b)
+}
