@@ -270,3 +270,33 @@ pub proof fn withdrawal_leaves_nothing(
     story.fits_case(withdrawn.state, case) == story.fits_case(never_made.state, case)
   }
 }
+
+// Nothing but the statements is evidence. Whatever deadlines two states have, the same statements
+// give the same ranges and orders, and the same new ones fit.
+pub proof fn deadlines_are_no_evidence(
+  these: Chronology,
+  those: Chronology,
+  origin: Str?,
+  event: Str,
+  report: Report,
+) {
+  require these.case == those.case, identical(these.state.statements, those.state.statements)
+
+  claim if these.explain(origin, event) returns a and those.explain(origin, event) returns b {
+    every days: Int { a.days.has(days) == b.days.has(days) }
+  }
+
+  claim if origin is some(first)
+      and these.order(first, event) returns a
+      and those.order(first, event) returns b {
+    a == b
+  }
+
+  claim if these.objection(report) returns a and those.objection(report) returns b {
+    (a is none) == (b is none)
+  }
+
+  prove every story: Story {
+    story.fits_case(these.state, these.case) == story.fits_case(those.state, those.case)
+  }
+}
