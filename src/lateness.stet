@@ -66,7 +66,6 @@ pub fn judge(ranges: Ranges, deadline: Deadline) -> Findings {
   proof due_is_exact(ranges.chronology, deadline, calendar, start, due)
   proof least_is_exact(ranges.chronology, deadline, calendar, evidence, best, days_late.least)
   proof most_is_exact(ranges.chronology, deadline, calendar, evidence, worst, days_late.most)
-  proof has_a_story(ranges.chronology)
   prove can_be_late(state, case, deadline, Span { most: days_late.least else 0 })
   prove can_be_late(state, case, deadline, Span { least: days_late.most else 1 })
 
@@ -116,7 +115,6 @@ fn Evidence.most_late(self, calendar: Calendar) -> Outcome? {
     }
   } by {
     spec nearest = Day { number: min(pair.start, starts.most else pair.start) }
-    prove starts.has(nearest.number) and waits.cover(calendar.term, nearest.number)
     due_rises(calendar, nearest.number, pair.start)
   }
 
@@ -137,7 +135,6 @@ fn Evidence.least_late(self, calendar: Calendar) -> Outcome? {
     }
   } by {
     spec nearest = Day { number: max(pair.start, starts.least else pair.start) }
-    prove starts.has(nearest.number) and waits.cover(calendar.term, nearest.number)
     due_rises(calendar, pair.start, nearest.number)
   }
 

@@ -115,7 +115,6 @@ pub fn Calendar.waits(self, starts: Span) -> Waits {
   wait = Wait { start: first, due: @due(first) }
   var waits = Waits { shortest: wait, longest: wait }
   for offset in 0..7 {
-    invariant waits.shortest.is_of(@term, starts) and waits.longest.is_of(@term, starts)
     invariant every start: Day {
       if first <= start.number
           and starts.has(start.number)
@@ -155,7 +154,6 @@ fn Calendar.widen(self, edit waits: Waits, starts: Span, first: Int) {
   var start = first
   while start <= (starts.most else start) {
     invariant is_weeks_after(first, start) and waits.are_wider_than(old waits)
-    invariant waits.shortest.is_of(@term, starts) and waits.longest.is_of(@term, starts)
     invariant every day: Day {
       if day.number < start and is_weeks_after(first, day.number) { waits.cover(@term, day.number) }
     }

@@ -151,19 +151,10 @@ pub proof fn days_combine(it: Chronology, first: Str, second: Str, day: Int, oth
   }
 
   (a, b) = (it.points.numbers[first], it.points.numbers[second])
-  prove can_be(it.network.links, day_zero, a, day) by { same_gaps(it, none, first, day_zero, a) }
-  prove can_be(it.network.links, day_zero, b, other_day) by {
-    same_gaps(it, none, second, day_zero, b)
-  }
 
-  prove can_be(it.network.links, a, b, other_day - day) by { same_gaps(it, first, second, a, b) }
+  // Each of the three is possible in the network too.
+  same_gaps(it, none, first, day_zero, a)
+  same_gaps(it, none, second, day_zero, b)
+  same_gaps(it, first, second, a, b)
   gaps_combine(it.network, day_zero, a, b, day, other_day)
-  prove every dating: Dating {
-    story = it.points.story_of(dating)
-    story.fits_case(it.state, it.case) == dating.meets_all(it.network.links)
-      and story.day_of(first) == dating.gap(day_zero, a)
-      and story.day_of(second) == dating.gap(day_zero, b)
-  } by {
-    same_case(it, it.points.story_of(dating), dating)
-  }
 }

@@ -77,8 +77,6 @@ proof fn all_stay_inside(it: Chronology, deadline: Deadline, evidence: Evidence)
     }
   }
 
-  stays_inside(it, none, deadline.start, evidence.start)
-  stays_inside(it, none, deadline.end, evidence.end)
   stays_inside(it, deadline.start, deadline.end, evidence.gap)
 }
 
@@ -114,7 +112,6 @@ proof fn due_is_exact(
     can_be_due(it.state, it.case, deadline, Span { most: due.least else far })
       and can_be_due(it.state, it.case, deadline, Span { least: due.most else far })
   } by {
-    stays_inside(it, none, deadline.start, start)
     spec first = start.days.least else min(start.days.most else 0, Int(far) - 10_000)
     spec last = start.days.most else max(start.days.least else 0, Int(far))
     wait_is_limited(calendar, first)
@@ -125,7 +122,6 @@ proof fn due_is_exact(
 }
 
 // An outcome with the widest or the narrowest gap is possible if it keeps the limits on that side.
-// If one of its days is in range, then a story with that day shows that the other is too.
 proof fn is_possible(
   it: Chronology,
   deadline: Deadline,
@@ -153,10 +149,10 @@ proof fn is_possible(
     (evidence.start.days.has(outcome.start), evidence.end.days.has(outcome.end))
   all_stay_inside(it, deadline, evidence)
   prove can_follow(it.state, it.case, deadline.start, deadline.end, gap)
-  prove has_start == can_follow(it.state, it.case, none, deadline.start, outcome.start)
   prove has_end == can_follow(it.state, it.case, none, deadline.end, outcome.end)
-  prove has_start or has_end
-  prove has_start == has_end
+
+  // A story with this gap puts one of the days in range, and a story with that day does the other.
+  prove has_start and has_end
   days_combine(it, deadline.start, deadline.end, outcome.start, outcome.end)
 }
 
@@ -204,7 +200,6 @@ proof fn most_is_exact(
       Span { most }.has(story.days_late(deadline))
     }
   } by {
-    all_stay_inside(it, deadline, evidence)
     prove evidence.is_under_limits(pair_in(story, deadline))
   }
 
@@ -245,7 +240,6 @@ proof fn least_is_exact(
       Span { least }.has(story.days_late(deadline))
     }
   } by {
-    all_stay_inside(it, deadline, evidence)
     prove evidence.is_over_limits(pair_in(story, deadline))
   }
 
@@ -281,9 +275,4 @@ proof fn all_are_kept(it: Chronology, ids: [Text], first: [Text], second: [Text]
         and story.fits_each(it.state, it.case, third)
     }
   }
-
-  prove every id in ids { first.has(id) or second.has(id) or third.has(id) }
-  prove every id in first { ids.has(id) }
-  prove every id in second { ids.has(id) }
-  prove every id in third { ids.has(id) }
 }

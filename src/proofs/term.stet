@@ -24,19 +24,9 @@ spec fn closed_by(closed: [DayNumber], day: Int) -> Int { closed.count(holiday =
 
 spec fn rank(closed: [DayNumber], day: Int) -> Int { weekdays_to(day) - closed_by(closed, day) }
 
-proof fn closed_steps(closed: [DayNumber], day: Int) {
-  require are_rising(closed)
-  claim closed_by(closed, day)
-    == closed_by(closed, day - 1) + if is_closed(closed, day) { 1 } else { 0 }
-
-  if closed.size > 0 { closed_steps(closed[..closed.size - 1], day) }
-}
-
 proof fn rank_steps(it: Calendar, day: Int) {
   claim rank(it.closed, day)
     == rank(it.closed, day - 1) + if it.term.is_business_day(day) { 1 } else { 0 }
-
-  closed_steps(it.closed, day)
 }
 
 proof fn rank_rises(it: Calendar, from: Int, to: Int) {
@@ -108,7 +98,6 @@ pub proof fn due_rises(it: Calendar, start: Int, later: Int) {
   claim if start <= later { it.term.due(start) <= it.term.due(later) }
 
   if start <= later {
-    due_has_rank(it, start)
     due_has_rank(it, later)
     rank_rises(it, it.term.origin(start), it.term.origin(later))
     if it.term.due(later) < it.term.due(start) {
@@ -120,9 +109,10 @@ pub proof fn due_rises(it: Calendar, start: Int, later: Int) {
 pub proof fn wait_is_limited(it: Calendar, start: Int) {
   claim start < it.term.due(start) <= start + 10_000
 
-  // These weeks have 3,650 business days, even if they have every holiday.
   (origin, due) = (it.term.origin(start), it.term.due(start))
   due_has_rank(it, start)
+
+  // These weeks have 3,650 business days, even if they have every holiday.
   if due > origin + 7 * 750 { rank_rises(it, origin + 7 * 750, due) }
 }
 
@@ -142,8 +132,6 @@ proof fn clear_weeks(it: Calendar, day: Int, weeks: Int) {
   require weeks >= 0, is_clear(it.closed, day, 7 * weeks)
   claim rank(it.closed, day + 7 * weeks) == rank(it.closed, day) + 5 * weeks
   claim if it.term.is_business_day(day) { it.term.is_business_day(day + 7 * weeks) }
-
-  prove closed_by(it.closed, day + 7 * weeks) == closed_by(it.closed, day)
 }
 
 proof fn same_wait(it: Calendar, start: Int, later: Int) {
@@ -160,9 +148,9 @@ proof fn same_wait(it: Calendar, start: Int, later: Int) {
       and is_weeks_after(start, later)
       and is_clear(it.closed, origin, later - start)
       and is_clear(it.closed, due, later - start) {
+    // Both ends move on by the same number of business days.
     clear_weeks(it, origin, weeks)
     clear_weeks(it, due, weeks)
-    due_has_rank(it, later)
     rank_fixes_day(it, it.term.origin(later), it.term.steps(), due + 7 * weeks)
   }
 }
@@ -171,6 +159,5 @@ proof fn same_wait_long_ago(it: Calendar, start: Int, later: Int) {
   require is_weeks_after(start, later), later <= long_ago
   claim it.term.due(later) - later == it.term.due(start) - start
 
-  wait_is_limited(it, start)
   same_wait(it, start, later)
 }
