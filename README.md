@@ -1,6 +1,6 @@
 # Casework Chronology Builder
 
-An HTTP service where a legislator's staff piece together what happened, and when. They add events and sourced statements, such as "sometime in March" or "at least ten days after the first letter". The service combines them into an earliest and a latest date for each event. A statement that can't fit is set aside with the chain of statements that it contradicts, for a supervisor to settle.
+An HTTP service where a legislator's staff piece together what happened, and when. They add events and sourced statements, such as "sometime in March" or "at least ten days after the first letter". The service combines them into an earliest and a latest date for each event. A statement that can't fit is set aside with the chain of statements that it contradicts, for a supervisor to settle. A deadline between two events is shown as met, missed or unknown.
 
 ## Running it
 
@@ -26,9 +26,20 @@ It listens on 127.0.0.1:8080 and saves its data in data/. `HOST`, `PORT` and `DA
     say $call '{"type": "during", "period": "2026-03-05"}' 'The call log'    # set_aside
     api $case/conflicts    # that statement, and the two that it contradicts
 
+Today's date limits nothing, so a deadline isn't missed just because its due date has passed. To record an answer that hasn't come, say that it's no earlier than today:
+
+    answer=$(api $case/events --json '{"title": "The answer"}' | field id)
+    deadline=$case/deadlines/$(api $case/deadlines --json '{"title": "Answer the letter",
+      "source": "The agency handbook", "start": "'$letter'", "end": "'$answer'",
+      "days": 20, "count": "business", "holidays": ["2026-04-03"]}' | field id)
+    api $deadline | field verdict    # unknown
+
+    say $answer '{"type": "between", "earliest": "'$(date +%F)'"}' 'Nothing yet, says the constituent'
+    api $deadline | field verdict    # missed
+
 ## The API
 
-Bodies are JSON, and every route but `/login`, `/join` and `/healthz` needs a token. A list of cases, statements or conflicts returns `next`, to pass as `?from=`, and takes `?limit=`. A write may have an `idempotency-key` header, so that a retry isn't done twice.
+Bodies are JSON, and every route but `/login`, `/join` and `/healthz` needs a token. A list of cases, statements, conflicts or deadlines returns `next`, to pass as `?from=`, and takes `?limit=`. A write may have an `idempotency-key` header, so that a retry isn't done twice.
 
 | Route | Body | What it does |
 |-|-|-|
@@ -36,7 +47,7 @@ Bodies are JSON, and every route but `/login`, `/join` and `/healthz` needs a to
 | `GET /cases/:case` | | The chronology: each event's `earliest` and `latest` (null if there's no limit), and the number of conflicts |
 | `POST /cases/:case/events` | `title` | Adds an event |
 | `GET /cases/:case/events/:id` | | Its range, the statements behind each end, and its `renamings` |
-| `PATCH`, `DELETE /cases/:case/events/:id` | `title` | Renames or deletes it (its author or a supervisor). Once someone else's statement names it, only a supervisor renames it, and its author gets 403 `shared_event`. A statement's `text` keeps the titles that its author saw |
+| `PATCH`, `DELETE /cases/:case/events/:id` | `title` | Renames or deletes it (its author or a supervisor). Once someone else's statement or deadline names it, only a supervisor renames it, and its author gets 403 `shared_event`. A statement's `text` keeps the titles that its author saw |
 | `GET /cases/:case/order?first=&second=` | | Whether the first event is `before`, `after`, on the `same_day` or `unordered`, the days from it to the second, and the statements behind those |
 | `POST /cases/:case/statements` | `event`, `when`, `source` | Adds a statement. It gets 201, with a `status` of `accepted` or `set_aside` |
 | `GET /cases/:case/statements`, `…/:id` | | Every statement, or one, with its author and the decisions about it |
@@ -44,6 +55,9 @@ Bodies are JSON, and every route but `/login`, `/join` and `/healthz` needs a to
 | `GET /cases/:case/conflicts` | | The statements that are set aside, each with the `chain` that it contradicts now, or `fits_now` |
 | `POST …/statements/:id/accept` | `reason`, `withdraw`? | A supervisor accepts it, withdrawing the statements whose ids are listed. If it still can't fit, nothing changes, and the 409 has the next `chain` |
 | `POST …/statements/:id/dismiss` | `reason` | A supervisor rejects it |
+| `POST /cases/:case/deadlines` | `title`, `source`, `start`, `end`, `days`, `count`, `holidays`? | Adds a deadline from one event to another, which then can't be deleted |
+| `GET /cases/:case/deadlines`, `…/:id` | | Every deadline, oldest first, or one, with its author, its `status` (`standing` or `withdrawn`), its `decisions` and its findings |
+| `POST …/deadlines/:id/withdraw` | `reason` | Withdraws it for good (its author or a supervisor). It stays listed, with null findings and an empty `because` |
 | `POST /login`, `POST /logout` | `name`, `password` | Starts a session and returns its `token`, or ends it |
 | `POST /password` | `old_password`, `password` | Changes your password |
 | `GET /staff` | | Lists the staff |
@@ -63,6 +77,23 @@ A statement's `when` has a `type`. A period is `"2026"`, `"2026-03"` or `"2026-0
 | `after`, `before` | `event`, `min_days` (1 if it's left out), `max_days`? | That many days after or before another event. For the same day, both are 0 |
 | `within` | `event`, `days` | At most that many days to either side of another event |
 
+A deadline allows 1 to 3,650 `days`, and the start's own day never counts. A business day is Monday to Friday, unless it's one of that deadline's `holidays`, which are up to 100 exact dates. An end on or before the due date is on time, even before the start.
+
+| `count` | It's due |
+|-|-|
+| `calendar` | That many days after the start. It can't have holidays |
+| `rolled` | The same, moved on to the next business day if it isn't one |
+| `business` | That many business days after the start |
+
+Its findings come from the statements that are accepted now. A date or a number with no limit is null.
+
+| Finding | What it is |
+|-|-|
+| `verdict` | `met` if the end is on time on every pair of days that they allow for the two events, `missed` if it's late on every pair, and otherwise `unknown` |
+| `due_earliest`, `due_latest` | The first and last possible due dates |
+| `min_days_late`, `max_days_late` | The fewest and most calendar days from the due date to the end. Early is negative |
+| `because` | For `met` or `missed`, accepted statements that give that verdict by themselves |
+
 ## What's proved, and what isn't
 
 The proofs cover calls that return, and take the server library's word for how it stores rows and signs people in.
@@ -75,27 +106,35 @@ The proofs cover calls that return, and take the server library's word for how i
 - A statement fits exactly when it and all the accepted ones can be true together. Otherwise its chain has only accepted statements, and really does contradict it.
 - Each year, month and day reads back from its own text, and a day number in the years 0 to 9999 is written as its date.
 
+**A deadline's findings are proved** in the same terms, for any days, count and holidays (`judge` in src/lateness.stet). What each `count` means is in `Term.due`.
+- It's `met` exactly when the accepted statements force the end to be on time, and `missed` exactly when they force it to be late.
+- No possible due date or number of days late is outside its findings, and each end that's shown is possible. An end is null only if it can reach at least two billion days.
+- `because` has only accepted statements, and they give that verdict by themselves. For `unknown` it's empty.
+- Deadlines aren't evidence: the same statements give the same ranges and orders, and the same new ones fit, whatever deadlines there are. That a deadline's routes leave the statements alone is only tested.
+
 Those proofs stop at day numbers and ids. That each route asks the right question, and puts the answer in the right field of its reply, is only tested.
 
 **These are proved of every route that saves,** and checked on every change as well (`State.rules` in src/state.stet). They're about each change, so rows from before a rule was added weren't checked against it.
 - A statement is accepted only if the accepted ones can then all be true. A new one is set aside only for a chain of accepted statements that contradicts it, and can't start in any other status.
 - Only a supervisor accepts or dismisses a statement that was set aside, and only its author or a supervisor withdraws one. Withdrawing and dismissing are final.
 - No statement is removed, or has its event, `when`, source or author changed. Its events are in its case, and stay there.
-- Only its author or a supervisor renames or deletes an event, and only a supervisor renames one that someone else's statement names, in any status, as its own event or the one that it's timed from. An event is renamed at most 50 times. A rename keeps the earlier titles, and a statement keeps pointing at those that its events had when it was added. Putting them in its `text` is only tested.
+- Only its author or a supervisor renames or deletes an event, and only a supervisor renames one that someone else's statement or deadline names, in any status and at either end. An event is renamed at most 50 times. A rename keeps the earlier titles, and a statement keeps pointing at those that its events had when it was added. Putting them in its `text` is only tested.
+- No deadline is removed, or has its title, source, events, days, count, holidays or author changed. It names two different events of its case, which stay there. Only its author or a supervisor withdraws it, and that record is never altered.
 - Each new title, source and reason has a character that shows. Which characters those are is only tested, for every one.
 - Each change of status adds one decision, and no earlier decision or first chain is altered.
-- Each new case, event, statement, decision and renaming has the name of the member who made it, and the time. No case is removed.
+- Each new case, event, statement, deadline, decision and renaming has the name of the member who made it, and the time. No case is removed.
 
-It's also proved that every route but `/login`, `/join` and `/healthz` needs a sign-in, and that `/join` succeeds only once it has found a recorded holder who's still an admin. That the right holder is recorded and looked up is only tested. The limits of 500 events and 10,000 statements are **checked on every change**, and not proved.
+It's also proved that every route but `/login`, `/join` and `/healthz` needs a sign-in, and that `/join` succeeds only once it has found a recorded holder who's still an admin. That the right holder is recorded and looked up is only tested. The limits of 500 events, 10,000 statements and 200 deadlines are **checked on every change**, and not proved.
 
 The rest is **only tested**, much of it by comparing the whole server with a plain model:
 - That a valid request is carried out, and that a search always gives an answer.
 - That a chain has no statement to spare, the order in which the chronology lists events, and dates outside the years 0 to 9999.
-- That a statement or a decision is saved with the words that were sent.
+- That a deadline's `because` has each statement once, and only those from the chains behind its events' ranges and the days between them.
+- That a statement, a deadline or a decision is saved with the words that were sent.
 - That data from an earlier build opens and reads as before (test/unseen_text.py).
 - Who counts as a supervisor, and the renamings that are kept for them.
 - Passwords, sessions, that a code works once and expires, shutting someone out, readmitting them, requests that arrive together, and surviving a crash.
 
 `stet test` notes that the access test couldn't try one case of `when`. It's `between`, which that test only sends with neither end, so a plain test covers it.
 
-On a case of the largest size, in a shape that's slow to search (slow/largest.sh), a page of conflicts took about 0.6 s and every other request up to about 0.2 s. Writes take turns, and searches share the cores: with 16 people asking for such a page at once, the slowest took 12 s.
+On a case of the largest size, in a shape that's slow to search (slow/largest.sh), a page of deadlines took about 1.4 s, a page of conflicts about 0.9 s and every other request up to about 0.3 s. Writes take turns, and searches share the cores: with 16 people asking for such a page of conflicts at once, the slowest took 12 s.
