@@ -1,14 +1,14 @@
 # Notes
 
 ## Open questions about the spec
-None.
+- **Is it right to hold back a step that would claim an unknown order?** The ticket on steps starts one whenever the numbered event just above is `before` this one. Say that "Letter" was in 2026-03, "Call" on March 5 and "Visit" on March 10. That gives 1, 1, 2, which tells an agency that the letter came before the visit, though it may have been on March 20. SPEC.md and rule 5 forbid that, so those three are 1, 1, 1 (rule 16). Wherever the ticket's numbers claim no such order, they're the ones shown. The cost is that one vague event can hold many others in its step. To have the ticket's numbers everywhere, the owner would have to exempt steps from rule 5.
 
 ## Rules that must always hold
 1. An event's range has every date that the accepted statements allow, and no other.
 2. The accepted statements of a case never contradict each other.
 3. A statement is set aside only if it can't fit, and the chain that's shown with it really does contradict it.
 4. Once a statement is withdrawn, the chronology is what it would be with only the other accepted statements.
-5. Two events are reported as ordered only when the opposite order is impossible.
+5. Two events are reported as ordered only when the opposite order is impossible. Putting them in different steps reports them as ordered.
 6. Only a supervisor settles a conflict, and no statement is ever lost or reworded. Nor is the record of who said or settled what, or who renamed an event that's still in its case.
 7. Nobody outside the office's current staff sees or changes a case.
 8. Nobody but a supervisor renames an event that someone else's statement or deadline names.
@@ -17,6 +17,9 @@ None.
 11. A deadline is `met` or `missed` exactly when the accepted statements leave no other possibility.
 12. A deadline isn't evidence: it never changes a range, an order, or whether a statement fits.
 13. No deadline is ever lost or reworded, nor is the record of who added or withdrew it.
+14. Steps start at 1, and going down the list they never fall or skip a number.
+15. Steps come only from the statements that are accepted now. An event has one exactly when such a statement names it, at either end.
+16. An event starts the next step exactly when every numbered event above it is `before` it, and `before` every numbered event below it.
 
 ## Other rules
 - A server belongs to one office, and all of its current staff see every case. Nobody can sign up without an invitation.
