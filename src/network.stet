@@ -128,6 +128,26 @@ pub fn Network.order(self, first: Size, second: Size) -> Order {
   if span.least == 0 and span.most == 0 { :same_day } else { :unordered }
 }
 
+// Returns, for each point, the positions of the links that have it at either end.
+pub fn Network.links_by_point(self) -> List<List<Size>> {
+  var found = List.filled(@sample.size, List<Size>())
+  for index, link in @links {
+    found[link.from].push(index)
+    found[link.to].push(index)
+  }
+
+  found
+}
+
+// Returns, for each point, whether `origin` is before it. This is for asking about every point in
+// turn, since it takes about three passes over the links, where `order` can take one for each
+// point.
+pub fn Network.followers(self, links_by_point: [List<Size>], origin: Size) -> List<Bool> {
+  require origin < @sample.size
+
+  @search_earlier(links_by_point, origin).map(limit => limit is some(found) and found.days < 0)
+}
+
 // The direction that a search pushes the points in. Both ends of a span are found by the same code,
 // which counts days in that direction.
 pub type Side = earlier | later
@@ -272,6 +292,34 @@ fn Network.search(self, origin: Size, side: Side) -> List<Limit?> {
   var limits = List<Limit?>.filled(@sample.size, none)
   limits[origin] = Limit { days: 0 }
   if not settle(edit limits, @links, side) { panic("a network has no contradiction") }
+  limits
+}
+
+// Finds the same days as `search` does on the earlier side, though perhaps by other chains.
+//
+// Measured from the sample, no link has a negative length, so Dijkstra's order follows each link
+// once from each end. That order only saves time: `settle` has the last word, in a single sweep.
+fn Network.search_earlier(self, links_by_point: [List<Size>], origin: Size) -> List<Limit?> {
+  require origin < @sample.size
+
+  var limits = List<Limit?>.filled(@sample.size, none)
+  limits[origin] = Limit { days: 0 }
+  var is_done = List.filled(@sample.size, false), waiting = Heap<(Int, Size)>()
+  waiting.push((@sample[origin], origin), (a, b) => a.0 < b.0)
+  while waiting.pop((a, b) => a.0 < b.0) is some((_, from)) {
+    if is_done[from] { continue }
+    is_done[from] = true
+    for index in links_by_point[from] {
+      link = @links[index]
+      (to, side) = if link.from == from { (link.to, Side.earlier) } else { (link.from, Side.later) }
+      if lower(edit limits, Step { from, link: index }, to, link.span.reach(side))
+          and limits[to] is some(limit) {
+        waiting.push((@sample[to] + limit.days, to), (a, b) => a.0 < b.0)
+      }
+    }
+  }
+
+  if not settle(edit limits, @links, :earlier) { panic("a network has no contradiction") }
   limits
 }
 

@@ -56,7 +56,9 @@ test "the spans are those of the datings that meet every link" (drawn: Few, orig
 
   expect links.all(link => is_true_of(link, network.sample))
   spans = network.spans_from(origin)
+  followers = network.followers(network.links_by_point(), origin)
   for point in 0..4 {
+    expect followers[point] == possible.all(days => days[origin] < days[point])
     expect spans[point] == span_among(possible, point)
     expect network.explain(network.survey(origin), origin, point).span == spans[point]
   }
@@ -104,6 +106,7 @@ test "a long chain settles even when its links come in the worst order" {
   network = Network.of(501, links) else panic("a chain has no contradiction")
   expect network.spans_from(0)[500] == Span { least: 500, most: 1000 }
   expect network.spans_from(500)[0] == Span { least: -1000, most: -500 }
+  expect network.followers(network.links_by_point(), 200) == List.filled_by(501, it => it > 200)
 
   links.push(Link { from: 0, to: 500, span: Span { most: 499 } })
   expect Network.of(501, links) is none
