@@ -38,8 +38,9 @@ fn list(_: SignedIn<Text>, request: Request, paging: Paging) -> CaseList {
   })
 }
 
-// A date is null if the accepted statements set no limit on that side.
-data EventView { id: Text, title: Text, earliest: Text?, latest: Text? }
+// A date is null if the accepted statements set no limit on that side, and `step` if none of them
+// names the event.
+data EventView { id: Text, title: Text, earliest: Text?, latest: Text?, step: Int? }
 EventView is Json { writes_null = true }
 
 data CaseView is Json { id: Text, title: Text, events: List<EventView>, conflicts: Int }
@@ -48,12 +49,13 @@ fn show(_: SignedIn<Text>, request: Request, case: Str) -> CaseView {
   database.read(request, state => {
     title = state.case(case).title
     var events = List<EventView>()
-    for Entry { event, days } in Chronology(state, case).entries() {
+    for Entry { event, days, step } in Chronology(state, case).entries() {
       events.push(EventView {
         id: event,
         title: state.event(case, event).title,
         earliest: days.least.map(day => date_text(day)),
         latest: days.most.map(day => date_text(day)),
+        step,
       })
     }
 

@@ -3,6 +3,7 @@
 import ./network {
   can_be, can_both_be, Dating, gaps_combine, is_forced, Link, Network, Order, Reasons, Span, Survey,
 }
+import ./numbering
 import ./points { day_zero, Points }
 import ./state { Report, State, Status }
 import ./story { accepted, are_accepted, can_follow, Story }
@@ -201,8 +202,8 @@ pub fn Chronology.order(self, first: Str, second: Str) -> Order {
   @network.order(from, to)
 }
 
-// An event's id, and the day numbers that it can have.
-pub data Entry { event: Text, days: Span }
+// An event's id, the day numbers that it can have, and its step if an accepted statement names it.
+pub data Entry { event: Text, days: Span, step: Int? }
 
 // Returns every event, by its earliest day and then its latest. The sample breaks ties, so no event
 // is listed above one that has to come before it.
@@ -223,7 +224,12 @@ pub fn Chronology.entries(self) -> List<Entry> {
     (least else Int.min_value(), most else Int.max_value(), @network.sample[entry.value])
   })
 
-  in_order.map(entry => Entry { event: entry.key, days: spans[entry.value] })
+  steps = numbering.steps_of(@network, spans, in_order.map(entry => entry.value))
+  List.filled_by(in_order.size, at => Entry {
+    event: in_order[at].key,
+    days: spans[in_order[at].value],
+    step: steps[at],
+  })
 }
 
 // Withdrawing a statement leaves every range and order as it would be if that statement had never

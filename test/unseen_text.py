@@ -26,6 +26,8 @@ try:
     assert server.stdout.readline(), "the server didn't start"
     headers["authorization"] = "Bearer " + call("POST", "/login", {"name": "bob", "password": "bob password"})["token"]
     for path, reply in json.loads((OLD / "unseen_text.json").read_text()).items():
+        if "events" in reply:  # That build had no steps.
+            reply["events"][0]["step"] = 1
         assert call("GET", path) == reply, path
 
     # The old text stops no work on the case.
