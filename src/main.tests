@@ -1578,6 +1578,22 @@ fn Trial.compare_ranges(self, most: Map<(Int, Int), Int>) {
   }
 }
 
+fn Trial.compare_steps(self, most: Map<(Int, Int), Int>) {
+  (listed, sayings) = (@client.get(@case), @sayings_of(@with_status("accepted")))
+  var named = List<Int>(), shown = List<Int>()
+  for place, id in ids_at(listed, "events") {
+    event = @events.find(id) else panic("the server made up an id")
+    if model.is_named(sayings, event) {
+      named.push(event)
+      shown.push(listed.int_at("events.{place}.step"))
+    } else {
+      expect listed.json_at("events.{place}.step") == "null"
+    }
+  }
+
+  expect shown == model.steps(most, named)
+}
+
 fn Trial.compare_orders(self, most: Map<(Int, Int), Int>) {
   for a, first in @events {
     for b, second in @events {
@@ -1631,6 +1647,7 @@ fn Trial.compare_statements(self) {
 fn Trial.compare(self) {
   most = model.most_days(@sayings_of(@with_status("accepted")))
   @compare_ranges(most)
+  @compare_steps(most)
   @compare_orders(most)
   @compare_conflicts()
   @compare_statements()

@@ -126,6 +126,26 @@ pub fn order(most: Map<(Int, Int), Int>, a: Int, b: Int) -> Text {
   }
 }
 
+pub fn is_named(sayings: [Saying], event: Int) -> Bool {
+  sayings.any(saying => saying.limits().any(((a, b, _)) => a == event or b == event))
+}
+
+// The steps of the named events, given in the list's order. An event starts one when the event just
+// above is before it, unless that would part two events whose order isn't known.
+pub fn steps(most: Map<(Int, Int), Int>, named: [Int]) -> List<Int> {
+  var found = List<Int>(), step = 1
+  for at, event in named {
+    if at > 0 and order(most, named[at - 1], event) == "before" {
+      would_mislead = named[..at].any(a => named[at..].any(b => order(most, a, b) != "before"))
+      if not would_mislead { step += 1 }
+    }
+
+    found.push(step)
+  }
+
+  found
+}
+
 pub type Count = calendar | rolled | business
 pub type Holiday = Int where -5 <= it <= 30
 pub type Holidays = List<Holiday> where it.size <= 12

@@ -55,6 +55,10 @@ def ranges():
     return [(event["earliest"], event["latest"]) for event in call("GET", case)["events"]]
 
 
+def steps():
+    return [event["step"] for event in call("GET", case)["events"]]
+
+
 start()
 try:
     headers["authorization"] = "Bearer " + call("POST", "/login", ADMIN)["token"]
@@ -79,7 +83,8 @@ try:
         say(events[i], {"type": "after", "event": events[i - 1], "min_days": 1, "max_days": 2})
     anchor = say(events[0], {"type": "during", "period": day(0)})
     expected = [(day(i), day(2 * i)) for i in range(EVENTS)]
-    assert ranges() == expected
+    one_each = list(range(1, EVENTS + 1))
+    assert ranges() == expected and steps() == one_each
 
     # A whole page of conflicts that each take a long search, and then one with the longest chain.
     for _ in range(conflicts - 1):
@@ -105,7 +110,7 @@ try:
     server.kill()
     server.wait()
     start()
-    assert ranges() == expected
+    assert ranges() == expected and steps() == one_each
     page = call("GET", f"{case}/conflicts")
     assert len(page["conflicts"]) == 20
     assert len(call("GET", f"{case}/conflicts?from={page['next']}")["conflicts"][0]["chain"]) == EVENTS
@@ -121,7 +126,7 @@ try:
     call("POST", accept, {"reason": SOURCE, "withdraw": [anchor["id"]]})
     assert ranges()[0] == (day(-EVENTS), day(-1))
     call("POST", f"{case}/statements/{early['id']}/withdraw", {"reason": SOURCE})
-    assert ranges() == [(None, None)] * EVENTS
+    assert ranges() == [(None, None)] * EVENTS and steps() == one_each
 
     # Now no start has any dates. 3,650 business days are 5,108 to 5,113 days, with a holiday or none.
     assert call("POST", f"{case}/deadlines/{missed['id']}/withdraw", {"reason": SOURCE})["verdict"] is None
