@@ -1,12 +1,13 @@
 // What a case's accepted statements say together. It's worked out afresh for each request and never
 // stored, so nothing is left of a statement once it's no longer accepted.
 import ./network {
-  can_be, can_both_be, Dating, gaps_combine, is_forced, Link, Network, Order, Reasons, Span, Survey,
+  can_be, can_both_be, Dating, gaps_combine, is_forced, is_linked, Link, Network, Order, precedes,
+  Reasons, Span, Survey,
 }
-import ./numbering
+import ./numbering { all_precede, are_steps_of, last_step }
 import ./points { day_zero, Points }
 import ./state { Report, State, Status }
-import ./story { accepted, are_accepted, can_follow, Story }
+import ./story { accepted, are_accepted, can_follow, is_before, is_named, Story }
 
 part proofs/chronology
 
@@ -214,6 +215,17 @@ pub fn Chronology.entries(self) -> List<Entry> {
       == (@state.events.row((@case, event)) is not none)
   }
 
+  claim @are_numbered(result)
+
+  // A letter that goes by the steps never gives an order that could be false.
+  claim every a in result {
+    every b in result {
+      if a.step is some(earlier) and b.step is some(later) and earlier < later {
+        is_before(@state, @case, a.event, b.event)
+      }
+    }
+  }
+
   spans = @network.spans_from(day_zero)
   prove every event, point in @points.numbers { @is_exact(none, event, spans[point]) } by {
     span_is_exact(self, none, event, day_zero, point, spans[point])
@@ -224,12 +236,42 @@ pub fn Chronology.entries(self) -> List<Entry> {
     (least else Int.min_value(), most else Int.max_value(), @network.sample[entry.value])
   })
 
-  steps = numbering.steps_of(@network, spans, in_order.map(entry => entry.value))
-  List.filled_by(in_order.size, at => Entry {
+  points = in_order.map(entry => entry.value)
+  steps = numbering.steps_of(@network, spans, points)
+  entries = List.filled_by(in_order.size, at => Entry {
     event: in_order[at].key,
     days: spans[in_order[at].value],
     step: steps[at],
   })
+
+  proof steps_are_exact(self, entries, points, steps)
+  proof steps_are_ordered(self, entries)
+  entries
+}
+
+// Whether just the events that accepted statements name have steps, and each has the last step
+// above it, plus one if it starts another. The first always does, so it's in step 1.
+spec fn Chronology.are_numbered(self, entries: [Entry]) -> Bool {
+  steps = entries.map(entry => entry.step)
+  every at in 0..entries.size {
+    (entries[at].step is not none) == is_named(@state, @case, entries[at].event)
+      and if entries[at].step is some(step) {
+        step == last_step(steps[..at]) + if @starts_step(entries, at) { 1 } else { 0 }
+      }
+  }
+}
+
+// Whether every numbered event above that place is before every one from there down.
+spec fn Chronology.starts_step(self, entries: [Entry], at: Int) -> Bool {
+  every above in 0..entries.size {
+    every below in 0..entries.size {
+      if above < at <= below
+          and entries[above].step is not none
+          and entries[below].step is not none {
+        is_before(@state, @case, entries[above].event, entries[below].event)
+      }
+    }
+  }
 }
 
 // Withdrawing a statement leaves every range and order as it would be if that statement had never

@@ -37,6 +37,18 @@ pub spec fn can_be(links: [Link], from: Int, to: Int, days: Int) -> Bool {
   any dating: Dating { dating.meets_all(links) and dating.gap(from, to) == days }
 }
 
+// Whether the links force `first` onto an earlier day than `second`.
+pub spec fn precedes(links: [Link], first: Int, second: Int) -> Bool {
+  opaque
+  every dating: Dating {
+    if dating.meets_all(links) { dating.gap(first, second) > 0 }
+  }
+}
+
+pub spec fn is_linked(links: [Link], point: Int) -> Bool {
+  any link in links { link.from == point or link.to == point }
+}
+
 // Whether the chain, by itself, keeps the days from `from` to `to` in the span.
 pub spec fn is_forced(links: [Link], chain: [Size], from: Int, to: Int, span: Span) -> Bool {
   (every index in chain { index < links.size }) and every dating: Dating {
@@ -130,8 +142,15 @@ pub fn Network.order(self, first: Size, second: Size) -> Order {
 
 // Returns, for each point, the positions of the links that have it at either end.
 pub fn Network.links_by_point(self) -> List<List<Size>> {
+  claim result.size == @sample.size
+  claim every point in 0..result.size { result[point].is_empty() != is_linked(@links, point) }
+
   var found = List.filled(@sample.size, List<Size>())
   for index, link in @links {
+    invariant every point in 0..found.size {
+      found[point].is_empty() != is_linked(@links[..index], point)
+    }
+
     found[link.from].push(index)
     found[link.to].push(index)
   }
@@ -144,8 +163,17 @@ pub fn Network.links_by_point(self) -> List<List<Size>> {
 // point.
 pub fn Network.followers(self, links_by_point: [List<Size>], origin: Size) -> List<Bool> {
   require origin < @sample.size
+  claim result.size == @sample.size
+  claim every point in 0..result.size { result[point] == precedes(@links, origin, point) }
 
-  @search_earlier(links_by_point, origin).map(limit => limit is some(found) and found.days < 0)
+  limits = @search_earlier(links_by_point, origin)
+  prove every point in 0..limits.size {
+    admits(limits[point], 0) != precedes(@links, origin, point)
+  } by {
+    limit_decides_order(self, origin, limits, point)
+  }
+
+  limits.map(limit => limit is some(found) and found.days < 0)
 }
 
 // The direction that a search pushes the points in. Both ends of a span are found by the same code,
@@ -301,17 +329,27 @@ fn Network.search(self, origin: Size, side: Side) -> List<Limit?> {
 // once from each end. That order only saves time: `settle` has the last word, in a single sweep.
 fn Network.search_earlier(self, links_by_point: [List<Size>], origin: Size) -> List<Limit?> {
   require origin < @sample.size
+  claim is_search(result, self, origin, :earlier)
 
   var limits = List<Limit?>.filled(@sample.size, none)
   limits[origin] = Limit { days: 0 }
   var is_done = List.filled(@sample.size, false), waiting = Heap<(Int, Size)>()
   waiting.push((@sample[origin], origin), (a, b) => a.0 < b.0)
-  while waiting.pop((a, b) => a.0 < b.0) is some((_, from)) {
-    if is_done[from] { continue }
-    is_done[from] = true
-    for index in links_by_point[from] {
+  while waiting.pop((a, b) => a.0 < b.0) is some((_, point)) {
+    invariant is_search_so_far(limits, self, origin, :earlier)
+
+    if is_done[point] { continue }
+    is_done[point] = true
+    for index in links_by_point[point] {
+      invariant is_search_so_far(limits, self, origin, :earlier)
+
       link = @links[index]
-      (to, side) = if link.from == from { (link.to, Side.earlier) } else { (link.from, Side.later) }
+      (from, to, side) = if link.from == point {
+        (link.from, link.to, Side.earlier)
+      } else {
+        (link.to, link.from, Side.later)
+      }
+
       if lower(edit limits, Step { from, link: index }, to, link.span.reach(side))
           and limits[to] is some(limit) {
         waiting.push((@sample[to] + limit.days, to), (a, b) => a.0 < b.0)

@@ -55,6 +55,22 @@ pub spec fn can_follow(state: State, case: Str, origin: Str?, event: Str, days: 
   }
 }
 
+// Whether an accepted statement names the event, at either end.
+pub spec fn is_named(state: State, case: Str, event: Str) -> Bool {
+  any id: Text {
+    accepted(state, case, id) is some(report)
+      and (report.event == event or report.when.other_event() == event)
+  }
+}
+
+// Whether the accepted statements force `first` onto an earlier day than `second`.
+pub spec fn is_before(state: State, case: Str, first: Str, second: Str) -> Bool {
+  opaque
+  every story: Story {
+    if story.fits_case(state, case) { story.day_of(first) < story.day_of(second) }
+  }
+}
+
 pub spec fn Story.due(self, deadline: Deadline) -> Int {
   deadline.term.due(@day_of(deadline.start))
 }

@@ -158,3 +158,72 @@ pub proof fn days_combine(it: Chronology, first: Str, second: Str, day: Int, oth
   same_gaps(it, first, second, a, b)
   gaps_combine(it.network, day_zero, a, b, day, other_day)
 }
+
+proof fn same_names(it: Chronology, event: Str, point: Int) {
+  require it.points.is_point(point, event)
+  claim is_named(it.state, it.case, event) == is_linked(it.network.links, point)
+}
+
+proof fn same_order(it: Chronology, first: Str, second: Str, from: Int, to: Int) {
+  require it.points.is_point(from, first), it.points.is_point(to, second)
+  claim is_before(it.state, it.case, first, second) == precedes(it.network.links, from, to)
+
+  same_gaps(it, first, second, from, to)
+}
+
+proof fn steps_are_exact(it: Chronology, entries: [Entry], points: [Size], steps: [Int?]) {
+  require points.size == entries.size, steps.size == entries.size
+  require are_steps_of(steps, it.network.links, points)
+  require every at in 0..entries.size {
+    it.points.is_point(points[at], entries[at].event) and entries[at].step == steps[at]
+  }
+
+  claim it.are_numbered(entries)
+
+  prove entries.map(entry => entry.step) == steps
+  prove every at in 0..entries.size {
+    is_named(it.state, it.case, entries[at].event) == is_linked(it.network.links, points[at])
+  } by {
+    same_names(it, entries[at].event, points[at])
+  }
+
+  prove every a in 0..entries.size {
+    every b in 0..entries.size {
+      is_before(it.state, it.case, entries[a].event, entries[b].event)
+        == precedes(it.network.links, points[a], points[b])
+    }
+  } by {
+    same_order(it, entries[a].event, entries[b].event, points[a], points[b])
+  }
+
+  prove every at in 0..entries.size {
+    it.starts_step(entries, at) == all_precede(it.network.links, points, at, at)
+  }
+}
+
+proof fn steps_are_ordered(it: Chronology, entries: [Entry]) {
+  require it.are_numbered(entries)
+  claim every a in 0..entries.size {
+    every b in a..entries.size {
+      if entries[a].step is some(upper) and entries[b].step is some(lower) {
+        upper == lower
+          or (upper < lower and is_before(it.state, it.case, entries[a].event, entries[b].event))
+      }
+    }
+  } by {
+    step_rises_in_order(it, entries, a, b, b)
+  }
+}
+
+// On the way down from `above` to `below`, the step only rises where one starts, which orders them.
+proof fn step_rises_in_order(it: Chronology, entries: [Entry], above: Int, at: Int, below: Int) {
+  require it.are_numbered(entries), 0 <= above <= at <= below < entries.size
+  claim if entries[above].step is some(step) and entries[below].step is not none {
+    reached = last_step(entries.map(entry => entry.step)[..at + 1])
+    step == reached
+      or (step < reached
+        and is_before(it.state, it.case, entries[above].event, entries[below].event))
+  }
+
+  if at > above { step_rises_in_order(it, entries, above, at - 1, below) }
+}

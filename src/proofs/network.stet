@@ -86,10 +86,14 @@ spec fn has_steps(limits: [Limit?], links: [Link], side: Side) -> Bool {
 }
 
 spec fn is_search(limits: [Limit?], network: Network, origin: Int, side: Side) -> Bool {
+  is_search_so_far(limits, network, origin, side) and are_settled(limits, network.links, side)
+}
+
+// Whether every limit is true, though some may yet be lowered.
+spec fn is_search_so_far(limits: [Limit?], network: Network, origin: Int, side: Side) -> Bool {
   limits.size == network.sample.size
     and 0 <= origin < limits.size
     and limits[origin]?.days == 0
-    and are_settled(limits, network.links, side)
     and has_steps(limits, network.links, side)
     and every dating: Dating {
       if dating.meets_all(network.links) { respects(dating, limits, origin, side) }
@@ -155,6 +159,15 @@ proof fn limits_are_exact(
     } else {
       sliding_reaches(network, origin, earlier, :earlier, point, days)
     }
+  }
+}
+
+proof fn limit_decides_order(network: Network, origin: Size, earlier: [Limit?], point: Size) {
+  require is_search(earlier, network, origin, :earlier), point < earlier.size
+  claim admits(earlier[point], 0) != precedes(network.links, origin, point)
+
+  if admits(earlier[point], 0) and network.sample[origin] < network.sample[point] {
+    sliding_reaches(network, origin, earlier, :earlier, point, 0)
   }
 }
 
