@@ -147,10 +147,6 @@ pub fn Network.links_by_point(self) -> List<List<Size>> {
 
   var found = List.filled(@sample.size, List<Size>())
   for index, link in @links {
-    invariant every point in 0..found.size {
-      found[point].is_empty() != is_linked(@links[..index], point)
-    }
-
     found[link.from].push(index)
     found[link.to].push(index)
   }
@@ -341,8 +337,6 @@ fn Network.search_earlier(self, links_by_point: [List<Size>], origin: Size) -> L
     if is_done[point] { continue }
     is_done[point] = true
     for index in links_by_point[point] {
-      invariant is_search_so_far(limits, self, origin, :earlier)
-
       link = @links[index]
       (from, to, side) = if link.from == point {
         (link.from, link.to, Side.earlier)

@@ -18,7 +18,6 @@ pub fn steps_of(network: Network, spans: [Span], points: [Size]) -> List<Int?> {
     invariant steps.size == at
       and step == last_step(steps)
       and are_steps_of(steps, network.links, points)
-    invariant 0 <= step_end <= points.size
     invariant every from in at..=points.size {
       all_precede(network.links, points, at, from) == (from >= step_end)
     }

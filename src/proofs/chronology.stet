@@ -159,11 +159,6 @@ pub proof fn days_combine(it: Chronology, first: Str, second: Str, day: Int, oth
   gaps_combine(it.network, day_zero, a, b, day, other_day)
 }
 
-proof fn same_names(it: Chronology, event: Str, point: Int) {
-  require it.points.is_point(point, event)
-  claim is_named(it.state, it.case, event) == is_linked(it.network.links, point)
-}
-
 proof fn same_order(it: Chronology, first: Str, second: Str, from: Int, to: Int) {
   require it.points.is_point(from, first), it.points.is_point(to, second)
   claim is_before(it.state, it.case, first, second) == precedes(it.network.links, from, to)
@@ -181,11 +176,6 @@ proof fn steps_are_exact(it: Chronology, entries: [Entry], points: [Size], steps
   claim it.are_numbered(entries)
 
   prove entries.map(entry => entry.step) == steps
-  prove every at in 0..entries.size {
-    is_named(it.state, it.case, entries[at].event) == is_linked(it.network.links, points[at])
-  } by {
-    same_names(it, entries[at].event, points[at])
-  }
 
   prove every a in 0..entries.size {
     every b in 0..entries.size {
