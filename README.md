@@ -1,6 +1,6 @@
 # Casework Chronology Builder
 
-An HTTP service where a legislator's staff piece together what happened, and when. They add events and sourced statements, such as "sometime in March" or "at least ten days after the first letter". The service combines them into an earliest and a latest date for each event. A statement that can't fit is set aside with the chain of statements that it contradicts, for a supervisor to settle. A deadline between two events is shown as met, missed or unknown.
+An HTTP service where a legislator's staff piece together what happened, and when. They add events and sourced statements, such as "sometime in March" or "at least ten days after the first letter". The service combines them into an earliest and a latest date for each event, and numbers the events as steps. A statement that can't fit is set aside with the chain of statements that it contradicts, for a supervisor to settle. A deadline between two events is shown as met, missed or unknown.
 
 ## Running it
 
@@ -21,7 +21,7 @@ It listens on 127.0.0.1:8080 and saves its data in data/. `HOST`, `PORT` and `DA
     say $letter '{"type": "during", "period": "2026-03"}' 'The constituent, by phone'
     say $call '{"type": "after", "event": "'$letter'", "min_days": 10}' 'Her second letter'
     say $call '{"type": "between", "latest": "2026-03-25"}' 'The agency, by email'
-    api $case              # the letter is March 1 to 15, and the call March 11 to 25
+    api $case              # step 1 is the letter, March 1 to 15, and step 2 the call, March 11 to 25
 
     say $call '{"type": "during", "period": "2026-03-05"}' 'The call log'    # set_aside
     api $case/conflicts    # that statement, and the two that it contradicts
@@ -44,7 +44,7 @@ Bodies are JSON, and every route but `/login`, `/join` and `/healthz` needs a to
 | Route | Body | What it does |
 |-|-|-|
 | `POST /cases`, `GET /cases` | `title` | Opens a case, or lists them, newest first |
-| `GET /cases/:case` | | The chronology: each event's `earliest` and `latest` (null if there's no limit), and the number of conflicts |
+| `GET /cases/:case` | | The chronology: each event's `earliest` and `latest` (null if there's no limit) and its `step`, and the number of conflicts |
 | `POST /cases/:case/events` | `title` | Adds an event |
 | `GET /cases/:case/events/:id` | | Its range, the statements behind each end, and its `renamings` |
 | `PATCH`, `DELETE /cases/:case/events/:id` | `title` | Renames or deletes it (its author or a supervisor). Once someone else's statement or deadline names it, only a supervisor renames it, and its author gets 403 `shared_event`. A statement's `text` keeps the titles that its author saw |
@@ -77,6 +77,10 @@ A statement's `when` has a `type`. A period is `"2026"`, `"2026-03"` or `"2026-0
 | `after`, `before` | `event`, `min_days` (1 if it's left out), `max_days`? | That many days after or before another event. For the same day, both are 0 |
 | `within` | `event`, `days` | At most that many days to either side of another event |
 
+A `step` tells its reader that the event happened on a later day than every event with a lower number. That holds even if their ranges overlap, or neither has a date. "On or before" isn't enough. Steps start at 1, and a new one starts wherever every numbered event above is `before` every one from there down. An event that no accepted statement names has a null `step`, and is passed over.
+
+Sharing a step says nothing about two events' order, or that they were close in time, so give a step's events in no particular order. Some of them may have a known order, which `/order` shows. A letter sometime in March, a call on March 5 and a visit on March 10 are all one step, since the letter could have come before, between or after the others. To split a step, narrow its vague events.
+
 A deadline allows 1 to 3,650 `days`, and the start's own day never counts. A business day is Monday to Friday, unless it's one of that deadline's `holidays`, which are up to 100 exact dates. An end on or before the due date is on time, even before the start.
 
 | `count` | It's due |
@@ -102,6 +106,8 @@ The proofs cover calls that return, and take the server library's word for how i
 - A range has every day that the accepted statements allow, and no other. So do the days between two events. Every event of the case is listed.
 - No other statement counts. Once one is withdrawn, every range and order is just what the other accepted statements give. One that was set aside because of it stays aside.
 - One event is before another exactly when the accepted statements force it onto an earlier day. The same goes for after, and for the same day.
+- An event is before every event that has a higher step. It has a step exactly when an accepted statement names it.
+- Steps start at 1, and never fall or skip a number. A new one starts exactly where the accepted statements put every numbered event above before every one from there down. The list's own order is only tested.
 - The chain behind each end of a range has only accepted statements, and they're enough to set that end.
 - A statement fits exactly when it and all the accepted ones can be true together. Otherwise its chain has only accepted statements, and really does contradict it.
 - Each year, month and day reads back from its own text, and a day number in the years 0 to 9999 is written as its date.
@@ -137,4 +143,4 @@ The rest is **only tested**, much of it by comparing the whole server with a pla
 
 `stet test` notes that the access test couldn't try one case of `when`. It's `between`, which that test only sends with neither end, so a plain test covers it.
 
-On a case of the largest size, in a shape that's slow to search (slow/largest.sh), a page of deadlines took about 1.4 s, a page of conflicts about 0.9 s and every other request up to about 0.3 s. Writes take turns, and searches share the cores: with 16 people asking for such a page of conflicts at once, the slowest took 12 s.
+On a case of the largest size, in a shape that's slow to search (slow/largest.sh), a page of deadlines took about 1.1 s, a page of conflicts about 0.5 s, the chronology about 0.4 s and every other request up to about 0.3 s. Writes take turns, and searches share the cores: with 16 people asking for such a page of conflicts at once, the slowest took 12 s.
