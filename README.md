@@ -104,41 +104,43 @@ The proofs cover calls that return, and take the server library's word for how i
 
 **The chronology is proved** against a case's stored statements, for any number of events and statements (src/chronology.stet). What each `when` means is in `Timing.is_true_of`, and src/story.stet has the other terms that the claims use.
 - A range has every day that the accepted statements allow, and no other. So do the days between two events. Every event of the case is listed.
-- No other statement counts. Once one is withdrawn, every range and order is just what the other accepted statements give. One that was set aside because of it stays aside.
+- No other statement counts. Once one is withdrawn, every range and order is just what the other accepted statements give.
 - One event is before another exactly when the accepted statements force it onto an earlier day. The same goes for after, and for the same day.
 - An event is before every event that has a higher step. It has a step exactly when an accepted statement names it.
-- Steps start at 1, and never fall or skip a number. A new one starts exactly where the accepted statements put every numbered event above before every one from there down. The list's own order is only tested.
-- The chain behind each end of a range has only accepted statements, and they're enough to set that end.
+- Steps start at 1, and never fall or skip a number. An event starts a new step exactly when every numbered event above it is before it, and before every numbered event below it. The list's own order is only tested.
+- The statements that are shown for an earliest or a latest date are all accepted, and are enough to set that date.
 - A statement fits exactly when it and all the accepted ones can be true together. Otherwise its chain has only accepted statements, and really does contradict it.
-- Each year, month and day reads back from its own text, and a day number in the years 0 to 9999 is written as its date.
+- Any year, month or day can be given as a period, and any day in the years 0 to 9999 is written as the right date.
 
 **A deadline's findings are proved** in the same terms, for any days, count and holidays (`judge` in src/lateness.stet). What each `count` means is in `Term.due`.
 - It's `met` exactly when the accepted statements force the end to be on time, and `missed` exactly when they force it to be late.
-- No possible due date or number of days late is outside its findings, and each end that's shown is possible. An end is null only if it can reach at least two billion days.
+- The first and last due dates, and the fewest and most days late, are exact: each is possible, and nothing beyond them is. One is null only if the statements set no limit on it within five million years.
 - `because` has only accepted statements, and they give that verdict by themselves. For `unknown` it's empty.
 - Deadlines aren't evidence: the same statements give the same ranges and orders, and the same new ones fit, whatever deadlines there are. That a deadline's routes leave the statements alone is only tested.
 
-Those proofs stop at day numbers and ids. That each route asks the right question, and puts the answer in the right field of its reply, is only tested.
+Both sets of proofs cover the working out, and not the request or the reply. That each route asks the right question, and puts the answer in the right field, is only tested.
 
-**These are proved of every route that saves,** and checked on every change as well (`State.rules` in src/state.stet). They're about each change, so rows from before a rule was added weren't checked against it.
+**These are proved of every route that saves,** and checked on every change as well (`State.rules` in src/state.stet). They're about each change, so rows from before a rule was added weren't checked against it. Where one says "only its author" or "only a supervisor", what's proved is that no route gets around the check. That the check itself lets in just those people is only tested (src/access.stet).
 - A statement is accepted only if the accepted ones can then all be true. A new one is set aside only for a chain of accepted statements that contradicts it, and can't start in any other status.
 - Only a supervisor accepts or dismisses a statement that was set aside, and only its author or a supervisor withdraws one. Withdrawing and dismissing are final.
 - No statement is removed, or has its event, `when`, source or author changed. Its events are in its case, and stay there.
-- Only its author or a supervisor renames or deletes an event, and only a supervisor renames one that someone else's statement or deadline names, in any status and at either end. An event is renamed at most 50 times. A rename keeps the earlier titles, and a statement keeps pointing at those that its events had when it was added. Putting them in its `text` is only tested.
+- Only its author or a supervisor renames or deletes an event. Only a supervisor renames one that someone else's statement or deadline names, in any status and at either end.
+- An event is renamed at most 50 times, and keeps its earlier titles. A statement keeps the titles that its events had when it was added. Putting them in its `text` is only tested.
 - No deadline is removed, or has its title, source, events, days, count, holidays or author changed. It names two different events of its case, which stay there. Only its author or a supervisor withdraws it, and that record is never altered.
 - Each new title, source and reason has a character that shows. Which characters those are is only tested, for every one.
-- Each change of status adds one decision, and no earlier decision or first chain is altered.
+- Each change of a statement's status adds one decision. Its earlier decisions, and the chain that it was first set aside for, are never altered.
 - Each new case, event, statement, deadline, decision and renaming has the name of the member who made it, and the time. No case is removed.
 
-It's also proved that every route but `/login`, `/join` and `/healthz` needs a sign-in, and that `/join` succeeds only once it has found a recorded holder who's still an admin. That the right holder is recorded and looked up is only tested. The limits of 500 events, 10,000 statements and 200 deadlines are **checked on every change**, and not proved.
+It's also proved that every route but `/login`, `/join` and `/healthz` needs a sign-in, and that a code works only while the admin on record as having asked for it is still an admin, and isn't shut out. That the right admin is recorded and looked up is only tested. The limits of 500 events, 10,000 statements and 200 deadlines are **checked on every change**, and not proved.
 
 The rest is **only tested**, much of it by comparing the whole server with a plain model:
 - That a valid request is carried out, and that a search always gives an answer.
+- That withdrawing or settling a statement changes no others but those that the supervisor lists. So it's only tested that a statement stays aside when the one in its way is withdrawn.
 - That a chain has no statement to spare, the order in which the chronology lists events, and dates outside the years 0 to 9999.
 - That a deadline's `because` has each statement once, and only those from the chains behind its events' ranges and the days between them.
-- That a statement, a deadline or a decision is saved with the words that were sent.
+- That what's saved is what was sent: a statement's events and `when`, a deadline's events, days, count and holidays, and each title, source and reason.
 - That data from an earlier build opens and reads as before (test/unseen_text.py).
-- Who counts as a supervisor, and the renamings that are kept for them.
+- That an event's last 10 renamings are kept for supervisors.
 - Passwords, sessions, that a code works once and expires, shutting someone out, readmitting them, requests that arrive together, and surviving a crash.
 
 `stet test` notes that the access test couldn't try one case of `when`. It's `between`, which that test only sends with neither end, so a plain test covers it.
