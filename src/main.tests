@@ -420,6 +420,44 @@ test "every refusal about an account is explained, whoever it's for and whoever 
   })
 }
 
+fn try_invite(admin: TestClient, name: Str) -> Reply { admin.post("/staff", object("name", name)) }
+
+test "inviting a namesake of someone who hasn't rejoined is refused, and leaves them their code" {
+  with_server(() => {
+    ada = log_in("ada")
+    (_, bob_id) = hire(ada, "bob", "supervisor")
+    action = each("reset", "readmit")
+    if action == "readmit" { shut_out(ada, bob_id) }
+    code = ada.post("/staff/{bob_id}/{action}", "").text_at("code")
+    staff = ada.get("/staff").body
+
+    expect outcome(try_invite(ada, "Bob")) == "409 taken"
+    expect ada.get("/staff").body == staff
+    expect join("bob second", code).status() == 204
+    expect try_log_in("bob", "bob second password").text_at("role") == "supervisor"
+  })
+}
+
+test "nobody is invited twice, and someone who lost their invitation's code gets a reset" {
+  with_server(() => {
+    ada = log_in("ada")
+    kim = try_invite(ada, "kim")
+    expect outcome(try_invite(ada, "Kim")) == "409 taken"
+    expect ada.patch("/staff/{kim.text_at("id")}", object("role", "admin")).status() == 200
+    expect outcome(try_invite(ada, "Kim")) == "409 taken"
+    expect join("kim", kim.text_at("code")).status() == 204
+
+    keyed = ada.with_header("idempotency-key", "once")
+    lee = try_invite(keyed, "lee")
+    expect outcome(try_invite(keyed, "lee")) == "409 already_done"
+    expect ada.get("/staff").int_at("staff.size") == 3
+    reset = ada.post("/staff/{lee.text_at("id")}/reset", "")
+    expect reset.status() == 201
+    expect outcome(join("lee", lee.text_at("code"))) == "403 bad_code"
+    expect join("lee", reset.text_at("code")).status() == 204
+  })
+}
+
 // Stands for a build from before `code_holders`, which made codes and didn't record who had them.
 fn earlier_build() {
   with saved_state.Store = database.open() {
