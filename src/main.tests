@@ -1,6 +1,7 @@
 // These tests run the real server on a simulated network, disk and clock.
 import json
 import tasks
+import unicode
 import server/access_test { Customer }
 import server/password_reset
 import server/request_search
@@ -455,6 +456,53 @@ test "nobody is invited twice, and someone who lost their invitation's code gets
     expect reset.status() == 201
     expect outcome(join("lee", lee.text_at("code"))) == "403 bad_code"
     expect join("lee", reset.text_at("code")).status() == 204
+  })
+}
+
+test "an invitation makes a new caseworker or changes nothing, whoever has the name" {
+  with_server(() => {
+    ada = log_in("ada")
+    (role, standing, is_disabled) = (each(Role.all), each(Standing.all), each(true, false))
+    for name in ["cal", "Élan", "cal@office.example"] {
+      invitation = try_invite(ada, name)
+      member = "/staff/{invitation.text_at("id")}"
+      var code = invitation.text_at("code")
+      if standing is not :invited { expect join("own", code).status() == 204 }
+      if standing is :reset { code = ada.post("{member}/reset", "").text_at("code") }
+      change = json.object().put("role", role.name).put("disabled", is_disabled).finish()
+      expect ada.patch(member, change).status() == 200
+
+      staff = ada.get("/staff")
+      for spelling in [name, unicode.upper(name), unicode.lower(name)] {
+        expect outcome(try_invite(ada, spelling)) == "409 taken"
+        expect ada.get("/staff").body == staff.body
+      }
+
+      // A name that's only like theirs gets an account of its own.
+      newcomer = try_invite(ada, "mc{name}")
+      expect newcomer.text_at("role") == "caseworker" and not staff.contains(newcomer.text_at("id"))
+      expect join("newcomer", newcomer.text_at("code")).status() == 204
+      expect not can_log_in(name, "newcomer password")
+
+      // They get in as they would have. Shutting them out had already ended their code.
+      expect ada.patch(member, `{"disabled":false}`).status() == 200
+      if standing is :joined or not is_disabled {
+        if standing is not :joined { expect join("own", code).status() == 204 }
+        expect try_log_in(name, "own password").text_at("role") == role.name
+      }
+    }
+  })
+}
+
+test "of two admins who invite one name at once, one gets a code that works, and one gets 409" {
+  with_server(() => {
+    ada = log_in("ada")
+    admins = [ada, hire(ada, "abe", "admin").0]
+    replies = simulate(only: [], () => tasks.map_index(2, i => try_invite(admins[i], "kim")))
+    expect replies.map(reply => outcome(reply)).sorted() == ["201", "409 taken"]
+    for reply in replies {
+      if reply.status() == 201 { expect join("kim", reply.text_at("code")).status() == 204 }
+    }
   })
 }
 
