@@ -20,6 +20,7 @@
 14. Steps start at 1, and going down the list they never fall or skip a number.
 15. Steps come only from the statements that are accepted now. An event has one exactly when such a statement names it, at either end.
 16. An event starts the next step exactly when every numbered event above it is `before` it, and `before` every numbered event below it.
+17. An invitation never changes or opens an existing member's account. It makes a new caseworker, or changes nothing.
 
 ## Other rules
 - A server belongs to one office, and all of its current staff see every case. Nobody can sign up without an invitation.

@@ -61,7 +61,8 @@ Bodies are JSON, and every route but `/login`, `/join` and `/healthz` needs a to
 | `POST /login`, `POST /logout` | `name`, `password` | Starts a session and returns its `token`, or ends it |
 | `POST /password` | `old_password`, `password` | Changes your password |
 | `GET /staff` | | Lists the staff |
-| `POST /staff`, `POST /staff/:id/reset` | `name` | An admin invites a caseworker, or clears a forgotten password, and gets a `code` to hand over |
+| `POST /staff` | `name` | An admin invites a new caseworker, and gets a `code` to hand over. It's 409 `taken` if any member has that name, in upper or lower case, even one who hasn't joined |
+| `POST /staff/:id/reset` | | For a forgotten password or a lost code. An admin ends both, and gets a new `code` |
 | `POST /staff/:id/readmit` | | For a stolen password. An admin enables someone who's shut out and resets them, as one change, and gets a `code`. They keep their role. As with a reset, it's 403 `outranked` if they're an admin. Otherwise it's 409 `not_shut_out` if they aren't shut out |
 | `POST /join` | `code`, `password` | Sets a password with that code |
 | `PATCH /staff/:id` | `role`?, `disabled`? | An admin makes someone a `caseworker`, a `supervisor` or an `admin`, or shuts them out. Enabling them this way keeps their password, as for someone who's back from leave |
@@ -141,7 +142,7 @@ The rest is **only tested**, much of it by comparing the whole server with a pla
 - That what's saved is what was sent: a statement's events and `when`, a deadline's events, days, count and holidays, and each title, source and reason.
 - That data from an earlier build opens and reads as before (test/unseen_text.py).
 - That an event's last 10 renamings are kept for supervisors.
-- Passwords, sessions, that a code works once and expires, shutting someone out, readmitting them, requests that arrive together, and surviving a crash.
+- Passwords, sessions, that an invitation leaves every existing account alone, that a code works once and expires, shutting someone out, readmitting them, requests that arrive together, and surviving a crash.
 
 `stet test` notes that the access test couldn't try one case of `when`. It's `between`, which that test only sends with neither end, so a plain test covers it.
 

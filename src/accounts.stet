@@ -62,7 +62,9 @@ data Invitee is Json { name: Text }
 fn invite(admin: Staff<Text>, request: Request, invitee: Invitee) -> Response {
   code = auth.new_token()
   response = database.write(request, admin, (state, tx) => {
-    hand_out(edit state, edit tx, admin, invitee.name, code)
+    // This fails with 409 if any member has the name.
+    member = members.add_account(edit tx, invitee.name, members.no_password(), database)
+    hand_out(edit state, edit tx, admin, member.to_member(), code)
   })
 
   response.with_token("code", code)
@@ -77,7 +79,7 @@ fn reset(admin: Staff<Text>, request: Request, id: Str) -> Response {
       fail error.conflict("they're shut out, so readmit them instead", code: "shut_out")
     }
 
-    hand_out(edit state, edit tx, admin, member.name, code)
+    hand_out(edit state, edit tx, admin, member, code)
   })
 
   response.with_token("code", code)
@@ -94,7 +96,7 @@ fn readmit(admin: Staff<Text>, request: Request, id: Str) -> Response {
 
     members.enable(edit tx, id, members.as_staff(admin), database)
     end_codes_held_by(edit state, id)
-    reply = hand_out(edit state, edit tx, admin, member.name, code)
+    reply = hand_out(edit state, edit tx, admin, member, code)
 
     // A proof can't see that the library leaves their role alone.
     if access.may_hold_code(tx, id) { panic("an admin is never readmitted") }
@@ -127,17 +129,18 @@ fn clear_password(edit tx: Tx, admin: Staff<Text>, id: Str) -> Member {
   member
 }
 
-// Lets whoever has the code choose the password for that name.
+// Lets whoever has the code choose that member's password. They must have none.
 fn hand_out(
   edit state: State,
   edit tx: Tx,
   admin: Staff<Text>,
-  name: Str,
+  member: Member,
   code: NewToken,
 ) -> Response {
-  member = password_reset.invite_by_hand(edit tx, name, code, members.as_staff(admin), database)
-  state.code_holders.put(member.id, tx.user_id)
-  Created(view(member)).respond()
+  invited =
+    password_reset.invite_by_hand(edit tx, member.name, code, members.as_staff(admin), database)
+  state.code_holders.put(invited.id, tx.user_id)
+  Created(view(invited)).respond()
 }
 
 data MemberChange is Json { role: Role?, disabled: Bool? }

@@ -543,14 +543,15 @@ test "a code that nobody is known to hold lets nobody in" {
     (abe, abe_id) = hire(ada, "abe", "admin")
     kill()
     start(["BUILD=earlier"])
-    code = abe.post("/staff", "").text_at("code")
+    eve = abe.post("/staff", "")
     kill()
     start(["BUILD=this"])
 
     expect ada.patch("/staff/{abe_id}", `{"disabled":true}`).status() == 200
-    refusal = join("eve", code)
+    refusal = join("eve", eve.text_at("code"))
     expect refusal.status() == 403 and refusal.text_at("error") == "bad_code"
-    expect hire(ada, "eve").0.get("/cases").status() == 200
+    code = ada.post("/staff/{eve.text_at("id")}/reset", "").text_at("code")
+    expect join("eve", code).status() == 204 and log_in("eve").get("/cases").status() == 200
   })
 }
 
