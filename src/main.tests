@@ -30,10 +30,11 @@ fn outcome(reply: Reply) -> Text {
   "{reply.status()} {reply.text_at("error")}"
 }
 
-fn join(name: Str, code: Str) -> Reply {
-  anonymous()
-    .post("/join", json.object().put("code", code).put("password", "{name} password").finish())
+fn join_with(password: Str, code: Str) -> Reply {
+  anonymous().post("/join", json.object().put("code", code).put("password", password).finish())
 }
+
+fn join(name: Str, code: Str) -> Reply { join_with("{name} password", code) }
 
 // Has the admin invite someone, and returns their client and their id.
 fn hire(admin: TestClient, name: Str, role: Str = "caseworker") -> (TestClient, Text) {
@@ -389,6 +390,64 @@ test "a thief who's already signing in or changing the password keeps nothing af
 
     expect not can_log_in("bob", "bob password") and not can_log_in("bob", "the thief's password")
     expect join("bob second", readmitted.text_at("code")).status() == 204
+  })
+}
+
+fn try_change(client: TestClient, from: Str, to: Str) -> Reply {
+  client.post("/password", json.object().put("old_password", from).put("password", to).finish())
+}
+
+fn expect_barred(reply: Reply) {
+  expect outcome(reply) == "400 bad_password" and reply.text_at("message").contains("haven't used")
+}
+
+test "a readmitted member can't join with their stolen password, or change back to it" {
+  with_server(() => {
+    ada = log_in("ada")
+    (_, rob_id) = hire(ada, "rob")
+    shut_out(ada, rob_id)
+    code = readmit(ada, rob_id).text_at("code")
+    expect_barred(join("rob", code))
+    power_loss()
+    start([])
+    expect_barred(join("rob", code))
+    expect try_log_in("rob", "rob password").status() == 401
+    expect outcome(join("rob", "a guess")) == "403 bad_code"
+    expect join_with("his second one", code).status() == 204
+
+    rob = as_user("rob").with_login(try_log_in("rob", "his second one"))
+    expect_barred(try_change(rob, "his second one", "rob password"))
+    expect outcome(try_change(rob, "a wrong guess", "rob password")) == "403 bad_password"
+    expect rob.get("/cases").status() == 200 and can_log_in("rob", "his second one")
+
+    reset = ada.post("/staff/{rob_id}/reset", "").text_at("code")
+    expect_barred(join("rob", reset))
+    expect join_with("his second one", reset).status() == 204
+  })
+}
+
+test "a readmission bars a thief's password too, even after a reset, and for that member alone" {
+  with_server(() => {
+    ada = log_in("ada")
+    ((thief, rob_id), (amy, _)) = (hire(ada, "rob"), hire(ada, "amy"))
+    expect try_change(thief, "rob password", "the thief's own").status() == 200
+    expect ada.post("/staff/{rob_id}/reset", "").status() == 201
+    shut_out(ada, rob_id)
+    code = readmit(ada, rob_id).text_at("code")
+    for password in ["rob password", "the thief's own"] { expect_barred(join_with(password, code)) }
+    expect join_with("his third one", code).status() == 204
+    expect try_change(amy, "amy password", "rob password").status() == 200
+  })
+}
+
+test "a readmission bars a password that came from the server's settings" {
+  with_server(() => {
+    abe = hire(log_in("ada"), "abe", "admin").0
+    ada_id = abe.get("/staff").text_at("staff.0.id")
+    expect abe.patch("/staff/{ada_id}", `{"role":"supervisor","disabled":true}`).status() == 200
+    code = readmit(abe, ada_id).text_at("code")
+    expect_barred(join("ada", code))
+    expect join("ada second", code).status() == 204
   })
 }
 
