@@ -12,7 +12,7 @@
 6. Only a supervisor settles a conflict, and no statement is ever lost or reworded. Nor is the record of who said or settled what, or who renamed an event that's still in its case.
 7. Nobody outside the office's current staff sees or changes a case.
 8. Nobody but a supervisor renames an event that someone else's statement or deadline names.
-9. A readmitted member's old password, sessions and codes never work again, not even for a moment.
+9. A readmitted member's old passwords, sessions and codes never work again, not even for a moment. They can't choose a password that they had before their latest readmission, and no password is saved with less protection than the one that signs them in. README.md gives the limit for passwords from an earlier version.
 10. Everything that's already saved opens and reads as before.
 11. A deadline is `met` or `missed` exactly when the accepted statements leave no other possibility.
 12. A deadline isn't evidence: it never changes a range, an order, or whether a statement fits.

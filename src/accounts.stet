@@ -11,7 +11,8 @@ import server/password_reset
 import server/saved_state { Tx }
 import server/verbs { Verbs }
 import ./access { Role }
-import ./state { database, State }
+import ./password_history { Typed }
+import ./state { database, PasswordHistory, State }
 
 pub fn add_routes(edit router: http.Router<Text>) {
   router.write("POST /logout", log_out)
@@ -27,6 +28,25 @@ pub fn add_routes(edit router: http.Router<Text>) {
     group.write("POST /login", log_in)
     group.write("POST /password", change_password)
   })
+}
+
+// Adds the admin whom the settings name, unless that was done before.
+pub fn add_admin_from_settings() {
+  // If the setting is missing or bad, the next call says so, and only if it's needed.
+  hashed: Text? = account.hash_env_password("ADMIN_PASSWORD", account.PasswordRules {}) catch _ {
+    none
+  }
+
+  members.add_admin_from_env_with(
+    "ADMIN_NAME",
+    "ADMIN_PASSWORD",
+    database,
+    Role.admin.rank,
+    (draft, admin) => {
+      hash = hashed else fail error.other("the admin's password couldn't be hashed")
+      draft.state.passwords.insert(admin.id, PasswordHistory { hashes: [hash] })
+    },
+  )
 }
 
 // Gives a message to the library's refusals that have only a code. Only admins manage staff, so
@@ -96,6 +116,7 @@ fn readmit(admin: Staff<Text>, request: Request, id: Str) -> Response {
 
     members.enable(edit tx, id, members.as_staff(admin), database)
     end_codes_held_by(edit state, id)
+    password_history.bar_all(edit state, id)
     reply = hand_out(edit state, edit tx, admin, member, code)
 
     // A proof can't see that the library leaves their role alone.
@@ -140,6 +161,7 @@ fn hand_out(
   invited =
     password_reset.invite_by_hand(edit tx, member.name, code, members.as_staff(admin), database)
   state.code_holders.put(invited.id, tx.user_id)
+  password_history.note_code(edit state, invited.id, code.hash)
   Created(view(invited)).respond()
 }
 
@@ -168,14 +190,18 @@ fn change(admin: Staff<Text>, request: Request, id: Str, wanted: MemberChange) -
   })
 }
 
-data Joining is Json { code: Text, password: account.Password }
+data Joining is Json { code: Text, password: Typed }
 
 // server/members limits the rate of this and of `log_in`.
 fn join(_: Anyone<NoLimit>, request: Request, joining: Joining) -> Response {
   claim if succeeds { use_code returned _ }
 
-  password_reset.finish(request, joining.code, joining.password, database, (draft, member) => {
+  Joining { code, password } = joining
+  considered = password_history.consider_for_code(password, code)
+  password_reset.finish(request, code, password.password(), database, (draft, member) => {
     use_code(edit draft.state, draft.tx, member.id)
+    candidate = considered else panic("a code that didn't work a moment ago doesn't now")
+    password_history.choose(edit draft.state, member.id, candidate)
     http.empty(204)
   })
 }
@@ -204,10 +230,24 @@ fn log_out(caller: SignedIn<Text>, request: Request) -> Response {
   members.log_out(request, caller, database)
 }
 
-data PasswordChange is Json { old_password: account.Password, password: account.Password }
+data PasswordChange is Json { old_password: account.Password, password: Typed }
 
 fn change_password(caller: SignedIn<Text>, request: Request, form: PasswordChange) -> Response {
-  members.new_password(request, caller, form.old_password, form.password, database, (_, member) => {
-    http.json_of(200, view(member))
-  })
+  PasswordChange { old_password, password } = form
+  hash = password.hash()
+
+  // Comparing takes a hash for each barred password, so a stolen session isn't enough to start it.
+  members.confirm_password(request, caller, old_password, database)
+  candidate = password_history.consider(password, hash, database.state().passwords_of(caller.id))
+  members.new_password(
+    request,
+    caller,
+    old_password,
+    password.password(),
+    database,
+    (draft, member) => {
+      password_history.choose(edit draft.state, member.id, candidate)
+      http.json_of(200, view(member))
+    },
+  )
 }

@@ -128,6 +128,16 @@ pub data Deadline {
   withdrawal: Withdrawal? = none,
 }
 
+// `hashes` has each password that a member has chosen, oldest first. The first `barred_count` are
+// from before their latest readmission. `code_hash` is the SHA-256 of their latest code.
+pub data PasswordHistory {
+  hashes: List<Text> = [],
+  barred_count: Size = 0,
+  code_hash: [u8; 32]? = none,
+} where barred_count <= hashes.size
+
+pub fn PasswordHistory.barred(self) -> [Text] { @hashes[..@barred_count] }
+
 // A case's id, and the id of something in it.
 pub type Key = (Text, Text)
 
@@ -159,6 +169,9 @@ pub type State {
 
   // By member, the id of the admin who was given the code that they can join with.
   pub code_holders: store.Table<Text, Text> = store.Table(),
+
+  // By member. No reply shows it.
+  pub passwords: store.Table<Text, PasswordHistory> = store.Table(),
 }
 
 pub State is store.Tables
@@ -175,6 +188,10 @@ pub fn State.statement(self, case: Str, id: Str) -> Statement {
 
 pub fn State.deadline(self, case: Str, id: Str) -> Deadline {
   error.found(@deadlines.get((case, id)))
+}
+
+pub fn State.passwords_of(self, member: Str) -> PasswordHistory {
+  @passwords.get(member) else PasswordHistory {}
 }
 
 pub fn State.decide(edit self, case: Str, id: Str, take decision: Decision) {
@@ -305,7 +322,7 @@ pub State is saved_state.Stored {
 
   fn rules(before: State, after: State, edit tx: Tx) {
     // A new table won't compile until it's listed.
-    State { cases, events, statements, deadlines, code_holders } = after
+    State { cases, events, statements, deadlines, code_holders, passwords } = after
 
     holds_own = code_holders.all_changes(before.code_holders, (member, was, now) => {
       (now else member) == tx.user_id
@@ -317,6 +334,17 @@ pub State is saved_state.Stored {
       holds_own,
     )
     proved require kept_holds_own
+
+    passwords_stay = passwords.all_changes(before.passwords, (_, was, now) => match (was, now) {
+      (none, _) => true
+      (some(earlier), some(later)) => later.barred_count >= earlier.barred_count
+        and later.hashes.first_items(earlier.hashes.size) == earlier.hashes
+      (_, none) => false
+    })
+
+    kept_passwords_stay =
+      tx.keeps_rule("no password is forgotten, and one that's barred stays barred", passwords_stay)
+    proved require kept_passwords_stay
 
     cases_stay = cases.all_changes(before.cases, (_, was, now) => {
       now is some(case)

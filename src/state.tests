@@ -127,6 +127,28 @@ test "a code is held by the admin who asked for it, until it's used or they stop
   ) == unless(heir is none, rule)
 }
 
+test "no password is forgotten, and one that's barred stays barred" {
+  rule = "no password is forgotten, and one that's barred stays barred"
+  (hashes, barred_count, is_allowed): (List<Text>, Size, Bool) = each(
+    (["a", "b", "c"], 1, true),
+    (["a", "b"], 2, true),
+    (["a", "b"], 0, false),
+    (["a"], 1, false),
+    (["b", "a"], 1, false),
+    (["a", "c", "b"], 1, false),
+  )
+
+  expect broken_after(add_passwords, "cal", office => {
+    office.state.passwords.put("cal", PasswordHistory { hashes, barred_count })
+  }) == unless(is_allowed, rule)
+
+  expect broken_after(add_passwords, "cal", office => office.state.passwords.remove("cal")) == rule
+}
+
+fn add_passwords(edit office: Office) {
+  office.state.passwords.put("cal", PasswordHistory { hashes: ["a", "b"], barred_count: 1 })
+}
+
 type Forgery = honest | id | name | time
 
 fn Stamp.forged(self, how: Forgery) -> Stamp {

@@ -1,0 +1,77 @@
+// Remembers each member's passwords, so that a readmission can bar them for good. server/members
+// keeps only the present one, and doesn't show its hash, so each is hashed again here in the same
+// way. Hashing is too slow for a change, so a route calls `consider` first, and then `choose` in
+// it.
+import error
+import format
+import sha256
+import server/account
+import server/password_reset
+import ./state { database, PasswordHistory, State }
+
+// A password from a request. It's like an `account.Password`, but this module can read it.
+pub type Typed { text: Text }
+
+pub Typed is format.Password {
+  fn typed(take text: Text) -> Typed { Typed { text } }
+  fn told_to(self, _test: format.ForATest) -> Str { @text }
+}
+
+pub fn Typed.password(self) -> account.Password { account.Password(@text) }
+
+// Fails with 400 if it's too short, too long or too common, as server/members would.
+pub fn Typed.hash(self) -> Text { account.check_and_hash(@text, account.PasswordRules {}) }
+
+// A new password's hash, and whether it's one of the barred passwords that it was compared with.
+pub type Candidate { hash: Text, compared_with: List<Text>, is_barred: Bool }
+
+pub fn consider(password: Typed, hash: Str, history: PasswordHistory) -> Candidate {
+  // This tries them all, so that the time it takes doesn't tell a guesser whether one matched.
+  matches = history.barred().count(barred => {
+    account.any_unthrottled_check("member", barred, password.text) is not none
+  })
+
+  Candidate { hash, compared_with: history.barred(), is_barred: matches > 0 }
+}
+
+// Returns none if the code doesn't work, so that a stranger can't have the server hash anything.
+pub fn consider_for_code(password: Typed, code: Str) -> Candidate? {
+  if not password_reset.is_valid_code(code, database) { return none }
+
+  (hash, code_hash) = (password.hash(), sha256.sha256(code))
+  for row in database.state().passwords.all() {
+    history = row.value()
+    if history.code_hash == code_hash { return consider(password, hash, history) }
+  }
+
+  // An earlier build didn't record its codes, but their members have nothing barred.
+  consider(password, hash, PasswordHistory {})
+}
+
+// Records the member's new password. Fails with 400 if it's barred.
+pub fn choose(edit state: State, member: Str, candidate: Candidate) {
+  var history = state.passwords_of(member)
+  if candidate.compared_with != history.barred() {
+    panic("a readmission ends the code or the session that a password is being chosen with")
+  }
+
+  error.check(
+    not candidate.is_barred,
+    "you had that password before you were readmitted, so choose one that you haven't used",
+    code: "bad_password",
+  )
+
+  history.hashes.push(candidate.hash)
+  state.passwords.put(member, history)
+}
+
+// Bars every password that the member has had.
+pub fn bar_all(edit state: State, member: Str) {
+  history = state.passwords_of(member)
+  state.passwords.put(member, PasswordHistory { ..history, barred_count: history.hashes.size })
+}
+
+// Records whose code it is, which server/password_reset says only once the password is being saved.
+pub fn note_code(edit state: State, member: Str, code_hash: [u8; 32]) {
+  state.passwords.put(member, PasswordHistory { ..state.passwords_of(member), code_hash })
+}
