@@ -230,24 +230,14 @@ fn log_out(caller: SignedIn<Text>, request: Request) -> Response {
   members.log_out(request, caller, database)
 }
 
-data PasswordChange is Json { old_password: account.Password, password: Typed }
+data PasswordChange is Json { old_password: Typed, password: Typed }
 
 fn change_password(caller: SignedIn<Text>, request: Request, form: PasswordChange) -> Response {
-  PasswordChange { old_password, password } = form
-  hash = password.hash()
-
-  // Comparing takes a hash for each barred password, so a stolen session isn't enough to start it.
-  members.confirm_password(request, caller, old_password, database)
-  candidate = password_history.consider(password, hash, database.state().passwords_of(caller.id))
-  members.new_password(
-    request,
-    caller,
-    old_password,
-    password.password(),
-    database,
-    (draft, member) => {
-      password_history.choose(edit draft.state, member.id, candidate)
-      http.json_of(200, view(member))
-    },
-  )
+  candidate =
+    password_history.consider_for_caller(form.password, request, caller, form.old_password)
+  (present, wanted) = (form.old_password.password(), form.password.password())
+  members.new_password(request, caller, present, wanted, database, (draft, member) => {
+    password_history.choose(edit draft.state, member.id, candidate)
+    http.json_of(200, view(member))
+  })
 }

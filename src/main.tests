@@ -657,9 +657,11 @@ test "of two admins who invite one name at once, one gets a code that works, and
   })
 }
 
-// Stands for a build from before `code_holders`, which made codes and didn't record who had them.
+// Stands for a build from before `code_holders` and `passwords`, which recorded neither who had a
+// code nor what a password was.
 fn earlier_build() {
   with saved_state.Store = database.open() {
+    members.add_admin_from_env("ADMIN_NAME", "ADMIN_PASSWORD", database, Role.admin.rank)
     http.serve(
       "127.0.0.1",
       scenarios.port,
@@ -703,6 +705,22 @@ test "a code that nobody is known to hold lets nobody in" {
     expect refusal.status() == 403 and refusal.text_at("error") == "bad_code"
     code = ada.post("/staff/{eve.text_at("id")}/reset", "").text_at("code")
     expect join("eve", code).status() == 204 and log_in("eve").get("/cases").status() == 200
+  })
+}
+
+test "a password from an earlier build is barred once it has been changed, even to itself" {
+  scenarios.run(either_build, settings: first_admin + ["BUILD=earlier"], () => {
+    kill()
+    start(["BUILD=this"])
+    ada = log_in("ada")
+    (abe, ada_id) = (hire(ada, "abe", "admin").0, ada.get("/staff").text_at("staff.0.id"))
+    password = each("ada password", "the thief's own")
+    expect try_change(ada, "ada password", password).status() == 200
+
+    expect abe.patch("/staff/{ada_id}", `{"role":"supervisor","disabled":true}`).status() == 200
+    code = readmit(abe, ada_id).text_at("code")
+    for tried in ["ada password", password] { expect_barred(join_with(tried, code)) }
+    expect join("ada second", code).status() == 204
   })
 }
 

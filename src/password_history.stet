@@ -1,11 +1,13 @@
 // Remembers each member's passwords, so that a readmission can bar them for good. server/members
 // keeps only the present one, and doesn't show its hash, so each is hashed again here in the same
-// way. Hashing is too slow for a change, so a route calls `consider` first, and then `choose` in
-// it.
+// way. Hashing is too slow for a change, so a route gets a `Candidate` before its change, and calls
+// `choose` inside it.
 import error
 import format
 import sha256
 import server/account
+import server/http { Request, SignedIn }
+import server/members
 import server/password_reset
 import ./state { database, PasswordHistory, State }
 
@@ -20,18 +22,19 @@ pub Typed is format.Password {
 pub fn Typed.password(self) -> account.Password { account.Password(@text) }
 
 // Fails with 400 if it's too short, too long or too common, as server/members would.
-pub fn Typed.hash(self) -> Text { account.check_and_hash(@text, account.PasswordRules {}) }
+fn Typed.hash(self) -> Text { account.check_and_hash(@text, account.PasswordRules {}) }
 
-// A new password's hash, and whether it's one of the barred passwords that it was compared with.
-pub type Candidate { hash: Text, compared_with: List<Text>, is_barred: Bool }
+// A new password: what to record if it's chosen, and whether it's one of the barred passwords that
+// it was compared with.
+pub type Candidate { hashes: List<Text>, compared_with: List<Text>, is_barred: Bool }
 
-pub fn consider(password: Typed, hash: Str, history: PasswordHistory) -> Candidate {
+fn consider(password: Typed, hash: Str, history: PasswordHistory) -> Candidate {
   // This tries them all, so that the time it takes doesn't tell a guesser whether one matched.
   matches = history.barred().count(barred => {
     account.any_unthrottled_check("member", barred, password.text) is not none
   })
 
-  Candidate { hash, compared_with: history.barred(), is_barred: matches > 0 }
+  Candidate { hashes: [hash], compared_with: history.barred(), is_barred: matches > 0 }
 }
 
 // Returns none if the code doesn't work, so that a stranger can't have the server hash anything.
@@ -48,6 +51,23 @@ pub fn consider_for_code(password: Typed, code: Str) -> Candidate? {
   consider(password, hash, PasswordHistory {})
 }
 
+// Fails with 403 if `present` is wrong, so that a stolen session isn't enough to start comparing.
+pub fn consider_for_caller(
+  password: Typed,
+  request: Request,
+  caller: SignedIn<Text>,
+  present: Typed,
+) -> Candidate {
+  hash = password.hash()
+  members.confirm_password(request, caller, present.password(), database)
+  history = database.state().passwords_of(caller.id)
+  var candidate = consider(password, hash, history)
+
+  // An earlier build didn't record the present password, and this is the last chance to.
+  if history.hashes.is_empty() { candidate.hashes.insert(0, account.hash(present.text)) }
+  candidate
+}
+
 // Records the member's new password. Fails with 400 if it's barred.
 pub fn choose(edit state: State, member: Str, candidate: Candidate) {
   var history = state.passwords_of(member)
@@ -61,7 +81,7 @@ pub fn choose(edit state: State, member: Str, candidate: Candidate) {
     code: "bad_password",
   )
 
-  history.hashes.push(candidate.hash)
+  history.hashes += candidate.hashes
   state.passwords.put(member, history)
 }
 
