@@ -67,8 +67,9 @@ Bodies are JSON, and every route but `/login`, `/join` and `/healthz` needs a to
 | `POST /join` | `code`, `password` | Sets a password with that code |
 | `PATCH /staff/:id` | `role`?, `disabled`? | An admin makes someone a `caseworker`, a `supervisor` or an `admin`, or shuts them out. Enabling them this way keeps their password, as for someone who's back from leave |
 
-A readmission bars every password that the member has had, including any that a thief chose. From then on, `/join` and `/password` refuse those with 400 `bad_password`, and the code or the session still works. A plain reset bars nothing. For this, each password is kept as an Argon2 hash with a salt of its own, as the present one is.
+A readmission bars every password that the member has had, including any that a thief chose. From then on, `/join` and `/password` refuse those with 400 `bad_password`, and the code or the session still works. A plain reset bars nothing. For this, each password is kept as an Argon2 hash with a salt of its own, as the present one is. There are two limits:
 - A password that was chosen on a version before this check isn't on record, so it isn't barred unless `/password` has since replaced it. **After upgrading, have everyone change their password once,** even to the same one. Until a member has, tell them not to reuse theirs if you readmit them.
+- Once a member has had 200 passwords, counting repeats, `/password` gets 409 `too_many_passwords`, and each new one takes a reset. Otherwise a thief could add so many that checking them all would take too long.
 
 A new title, source or reason needs at least one character that isn't white space, a control character or one that Unicode calls default ignorable, such as U+200B. Otherwise it gets 400. That's the limit of the check: other text that looks empty, such as the Braille blank U+2800, is accepted. Text that passes is kept exactly as it was sent, and text that was saved before this check reads as it always did.
 

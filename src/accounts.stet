@@ -238,6 +238,7 @@ fn change_password(caller: SignedIn<Text>, request: Request, form: PasswordChang
   (present, wanted) = (form.old_password.password(), form.password.password())
   members.new_password(request, caller, present, wanted, database, (draft, member) => {
     password_history.choose(edit draft.state, member.id, candidate)
+    password_history.check_within_limit(draft.state, member.id)
     http.json_of(200, view(member))
   })
 }

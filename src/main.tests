@@ -451,6 +451,35 @@ test "a readmission bars a password that came from the server's settings" {
   })
 }
 
+test "after 200 passwords, each new one takes a reset, and the first can still be barred" {
+  set_time_limit(5m)
+  with_server(() => {
+    ada = log_in("ada")
+    (rob, rob_id) = hire(ada, "rob")
+    var thief = copy rob, password = "rob password"
+    for count in 2..=200 {
+      thief = as_user("thief").with_login(try_change(thief, password, "password {count} of 200"))
+      password = "password {count} of 200"
+    }
+
+    expect outcome(try_change(thief, password, "one too many")) == "409 too_many_passwords"
+    expect thief.get("/cases").status() == 200 and can_log_in("rob", password)
+
+    shut_out(ada, rob_id)
+    code = readmit(ada, rob_id).text_at("code")
+    for tried in ["rob password", password] { expect_barred(join_with(tried, code)) }
+    expect join_with("his second one", code).status() == 204
+
+    readmitted = as_user("rob").with_login(try_log_in("rob", "his second one"))
+    expect_barred(try_change(readmitted, "his second one", "rob password"))
+    expect outcome(try_change(readmitted, "his second one", "his third one"))
+      == "409 too_many_passwords"
+    expect join_with("his third one", ada.post("/staff/{rob_id}/reset", "").text_at("code"))
+        .status()
+      == 204
+  })
+}
+
 // Each password can be typed in two ways, which differ in how its accent is encoded.
 data Pick { number: Int where 0 <= it <= 2, is_composed: Bool }
 

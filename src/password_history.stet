@@ -11,6 +11,10 @@ import server/members
 import server/password_reset
 import ./state { database, PasswordHistory, State }
 
+// Each barred password costs a hash at every later choice. With no limit, a thief could add so many
+// that their victim could never rejoin, and forgetting the oldest would let a thief unbar those.
+const max_passwords = 200
+
 // A password from a request. It's like an `account.Password`, but this module can read it.
 pub type Typed { text: Text }
 
@@ -83,6 +87,17 @@ pub fn choose(edit state: State, member: Str, candidate: Candidate) {
 
   history.hashes += candidate.hashes
   state.passwords.put(member, history)
+}
+
+// Fails with 409 if the member has chosen too many passwords. Joining doesn't ask, since each code
+// takes an admin.
+pub fn check_within_limit(state: State, member: Str) {
+  if state.passwords_of(member).hashes.size > max_passwords {
+    fail error.conflict(
+      "you've had too many passwords to change it yourself, so ask an admin for a reset",
+      code: "too_many_passwords",
+    )
+  }
 }
 
 // Bars every password that the member has had.
