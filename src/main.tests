@@ -1138,6 +1138,60 @@ test "a statement stays aside until a supervisor settles it, even once it fits" 
   })
 }
 
+test "only a supervisor withdraws a statement that a supervisor accepted" {
+  with_server(() => {
+    ada = log_in("ada")
+    (sue, bob) = (hire(ada, "sue", "supervisor").0, hire(ada, "bob", "supervisor").0)
+    (amy, cyd, case) = (hire(ada, "amy").0, hire(ada, "cyd").0, open_case(ada))
+    denial = add_event(cyd, case, "Denial")
+    march = said(cyd, case, denial, during("2026-03"))
+    april = said(amy, case, denial, during("2026-04"), "set_aside")
+    accepted = accept(sue, case, april, [march])
+    expect accepted.text_at("status") == "accepted" and accepted.int_at("decisions.size") == 1
+
+    refusal = decide(amy, case, april, "withdraw")
+    expect outcome(refusal) == "403 ruled_on"
+    expect refusal.text_at("message").contains("ask a supervisor")
+    expect amy.get("{case}/statements/{april}").body == accepted.body
+    expect ranges(amy, case) == ["Denial 2026-04-01 2026-04-30"]
+
+    expect outcome(decide(cyd, case, april, "withdraw")) == "403 not_yours"
+    expect decide(bob, case, april, "withdraw").status() == 200
+    expect ranges(amy, case) == ["Denial null null"]
+    expect outcome(decide(amy, case, april, "withdraw")) == "409 wrong_status"
+  })
+}
+
+test "an acceptance that displaced nothing is a ruling too, and authors withdraw the rest" {
+  with_server(() => {
+    ada = log_in("ada")
+    (sue, amy, cyd) = (hire(ada, "sue", "supervisor").0, hire(ada, "amy").0, hire(ada, "cyd").0)
+    case = open_case(ada)
+    call = add_event(cyd, case, "Call")
+    march = said(cyd, case, call, during("2026-03"))
+    april = said(amy, case, call, during("2026-04"), "set_aside")
+    may = said(amy, case, call, during("2026-05"), "set_aside")
+    expect decide(amy, case, may, "withdraw").status() == 200
+    expect decide(cyd, case, march, "withdraw").status() == 200
+    expect accept(sue, case, april, []).status() == 200
+    expect outcome(decide(amy, case, april, "withdraw")) == "403 ruled_on"
+  })
+}
+
+test "a supervisor can undo their own acceptance of their own statement, until they're demoted" {
+  with_server(() => {
+    ada = log_in("ada")
+    ((sue, sue_id), case) = (hire(ada, "sue", "supervisor"), open_case(ada))
+    letter = add_event(ada, case, "Letter")
+    march = said(ada, case, letter, during("2026-03"))
+    april = said(sue, case, letter, during("2026-04"), "set_aside")
+    expect accept(sue, case, april, [march]).status() == 200
+    (role, expected) = each(("supervisor", "200"), ("caseworker", "403 ruled_on"))
+    expect ada.patch("/staff/{sue_id}", object("role", role)).status() == 200
+    expect outcome(decide(sue, case, april, "withdraw")) == expected
+  })
+}
+
 test "a supervisor who's demoted settles nothing more, even in the same session" {
   with_server(() => {
     ada = log_in("ada")
