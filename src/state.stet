@@ -486,6 +486,16 @@ pub State is saved_state.Stored {
       tx.keeps_rule("a statement's status changes only as its changer may", moved_rightly)
     proved require kept_moved_rightly
 
+    rulings_stand = statements.all_old_rows(before.statements, statement => {
+      access.is_supervisor(tx) or statement.decisions.all(it => it.status is not :accepted)
+    })
+
+    kept_rulings_stand = tx.keeps_rule(
+      "only a supervisor changes a statement that a supervisor accepted",
+      rulings_stand,
+    )
+    proved require kept_rulings_stand
+
     history_stays = statements.all_changes(before.statements, (_, was, now) => {
       if was is some(earlier) and now is some(later) {
         records_move(tx, earlier, later)

@@ -413,14 +413,28 @@ test "a new statement that fits starts as accepted, with no chain" {
 }
 
 const status_rule = "a statement's status changes only as its changer may"
+const ruling_rule = "only a supervisor changes a statement that a supervisor accepted"
 
 test "only its author or a supervisor withdraws a statement, and that's final" {
   (member, id) = (each("cal", "sue", "dee"), each("first", "second"))
-  expect broken(member, office => office.move(id, :withdrawn, member))
-    == unless(member != "dee", status_rule)
+  expect broken(member, office => office.move(id, :withdrawn, member)) == match (member, id) {
+    ("dee", _) => status_rule
+    ("cal", "first") => ruling_rule
+    else => "none"
+  }
+
   expect broken(member, office => office.move("first", :set_aside, member)) == status_rule
   status: Status = each(:accepted, :set_aside, :dismissed)
   expect broken(member, office => office.move("old", status, member)) == status_rule
+}
+
+test "only a supervisor changes a statement that a supervisor accepted" {
+  (member, id) = (each("cal", "sue"), each("first", "unopposed"))
+  expect broken_after(
+    office => office.say("unopposed", "call", 2026),
+    member,
+    office => office.move(id, :withdrawn, member),
+  ) == unless(member == "sue" or id == "unopposed", ruling_rule)
 }
 
 test "only a supervisor settles a conflict" {
@@ -507,11 +521,11 @@ test "a new title, source or reason shows something" {
     office.edit_statement("new", new => new.report.source = text)
   }) == expected
 
-  expect broken("cal", office => {
+  expect broken("sue", office => {
     office.state.decide("c", "first", Decision {
       status: :withdrawn,
       reason: text,
-      made: office.stamp("cal"),
+      made: office.stamp("sue"),
     })
   }) == expected
 
@@ -534,10 +548,10 @@ test "text that shows nothing stops no change if it was saved already" {
         first.decisions[0].reason = unseen
       })
     },
-    "cal",
+    "sue",
     office => {
-      office.rename("letter")
-      office.move("first", :withdrawn, "cal")
+      office.rename("letter", "sue")
+      office.move("first", :withdrawn, "sue")
     },
   ) == "none"
 }
