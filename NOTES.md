@@ -21,6 +21,7 @@
 15. Steps come only from the statements that are accepted now. An event has one exactly when such a statement names it, at either end.
 16. An event starts the next step exactly when every numbered event above it is `before` it, and `before` every numbered event below it.
 17. An invitation never changes or opens an existing member's account. It makes a new caseworker, or changes nothing.
+18. Only a supervisor undoes a supervisor's acceptance, even one that displaced nothing or that an earlier version saved.
 
 ## Other rules
 - A server belongs to one office, and all of its current staff see every case. Nobody can sign up without an invitation.
@@ -33,6 +34,7 @@
 - A statement that was set aside waits for a supervisor, even once it fits. The list of conflicts says that it now fits.
 - A statement that's impossible by itself, or that times an event from itself, gets 400 and isn't kept.
 - Accepting a statement withdraws every one that the supervisor lists, even one that wasn't in its way.
+- A withdrawal gets 403 `ruled_on` only if nothing else refuses it, so `not_yours` and `wrong_status` come first. It goes by the caller's present role, even if they made the ruling.
 - Withdrawing and dismissing are final. To bring a statement or a deadline back, add it again.
 - A statement may contradict several chains, and one is shown at a time. Its `contradicted` keeps the ids of the chain that it was first set aside for.
 - "On or before" isn't an order. Dates are whole days, and two events that may share a day could have happened in either order on it.

@@ -51,7 +51,7 @@ Bodies are JSON, and every route but `/login`, `/join` and `/healthz` needs a to
 | `GET /cases/:case/order?first=&second=` | | Whether the first event is `before`, `after`, on the `same_day` or `unordered`, the days from it to the second, and the statements behind those |
 | `POST /cases/:case/statements` | `event`, `when`, `source` | Adds a statement. It gets 201, with a `status` of `accepted` or `set_aside` |
 | `GET /cases/:case/statements`, `…/:id` | | Every statement, or one, with its author and the decisions about it |
-| `POST …/statements/:id/withdraw` | `reason` | Withdraws it (its author or a supervisor) |
+| `POST …/statements/:id/withdraw` | `reason` | Withdraws it (its author or a supervisor). Once a supervisor has accepted it, only a supervisor does, and its author gets 403 `ruled_on` |
 | `GET /cases/:case/conflicts` | | The statements that are set aside, each with the `chain` that it contradicts now, or `fits_now` |
 | `POST …/statements/:id/accept` | `reason`, `withdraw`? | A supervisor accepts it, withdrawing the statements whose ids are listed. If it still can't fit, nothing changes, and the 409 has the next `chain` |
 | `POST …/statements/:id/dismiss` | `reason` | A supervisor rejects it |
@@ -127,7 +127,7 @@ Both sets of proofs cover the working out, and not the request or the reply. Tha
 
 **These are proved of every route that saves,** and checked on every change as well (`State.rules` in src/state.stet). They're about each change, so rows from before a rule was added weren't checked against it. Where one says "only its author" or "only a supervisor", what's proved is that no route gets around the check. That the check itself lets in just those people is only tested (src/access.stet).
 - A statement is accepted only if the accepted ones can then all be true. A new one is set aside only for a chain of accepted statements that contradicts it, and can't start in any other status.
-- Only a supervisor accepts or dismisses a statement that was set aside, and only its author or a supervisor withdraws one. Withdrawing and dismissing are final.
+- Only a supervisor accepts or dismisses a statement that was set aside, and only its author or a supervisor withdraws one. Only a supervisor withdraws one that a supervisor accepted, however long ago. Withdrawing and dismissing are final.
 - No statement is removed, or has its event, `when`, source or author changed. Its events are in its case, and stay there.
 - Only its author or a supervisor renames or deletes an event. Only a supervisor renames one that someone else's statement or deadline names, in any status and at either end.
 - An event is renamed at most 50 times, and keeps its earlier titles. A statement keeps the titles that its events had when it was added. Putting them in its `text` is only tested.
@@ -135,6 +135,7 @@ Both sets of proofs cover the working out, and not the request or the reply. Tha
 - Each new title, source and reason has a character that shows. Which characters those are is only tested, for every one.
 - Each change of a statement's status adds one decision. Its earlier decisions, and the chain that it was first set aside for, are never altered.
 - Each new case, event, statement, deadline, decision and renaming has the name of the member who made it, and the time. No case is removed.
+- No password is dropped from a member's history, and none that's barred is unbarred. Recording each password, barring them at a readmission and refusing them afterward are only tested.
 
 It's also proved that every route but `/login`, `/join` and `/healthz` needs a sign-in, and that a code works only while the admin on record as having asked for it is still an admin, and isn't shut out. That the right admin is recorded and looked up is only tested. The limits of 500 events, 10,000 statements and 200 deadlines are **checked on every change**, and not proved.
 

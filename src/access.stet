@@ -2,7 +2,7 @@
 import error
 import server/saved_state { Tx }
 import server/verbs
-import ./state { Key, max_renamings, State }
+import ./state { Key, max_renamings, State, Statement }
 
 const supervisor_rank = 1
 
@@ -38,6 +38,16 @@ pub fn may_amend(tx: Tx, author: Str) -> Bool { tx.user_id == author or is_super
 pub fn check_may_amend(tx: Tx, author: Str) {
   if not may_amend(tx, author) {
     fail error.forbidden("only its author or a supervisor may do that", code: "not_yours")
+  }
+}
+
+// A statement that fit when it arrived has no decision, so one that accepts it is a supervisor's.
+pub fn check_may_undo_rulings(tx: Tx, statement: Statement) {
+  if statement.decisions.any(it => it.status is :accepted) and not is_supervisor(tx) {
+    fail error.forbidden(
+      "a supervisor accepted this statement, so ask a supervisor to withdraw it",
+      code: "ruled_on",
+    )
   }
 }
 

@@ -1677,7 +1677,7 @@ test "a verdict follows the statements that are accepted now, and narrows nothin
     expect accept(sue, case, third, [no_later]).status() == 200
     expect findings(bob, path) == "missed 2026-10-02 2026-10-02 1 1"
     expect because(bob, path) == [denial, third]
-    expect decide(cyd, case, third, "withdraw").status() == 200
+    expect decide(sue, case, third, "withdraw").status() == 200
     expect findings(bob, path) == "unknown 2026-10-02 2026-10-02 -31 29"
   })
 }

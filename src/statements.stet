@@ -97,6 +97,7 @@ fn withdraw(
       fail error.conflict("the statement no longer stands", code: "wrong_status")
     }
 
+    access.check_may_undo_rulings(tx, statement)
     state.decide(case, id, Decision {
       status: :withdrawn,
       reason: given.reason,
