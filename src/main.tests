@@ -1795,13 +1795,20 @@ data Said {
   decisions: List<Text> = [],
 }
 
-// A case on the server, and what the model knows of it.
-type Trial { client: TestClient, case: Text, events: List<Text>, said: Map<Text, Said> = Map() }
+// A case on the server, and what the model knows of it. `client` is a supervisor, and `author` is
+// the caseworker who adds the statements.
+type Trial {
+  client: TestClient,
+  author: TestClient,
+  case: Text,
+  events: List<Text>,
+  said: Map<Text, Said> = Map(),
+}
 
-fn Trial.new(client: TestClient) -> Trial {
+fn Trial.new(client: TestClient, author: TestClient) -> Trial {
   case = open_case(client)
   events = List.filled_by(model.event_count, i => add_event(client, case, "{i}"))
-  Trial { client, case, events }
+  Trial { client, author, case, events }
 }
 
 fn Trial.with_status(self, status: Str) -> List<Text> {
@@ -1843,7 +1850,7 @@ fn Trial.expect_reason(self, chain: List<Text>, a: Int, b: Int, days: Int?) {
 fn Trial.say(edit self, saying: Saying) {
   fits = model.are_consistent(@sayings_of(@with_status("accepted")) + [saying])
   status: Text = if fits { "accepted" } else { "set_aside" }
-  reply = say(@client, @case, @events[saying.event], saying.json(@events))
+  reply = say(@author, @case, @events[saying.event], saying.json(@events))
   expect reply.text_at("status") == status
   (id, contradicted) = (reply.text_at("id"), reply.json_at("contradicted"))
   @said[id] = Said { saying, text: reply.text_at("text"), contradicted, status }
@@ -1861,6 +1868,19 @@ fn Trial.decide(edit self, id: Str, action: Str, from: [Str], to: Str) {
   may = from.has(@said[id].status)
   expect decide(@client, @case, id, action).status() == if may { 200 } else { 409 }
   if may { @move(id, to) }
+}
+
+// Its author tries first, and then a supervisor, who's needed only if one accepted it.
+fn Trial.withdraw(edit self, id: Str) {
+  expected = match (@said[id].status, @said[id].decisions.has("accepted")) {
+    ("withdrawn" | "dismissed", _) => "409 wrong_status"
+    (_, true) => "403 ruled_on"
+    (_, false) => "200"
+  }
+
+  expect outcome(decide(@author, @case, id, "withdraw")) == expected
+  if expected == "200" { return @move(id, "withdrawn") }
+  @decide(id, "withdraw", ["accepted", "set_aside"], "withdrawn")
 }
 
 fn Trial.prefer(edit self, id: Str) {
@@ -1882,9 +1902,7 @@ fn Trial.act(edit self, action: Action) {
   match action {
     :say(saying) => @say(saying)
     :say_three(first, second, third) => for saying in [first, second, third] { @say(saying) }
-    :withdraw(n) => if pick(@said.keys(), n) is some(id) {
-      @decide(id, "withdraw", ["accepted", "set_aside"], "withdrawn")
-    }
+    :withdraw(n) => if pick(@said.keys(), n) is some(id) { @withdraw(id) }
     :prefer(n) => if pick(@with_status("set_aside"), n) is some(id) { @prefer(id) }
     :dismiss(n) => if pick(@with_status("set_aside") + @said.keys().first_items(1), n) is some(id) {
       @decide(id, "dismiss", ["set_aside"], "dismissed")
@@ -1996,7 +2014,8 @@ test "the server agrees with a plain model after every step, in each of two case
   set_time_limit(5m)
   with_server(() => {
     client = log_in("ada")
-    var trials = [Trial(client), Trial(client)]
+    author = hire(client, "cal").0
+    var trials = [Trial(client, author), Trial(client, author)]
     for step in steps {
       edit trial = trials[if step.case == 3 { 1 } else { 0 }]
       trial.act(step.action)
@@ -2055,7 +2074,8 @@ test "deadlines agree with a plain model after every step, and change nothing el
 ) {
   set_time_limit(5m)
   with_server(() => {
-    var trial = Trial(log_in("ada"))
+    ada = log_in("ada")
+    var trial = Trial(ada, hire(ada, "cal").0)
     paths = watches.map(it => {
       (from, to) = (trial.events[it.start], trial.events[it.end()])
       deadline(
@@ -2136,6 +2156,31 @@ test "when two supervisors settle a conflict in opposite ways at once, one of th
         "Letter 2026-03-01 2026-03-31"
       },
     ]
+  })
+}
+
+test "a withdrawal that arrives with a supervisor's acceptance comes before it or is refused" {
+  with_server(() => {
+    ada = log_in("ada")
+    (amy, case) = (hire(ada, "amy").0, open_case(ada))
+    letter = add_event(ada, case, "Letter")
+    march = said(ada, case, letter, during("2026-03"))
+    april = said(amy, case, letter, during("2026-04"), "set_aside")
+    (accepted, withdrawn) = simulate(
+      only: [],
+      () => tasks.all(
+        () => accept(ada, case, april, [march]),
+        () => decide(amy, case, april, "withdraw"),
+      ),
+    )
+
+    if accepted.status() == 200 {
+      expect outcome(withdrawn) == "403 ruled_on"
+      expect ranges(ada, case) == ["Letter 2026-04-01 2026-04-30"]
+    } else {
+      expect outcome(accepted) == "409 wrong_status" and withdrawn.status() == 200
+      expect ranges(ada, case) == ["Letter 2026-03-01 2026-03-31"]
+    }
   })
 }
 
