@@ -145,7 +145,7 @@ The rest is **only tested**, much of it by comparing the whole server with a pla
 - That a chain has no statement to spare, the order in which the chronology lists events, and dates outside the years 0 to 9999.
 - That a deadline's `because` has each statement once, and only those from the chains behind its events' ranges and the days between them.
 - That what's saved is what was sent: a statement's events and `when`, a deadline's events, days, count and holidays, and each title, source and reason.
-- That data from an earlier build opens and reads as before (test/unseen_text.py).
+- That data from an earlier build opens and reads as before (test/unseen_text.py and test/old_rulings.py).
 - That an event's last 10 renamings are kept for supervisors.
 - Passwords, sessions, that an invitation leaves every existing account alone, that a code works once and expires, shutting someone out, readmitting them, requests that arrive together, and surviving a crash.
 
