@@ -47,7 +47,7 @@ Bodies are JSON, and every route but `/login`, `/join` and `/healthz` needs a to
 | `GET /cases/:case` | | The chronology: each event's `earliest` and `latest` (null if there's no limit) and its `step`, and the number of conflicts |
 | `POST /cases/:case/events` | `title` | Adds an event |
 | `GET /cases/:case/events/:id` | | Its range, the statements behind each end, and its `renamings` |
-| `PATCH`, `DELETE /cases/:case/events/:id` | `title` | Renames or deletes it (its author or a supervisor). Once someone else's statement or deadline names it, only a supervisor renames it, and its author gets 403 `shared_event`. A statement's `text` keeps the titles that its author saw |
+| `PATCH`, `DELETE /cases/:case/events/:id` | `title` | Renames or deletes it (its author or a supervisor). Once someone else's statement or deadline names it, only a supervisor renames it, and its author gets 403 `shared_event`. Renaming changes no statement's `text` |
 | `GET /cases/:case/order?first=&second=` | | Whether the first event is `before`, `after`, on the `same_day` or `unordered`, the days from it to the second, and the statements behind those |
 | `POST /cases/:case/statements` | `event`, `when`, `source` | Adds a statement. It gets 201, with a `status` of `accepted` or `set_aside` |
 | `GET /cases/:case/statements`, `…/:id` | | Every statement, or one, with its author and the decisions about it |
@@ -81,6 +81,8 @@ A statement's `when` has a `type`. A period is `"2026"`, `"2026-03"` or `"2026-0
 | `between` | `earliest`, `latest` or both | From the start of one period to the end of the other |
 | `after`, `before` | `event`, `min_days` (1 if it's left out), `max_days`? | That many days after or before another event. For the same day, both are 0 |
 | `within` | `event`, `days` | At most that many days to either side of another event |
+
+A statement's `text` has the titles that its events had when it arrived. Those may not be the titles that you read, since a request can't show what you saw, and someone may have just renamed an event. So read the `text` in the reply, and withdraw a statement that came out wrong.
 
 A `step` tells its reader that the event happened on a later day than every event with a lower number. That holds even if their ranges overlap, or neither has a date. "On or before" isn't enough. Steps start at 1, and a new one starts wherever every numbered event above is `before` every one from there down. An event that no accepted statement names has a null `step`, and is passed over.
 

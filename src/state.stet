@@ -79,7 +79,7 @@ pub fn Event.renamed(self, title: Title, made: Stamp) -> Event {
 }
 
 // What someone says about an event, and where they learned it. It never changes. The versions are
-// those that its events had at the time, so it goes on using the titles that its author did.
+// those that its events had when it arrived, so it goes on using those titles.
 pub data Report {
   event: Text,
   when: Timing,

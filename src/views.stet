@@ -9,7 +9,8 @@ pub fn stamp_view(stamp: Stamp) -> StampView { StampView { by: stamp.name, at: s
 
 pub data DecisionView is Json { status: Status, reason: Text, by: Text, at: Moment }
 
-// `text` says the same as `event` and `when`, in a sentence, with the titles that its author saw.
+// `text` says the same as `event` and `when`, in a sentence, with the titles as they were when it
+// arrived.
 pub data StatementView is Json {
   id: Text,
   text: Text,
