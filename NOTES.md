@@ -1,7 +1,7 @@
 # Notes
 
 ## Open questions about the spec
-- **Is it right to hold back a step that would claim an unknown order?** The ticket on steps starts one whenever the numbered event just above is `before` this one. Say that "Letter" was in 2026-03, "Call" on March 5 and "Visit" on March 10. That gives 1, 1, 2, which tells an agency that the letter came before the visit, though it may have been on March 20. SPEC.md and rule 5 forbid that, so those three are 1, 1, 1 (rule 16). Wherever the ticket's numbers claim no such order, they're the ones shown. The cost is that one vague event can hold many others in its step. To have the ticket's numbers everywhere, the owner would have to exempt steps from rule 5.
+None.
 
 ## Rules that must always hold
 1. An event's range has every date that the accepted statements allow, and no other.
@@ -29,6 +29,7 @@
 - There's no quota, and nothing that's said is deleted, so one caseworker can use up a case's statements or deadlines for good, or fill the server's memory. Writes then get 507, even withdrawals, until the server is given more.
 - An event can be renamed 50 times, and only a supervisor makes the last 10 of those. Past that, a rename gets 409. Giving it the title that it has doesn't count, and gets 200 even if someone else's statement or deadline names it. The 403 for such an event comes before the 409.
 - An event's range comes from every statement about it, under any title.
+- A supervisor's acceptance doesn't make an event shared. If only its author's statements and deadlines name it, they can still rename it.
 - A title has at most 200 characters, and a source or a reason 1,000. A request with one that shows nothing gets 400, even a rename to the title that the event already has.
 - Of two statements that disagree, the one that arrived first is accepted.
 - A statement that was set aside waits for a supervisor, even once it fits. The list of conflicts says that it now fits.

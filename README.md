@@ -37,6 +37,8 @@ Today's date limits nothing, so a deadline isn't missed just because its due dat
     say $answer '{"type": "between", "earliest": "'$(date +%F)'"}' 'Nothing yet, says the constituent'
     api $deadline | field verdict    # missed
 
+**That gives the answer a step, though it hasn't come.** A step gives only an order. If you copy the steps into a letter, leave out any event that's still awaited, or the letter will say that the agency answered.
+
 ## The API
 
 Bodies are JSON, and every route but `/login`, `/join` and `/healthz` needs a token. A list of cases, statements, conflicts or deadlines returns `next`, to pass as `?from=`, and takes `?limit=`. A write may have an `idempotency-key` header, so that a retry isn't done twice.
@@ -84,7 +86,7 @@ A statement's `when` has a `type`. A period is `"2026"`, `"2026-03"` or `"2026-0
 
 A statement's `text` has the titles that its events had when it arrived. Those may not be the titles that you read, since a request can't show what you saw, and someone may have just renamed an event. So read the `text` in the reply, and withdraw a statement that came out wrong.
 
-A `step` tells its reader that the event happened on a later day than every event with a lower number. That holds even if their ranges overlap, or neither has a date. "On or before" isn't enough. Steps start at 1, and a new one starts wherever every numbered event above is `before` every one from there down. An event that no accepted statement names has a null `step`, and is passed over.
+A `step` gives only an order: the event is on a later day than every event with a lower number. It doesn't say that the event has happened, since no statement says that. The order holds even if their ranges overlap, or neither has a date. "On or before" isn't enough. Steps start at 1, and a new one starts wherever every numbered event above is `before` every one from there down. An event that no accepted statement names has a null `step`, and is passed over.
 
 Sharing a step says nothing about two events' order, or that they were close in time, so give a step's events in no particular order. Some of them may have a known order, which `/order` shows. A letter sometime in March, a call on March 5 and a visit on March 10 are all one step, since the letter could have come before, between or after the others. To split a step, narrow its vague events.
 

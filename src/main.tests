@@ -1755,6 +1755,7 @@ test "an answer that hasn't come is late once a statement says so, and not by to
     expect findings(bob, path) == "unknown 2026-05-30 2026-06-29 null null"
     _ = said(bob, case, to, between("2027-01-06", none))
     expect findings(bob, path) == "missed 2026-05-30 2026-06-29 191 null"
+    expect numbered(bob, case) == "Start 1, End 2"  // A step doesn't say that it has happened.
 
     before = bob.get(path).body
     power_loss()
