@@ -155,4 +155,4 @@ The rest is **only tested**, much of it by comparing the whole server with a pla
 
 `stet test` notes that the access test couldn't try one case of `when`. It's `between`, which that test only sends with neither end, so a plain test covers it.
 
-On a case of the largest size, in a shape that's slow to search (slow/largest.sh), a page of deadlines took about 1.1 s, a page of conflicts about 0.5 s, the chronology about 0.4 s and every other request up to about 0.3 s. Writes take turns, and searches share the cores: with 16 people asking for such a page of conflicts at once, the slowest took 12 s.
+On a case of the largest size, in a shape that's slow to search (slow/largest.sh), a page of deadlines took about 1.1 s, a page of conflicts about 0.5 s, the chronology about 0.4 s and every other request up to about 0.3 s. Writes take turns, and searches share the cores: with 16 people asking for such a page of conflicts at once, the slowest took 12 s. With 200 barred passwords, joining or changing a password took 2 to 4 s.

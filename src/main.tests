@@ -451,6 +451,51 @@ test "a readmission bars a password that came from the server's settings" {
   })
 }
 
+test "a password that's being chosen during a readmission is either refused or barred by it" {
+  with_server(() => {
+    ada = log_in("ada")
+    (thief, rob_id) = hire(ada, "rob")
+    reset: Text? = if each(true, false) {
+      ada.post("/staff/{rob_id}/reset", "").text_at("code")
+    } else {
+      none
+    }
+
+    (chosen, readmitted) = simulate(
+      only: [],
+      () => tasks.all(
+        () => match reset {
+          some(code) => join_with("the thief's own", code)
+          none => try_change(thief, "rob password", "the thief's own")
+        },
+        () => {
+          shut_out(ada, rob_id)
+          readmit(ada, rob_id)
+        },
+      ),
+    )
+
+    expect chosen.status() < 500 and not can_log_in("rob", "the thief's own")
+    code = readmitted.text_at("code")
+    expect_barred(join("rob", code))
+    again = join_with("the thief's own", code)
+    if chosen.status() < 400 { expect_barred(again) } else { expect again.status() == 204 }
+  })
+}
+
+test "whatever fails, a password that ever signed a member in is barred by their readmission" {
+  with_server(() => {
+    ada = log_in("ada")
+    (thief, rob_id) = hire(ada, "rob")
+    _ = simulate(() => try_change(thief, "rob password", "the thief's own"))
+    was_changed = can_log_in("rob", "the thief's own")
+    shut_out(ada, rob_id)
+    code = readmit(ada, rob_id).text_at("code")
+    expect_barred(join("rob", code))
+    expect join_with("the thief's own", code).status() == if was_changed { 400 } else { 204 }
+  })
+}
+
 test "after 200 passwords, each new one takes a reset, and the first can still be barred" {
   set_time_limit(5m)
   with_server(() => {
