@@ -26,7 +26,7 @@ None.
 ## Other rules
 - A server belongs to one office, and all of its current staff see every case. Nobody can sign up without an invitation.
 - A case has at most 500 events, 10,000 statements and 200 deadlines, counting those that were withdrawn or dismissed. Past that, a write gets 409.
-- There's no quota, and nothing that's said is deleted, so one caseworker can use up a case's statements or deadlines for good, or fill the server's memory. Writes then get 507, even withdrawals, until the server is given more.
+- There's no quota, and nothing that's said is deleted, so one caseworker can use up a case's statements or deadlines for good, or fill the server's memory. Writes then get 507, even withdrawals, until the server is given more. Joining or changing a password gets 503 meanwhile, since a password that can't be recorded couldn't be barred.
 - An event can be renamed 50 times, and only a supervisor makes the last 10 of those. Past that, a rename gets 409. Giving it the title that it has doesn't count, and gets 200 even if someone else's statement or deadline names it. The 403 for such an event comes before the 409.
 - An event's range comes from every statement about it, under any title.
 - A supervisor's acceptance doesn't make an event shared. If only its author's statements and deadlines name it, they can still rename it.
