@@ -8,42 +8,21 @@ import server/request_search
 import server/scenarios { Reply, TestClient, anonymous, as_user, kill, power_loss, start, wait }
 import server/verbs { Verbs }
 import ./model { Saying }
+import ./scenes/helpers/casework {
+  accept, add_event, after, because, between, deadline, deadline_body, decide, Desk, during,
+  findings, numbered, open_case, order, ranges, rename, said, say, titles, with_desk, withdraw,
+}
+import ./scenes/helpers/common { ids_at, object, outcome }
+import ./scenes/helpers/office {
+  can_log_in, expect_barred, hire, join, join_with, log_in, readmit, shut_out, try_change,
+  try_invite, try_log_in,
+}
 
 with scenarios
 
 const first_admin: [Str] = ["ADMIN_NAME=ada", "ADMIN_PASSWORD=ada password"]
 
-fn with_server(scene: fn()) { scenarios.run(main, settings: first_admin, scene) }
-
-fn log_in(name: Str) -> TestClient {
-  as_user(name)
-    .with_login(anonymous().post("/login", "name={name}&password={name}+password", :form))
-}
-
-fn object(name: Str, value: Str) -> Text { json.object().put(name, value).finish() }
-
-// A reply's status, and its error if it has one, as in "403 not_yours". An error has to come with a
-// message in words.
-fn outcome(reply: Reply) -> Text {
-  if reply.status() < 400 { return "{reply.status()}" }
-  expect reply.text_at("message").words().count() >= 3
-  "{reply.status()} {reply.text_at("error")}"
-}
-
-fn join_with(password: Str, code: Str) -> Reply {
-  anonymous().post("/join", json.object().put("code", code).put("password", password).finish())
-}
-
-fn join(name: Str, code: Str) -> Reply { join_with("{name} password", code) }
-
-// Has the admin invite someone, and returns their client and their id.
-fn hire(admin: TestClient, name: Str, role: Str = "caseworker") -> (TestClient, Text) {
-  invitation = admin.post("/staff", object("name", name))
-  id = invitation.text_at("id")
-  expect join(name, invitation.text_at("code")).status() == 204
-  expect admin.patch("/staff/{id}", object("role", role)).text_at("role") == role
-  (log_in(name), id)
-}
+pub fn with_server(scene: fn()) { scenarios.run(main, settings: first_admin, scene) }
 
 test "only the admin manages staff, and someone who's disabled is shut out" {
   with_server(() => {
@@ -144,12 +123,6 @@ test "resetting an admin, or yourself, says in a sentence why it's refused" {
   })
 }
 
-fn try_log_in(name: Str, password: Str) -> Reply {
-  anonymous().post("/login", json.object().put("name", name).put("password", password).finish())
-}
-
-fn can_log_in(name: Str, password: Str) -> Bool { try_log_in(name, password).status() == 200 }
-
 test "a reset either works or says why not and changes nothing, whoever it's for" {
   with_server(() => {
     ada = log_in("ada")
@@ -205,12 +178,6 @@ test "a code stops working once the admin who was given it is shut out or demote
     expect join("dee", adas_invitation.text_at("code")).status() == 204
   })
 }
-
-fn shut_out(admin: TestClient, id: Str) {
-  expect admin.patch("/staff/{id}", `{"disabled":true}`).status() == 200
-}
-
-fn readmit(admin: TestClient, id: Str) -> Reply { admin.post("/staff/{id}/readmit", "") }
 
 test "someone whose password was stolen is readmitted without it" {
   with_server(() => {
@@ -391,14 +358,6 @@ test "a thief who's already signing in or changing the password keeps nothing af
     expect not can_log_in("bob", "bob password") and not can_log_in("bob", "the thief's password")
     expect join("bob second", readmitted.text_at("code")).status() == 204
   })
-}
-
-fn try_change(client: TestClient, from: Str, to: Str) -> Reply {
-  client.post("/password", json.object().put("old_password", from).put("password", to).finish())
-}
-
-fn expect_barred(reply: Reply) {
-  expect outcome(reply) == "400 bad_password" and reply.text_at("message").contains("haven't used")
 }
 
 test "a readmitted member can't join with their stolen password, or change back to it" {
@@ -646,8 +605,6 @@ test "every refusal about an account is explained, whoever it's for and whoever 
   })
 }
 
-fn try_invite(admin: TestClient, name: Str) -> Reply { admin.post("/staff", object("name", name)) }
-
 test "inviting a namesake of someone who hasn't rejoined is refused, and leaves them their code" {
   with_server(() => {
     ada = log_in("ada")
@@ -807,15 +764,6 @@ test "only staff can open a case, and it needs a title" {
   })
 }
 
-// Returns the new case's path.
-fn open_case(client: TestClient, title: Str = "Delayed passport") -> Text {
-  "/cases/" + client.post("/cases", object("title", title)).text_at("id")
-}
-
-fn add_event(client: TestClient, case: Str, title: Str) -> Text {
-  client.post("{case}/events", object("title", title)).text_at("id")
-}
-
 test "cases are listed newest first, in pages" {
   with_server(() => {
     ada = log_in("ada")
@@ -853,46 +801,6 @@ test "an event is corrected by its author or a supervisor, and only in its own c
     expect "/cases/{shown.text_at("id")}" == case and shown.text_at("title") == "Delayed passport"
     expect sue.delete("{case}/events/{id}").status() == 204
     expect dee.get(case).int_at("events.size") == 0
-  })
-}
-
-fn during(period: Str) -> Text {
-  json.object().put("type", "during").put("period", period).finish()
-}
-
-fn between(earliest: Str?, latest: Str?) -> Text {
-  var when = json.object().put("type", "between")
-  if earliest is some(period) { when = when.put("earliest", period) }
-  if latest is some(period) { when = when.put("latest", period) }
-  when.finish()
-}
-
-fn after(event: Str, min_days: Int, max_days: Int? = none) -> Text {
-  limit = if max_days is some(days) { "{days}" } else { "null" }
-  "\{\"type\":\"after\",\"event\":\"{event}\",\"min_days\":{min_days},\"max_days\":{limit}}"
-}
-
-fn say(client: TestClient, case: Str, event: Str, when: Str) -> Reply {
-  client.post(
-    "{case}/statements",
-    "\{\"event\":\"{event}\",\"when\":{when},\"source\":\"A letter\"}",
-  )
-}
-
-// Adds a statement that has to get that status, and returns its id.
-fn said(client: TestClient, case: Str, event: Str, when: Str, status: Str = "accepted") -> Text {
-  reply = say(client, case, event, when)
-  expect reply.status() == 201 and reply.text_at("status") == status
-  reply.text_at("id")
-}
-
-// The chronology, with a line such as "Letter 2026-03-01 null" for each event.
-fn ranges(client: TestClient, case: Str) -> List<Text> {
-  reply = client.get(case)
-  List.filled_by(reply.int_at("events.size"), i => {
-    ["title", "earliest", "latest"]
-      .map(name => reply.json_at("events.{i}.{name}").replace("\"", ""))
-      .join(" ")
   })
 }
 
@@ -1011,17 +919,6 @@ test "renaming an event is recorded, and rewords no statement" {
   })
 }
 
-fn rename(client: TestClient, case: Str, event: Str, title: Str) -> Reply {
-  client.patch("{case}/events/{event}", object("title", title))
-}
-
-// An event's titles, from its first to its present one.
-fn titles(client: TestClient, case: Str, event: Str) -> List<Text> {
-  shown = client.get("{case}/events/{event}")
-  List.filled_by(shown.int_at("renamings.size"), i => shown.text_at("renamings.{i}.was"))
-    + [shown.text_at("title")]
-}
-
 test "once a colleague has dated an event, only a supervisor renames it" {
   with_server(() => {
     ada = log_in("ada")
@@ -1099,11 +996,6 @@ test "an event's history can't grow without limit, and a supervisor can still co
   })
 }
 
-// The action is the last part of the route, such as "withdraw".
-fn decide(client: TestClient, case: Str, id: Str, action: Str) -> Reply {
-  client.post("{case}/statements/{id}/{action}", `{"reason":"Checked the file"}`)
-}
-
 test "withdrawing a statement undoes its narrowing, however far that had spread" {
   with_server(() => {
     ada = log_in("ada")
@@ -1124,11 +1016,6 @@ test "withdrawing a statement undoes its narrowing, however far that had spread"
     expect ranges(cal, case) == before
     expect decide(cal, case, first, "withdraw").status() == 409
   })
-}
-
-fn accept(client: TestClient, case: Str, id: Str, withdraw: List<Text>) -> Reply {
-  body = json.object().put("reason", "The postmark").put("withdraw", withdraw).finish()
-  client.post("{case}/statements/{id}/accept", body)
 }
 
 test "a supervisor accepts a statement only by withdrawing all that stands in its way" {
@@ -1339,12 +1226,6 @@ test "text that shows anything is kept as it was sent" {
   expect_text(each("?", "a\u{200b}b", " \u{200b}e\u{301}\n"), shows: true)
 }
 
-// Returns the order and the days from the first event to the second, as in "before 1 null".
-fn order(client: TestClient, case: Str, first: Str, second: Str) -> Text {
-  reply = client.get("{case}/order?first={first}&second={second}")
-  "{reply.text_at("order")} {reply.json_at("min_days")} {reply.json_at("max_days")}"
-}
-
 test "two events are ordered only when they can't be the other way round, even on one day" {
   with_server(() => {
     ada = log_in("ada")
@@ -1384,16 +1265,6 @@ test "an event shows the statements behind each end of its range" {
       and shown.text_at("earliest_because.1.id") == gap
     expect shown.json_at("latest") == "null" and shown.json_at("latest_because") == "[]"
   })
-}
-
-// The chronology's titles and steps, as in "Letter 1, Transfer null, Call 2".
-fn numbered(client: TestClient, case: Str) -> Text {
-  reply = client.get(case)
-  lines = List.filled_by(reply.int_at("events.size"), i => {
-    "{reply.text_at("events.{i}.title")} {reply.json_at("events.{i}.step")}"
-  })
-
-  lines.join(", ")
 }
 
 // Gives the scene an admin, a new case, and the ids of its events, which have those titles.
@@ -1509,65 +1380,6 @@ test "no step starts while an event lower down could still come earlier" {
     expect order(ada, case, letter, call) == "before 1 2"
     expect order(ada, case, letter, visit) == "unordered -21 9"
     expect numbered(ada, case) == "Letter 1, Call 1, Visit 1"
-  })
-}
-
-fn deadline_body(start: Str, end: Str, days: Int, count: Str, holidays: List<Text> = []) -> Text {
-  var body = json.object()
-    .put("title", "Reply")
-    .put("source", "The act")
-    .put("start", start)
-    .put("end", end)
-    .put("days", days)
-    .put("count", count)
-  if not holidays.is_empty() { body = body.put("holidays", holidays) }
-  body.finish()
-}
-
-// Adds a deadline, and returns its path.
-fn deadline(
-  client: TestClient,
-  case: Str,
-  start: Str,
-  end: Str,
-  days: Int,
-  count: Str = "calendar",
-  holidays: List<Text> = [],
-) -> Text {
-  reply = client.post("{case}/deadlines", deadline_body(start, end, days, count, holidays))
-  expect reply.status() == 201
-  path = "{case}/deadlines/{reply.text_at("id")}"
-  expect client.get(path).body == reply.body
-  path
-}
-
-// The verdict, the first and last due dates, and the fewest and most days late.
-fn findings(client: TestClient, path: Str) -> Text {
-  shown = client.get(path)
-  ["verdict", "due_earliest", "due_latest", "min_days_late", "max_days_late"]
-    .map(name => shown.json_at(name).replace("\"", ""))
-    .join(" ")
-}
-
-// The ids behind the verdict, oldest first.
-fn because(client: TestClient, path: Str) -> List<Text> {
-  ids_at(client.get(path), "because").sorted()
-}
-
-fn withdraw(client: TestClient, path: Str, reason: Str = "The wrong law") -> Reply {
-  client.post("{path}/withdraw", object("reason", reason))
-}
-
-// Sue is a supervisor. Bob has opened the case, and added its two events.
-data Desk { sue: TestClient, bob: TestClient, cyd: TestClient, case: Text, from: Text, to: Text }
-
-fn with_desk(scene: fn(Desk)) {
-  with_server(() => {
-    ada = log_in("ada")
-    (sue, bob, cyd) = (hire(ada, "sue", "supervisor").0, hire(ada, "bob").0, hire(ada, "cyd").0)
-    case = open_case(bob)
-    (from, to) = (add_event(bob, case, "Start"), add_event(bob, case, "End"))
-    scene(Desk { sue, bob, cyd, case, from, to })
   })
 }
 
@@ -1867,11 +1679,6 @@ fn Trial.sayings_of(self, ids: [Text]) -> List<Saying> {
 
 fn Trial.fits(self, id: Str) -> Bool {
   model.are_consistent(@sayings_of(@with_status("accepted") + [id]))
-}
-
-// The ids of a list of statements in a reply.
-fn ids_at(reply: Reply, path: Str) -> List<Text> {
-  List.filled_by(reply.int_at("{path}.size"), i => reply.text_at("{path}.{i}.id"))
 }
 
 // Expects a chain of accepted statements that contradicts this one, with nothing to spare.
