@@ -14,8 +14,8 @@ import ./scenes/helpers/casework {
 }
 import ./scenes/helpers/common { ids_at, object, outcome }
 import ./scenes/helpers/office {
-  can_log_in, expect_barred, hire, join, join_with, log_in, readmit, shut_out, try_change,
-  try_invite, try_log_in,
+  can_log_in, demote_and_shut_out, enable, expect_barred, hire, id_of_ada, join, join_with, log_in,
+  log_in_with, readmit, reset, set_role, shut_out, try_change, try_invite, try_log_in,
 }
 
 with scenarios
@@ -30,14 +30,14 @@ test "only the admin manages staff, and someone who's disabled is shut out" {
     (sue, _) = hire(ada, "sue", "supervisor")
     (cal, cal_id) = hire(ada, "cal")
     expect cal.get("/staff").text_at("staff.1.role") == "supervisor"
-    expect sue.post("/staff", `{"name":"eve"}`).status() == 403
+    expect try_invite(sue, "eve").status() == 403
     expect cal.patch("/staff/{cal_id}", `{"role":"supervisor"}`).status() == 403
-    expect ada.post("/staff", `{"name":"cal"}`).status() == 409
+    expect try_invite(ada, "cal").status() == 409
     expect join("eve", "a guess").status() == 403
 
-    expect ada.patch("/staff/{cal_id}", `{"disabled":true}`).status() == 200
+    shut_out(ada, cal_id)
     expect cal.get("/staff").status() == 401
-    expect ada.patch("/staff/{cal_id}", `{"disabled":false}`).status() == 200
+    enable(ada, cal_id)
     expect log_in("cal").get("/staff").status() == 200
   })
 }
@@ -46,7 +46,7 @@ test "an admin who leaves can be shut out, and the office always keeps one" {
   with_server(() => {
     ada = log_in("ada")
     (abe, abe_id) = hire(ada, "abe", "admin")
-    ada_id = ada.get("/staff").text_at("staff.0.id")
+    ada_id = id_of_ada(ada)
     expect ada.patch("/staff/{ada_id}", `{"disabled":true}`).status() == 403
 
     statuses = simulate(only: [], () => tasks.map_index(2, i => {
@@ -64,12 +64,10 @@ test "a password can be changed, or reset with a code that works once" {
   with_server(() => {
     ada = log_in("ada")
     (cal, cal_id) = hire(ada, "cal")
-    expect cal.post("/password", `{"old_password":"cal password","password":"soon forgotten"}`)
-        .status()
-      == 200
-    expect anonymous().post("/login", `{"name":"cal","password":"cal password"}`).status() == 401
+    expect try_change(cal, "cal password", "soon forgotten").status() == 200
+    expect try_log_in("cal", "cal password").status() == 401
 
-    code = ada.post("/staff/{cal_id}/reset", "").text_at("code")
+    code = reset(ada, cal_id).text_at("code")
     expect join("cal", code).status() == 204
     expect join("eve", code).status() == 403
     expect log_in("cal").get("/staff").status() == 200
@@ -87,7 +85,7 @@ test "logging out ends that session and no other" {
 test "a code lasts a week, and a session 30 days" {
   with_server(() => {
     ada = log_in("ada")
-    codes = ["cal", "dee"].map(name => ada.post("/staff", object("name", name)).text_at("code"))
+    codes = ["cal", "dee"].map(name => try_invite(ada, name).text_at("code"))
     wait(7 * 24h - 1m)
     expect join("cal", codes[0]).status() == 204
     wait(2m)
@@ -103,16 +101,15 @@ test "resetting someone who's shut out says why it's refused" {
   with_server(() => {
     ada = log_in("ada")
     (_, cal_id) = hire(ada, "cal")
-    expect ada.patch("/staff/{cal_id}", `{"disabled":true}`).status() == 200
-    refusal = ada.post("/staff/{cal_id}/reset", "")
-    expect refusal.status() == 409 and refusal.text_at("error") == "shut_out"
+    shut_out(ada, cal_id)
+    expect outcome(reset(ada, cal_id)) == "409 shut_out"
   })
 }
 
 test "resetting an admin, or yourself, says in a sentence why it's refused" {
   with_server(() => {
     ada = log_in("ada")
-    for id in [hire(ada, "abe", "admin").1, ada.get("/staff").text_at("staff.0.id")] {
+    for id in [hire(ada, "abe", "admin").1, id_of_ada(ada)] {
       for action in ["reset", "readmit"] {
         refusal = ada.post("/staff/{id}/{action}", "")
         expect outcome(refusal) == "403 outranked"
@@ -127,7 +124,7 @@ test "a reset either works or says why not and changes nothing, whoever it's for
   with_server(() => {
     ada = log_in("ada")
     (role, has_joined, is_disabled) = (each(Role.all), each(true, false), each(true, false))
-    invitation = ada.post("/staff", object("name", "cal"))
+    invitation = try_invite(ada, "cal")
     member = "/staff/{invitation.text_at("id")}"
     if has_joined {
       expect join("cal", invitation.text_at("code")).status() == 204
@@ -158,19 +155,19 @@ test "a code stops working once the admin who was given it is shut out or demote
   with_server(() => {
     ada = log_in("ada")
     ((abe, abe_id), (cal, cal_id)) = (hire(ada, "abe", "admin"), hire(ada, "cal"))
-    invitation = abe.post("/staff", object("name", "eve"))
-    reset = abe.post("/staff/{cal_id}/reset", "")
+    invitation = try_invite(abe, "eve")
+    cals_reset = reset(abe, cal_id)
     expect cal.get("/cases").status() == 401
-    adas_invitation = ada.post("/staff", object("name", "dee"))
+    adas_invitation = try_invite(ada, "dee")
     change = each(`{"disabled":true}`, `{"role":"supervisor"}`)
     expect ada.patch("/staff/{abe_id}", change).status() == 200
 
-    for (name, given) in [("eve", invitation), ("cal", reset)] {
-      expect join(name, given.text_at("code")).text_at("error") == "bad_code"
+    for (name, given) in [("eve", invitation), ("cal", cals_reset)] {
+      expect outcome(join(name, given.text_at("code"))) == "403 bad_code"
 
       // Another admin can start again, which doesn't bring the old code back.
-      code = ada.post("/staff/{given.text_at("id")}/reset", "").text_at("code")
-      expect join(name, given.text_at("code")).text_at("error") == "bad_code"
+      code = reset(ada, given.text_at("id")).text_at("code")
+      expect outcome(join(name, given.text_at("code"))) == "403 bad_code"
       expect join(name, code).status() == 204
       expect log_in(name).get("/cases").status() == 200
     }
@@ -184,7 +181,7 @@ test "someone whose password was stolen is readmitted without it" {
     ada = log_in("ada")
     (bob, bob_id) = hire(ada, "bob")
     shut_out(ada, bob_id)
-    refusal = ada.post("/staff/{bob_id}/reset", "")
+    refusal = reset(ada, bob_id)
     expect outcome(refusal) == "409 shut_out"
 
     reply = readmit(ada, bob_id)
@@ -214,7 +211,7 @@ test "only an admin readmits, only someone who's shut out, and plain enabling ke
     expect readmit(sue, cyd_id).status() == 403
     expect ada.get("/staff").json_at("staff.2.disabled") == "true"
     expect readmit(ada, "nobody").status() == 404
-    expect ada.patch("/staff/{cyd_id}", `{"disabled":false}`).status() == 200
+    enable(ada, cyd_id)
     expect can_log_in("cyd", "cyd password")
   })
 }
@@ -226,11 +223,11 @@ test "an admin is readmitted only once they've been demoted" {
     shut_out(ada, sue_id)
     refusal = readmit(ada, sue_id)
     expect outcome(refusal) == "403 outranked"
-    expect ada.post("/staff/{sue_id}/reset", "").body == refusal.body
-    expect readmit(ada, ada.get("/staff").text_at("staff.0.id")).body == refusal.body
+    expect reset(ada, sue_id).body == refusal.body
+    expect readmit(ada, id_of_ada(ada)).body == refusal.body
     expect ada.get("/staff").json_at("staff.1.disabled") == "true"
 
-    expect ada.patch("/staff/{sue_id}", object("role", "supervisor")).status() == 200
+    set_role(ada, sue_id, "supervisor")
     reply = readmit(ada, sue_id)
     expect reply.status() == 201 and reply.text_at("role") == "supervisor"
   })
@@ -242,20 +239,16 @@ test "the codes that a thief got as an admin stay dead once that admin is readmi
     ((thief, sue_id), (_, cal_id), (_, dee_id)) =
       (hire(ada, "sue", "admin"), hire(ada, "cal"), hire(ada, "dee"))
     shut_out(ada, dee_id)
-    stolen = [
-      thief.post("/staff", object("name", "eve")),
-      thief.post("/staff/{cal_id}/reset", ""),
-      readmit(thief, dee_id),
-    ]
-    adas_invitation = ada.post("/staff", object("name", "fay"))
+    stolen = [try_invite(thief, "eve"), reset(thief, cal_id), readmit(thief, dee_id)]
+    adas_invitation = try_invite(ada, "fay")
 
-    expect ada.patch("/staff/{sue_id}", `{"role":"supervisor","disabled":true}`).status() == 200
+    demote_and_shut_out(ada, sue_id)
     expect join("sue second", readmit(ada, sue_id).text_at("code")).status() == 204
-    expect ada.patch("/staff/{sue_id}", object("role", "admin")).status() == 200
+    set_role(ada, sue_id, "admin")
 
     for given in stolen {
       expect outcome(join("thief", given.text_at("code"))) == "403 bad_code"
-      code = ada.post("/staff/{given.text_at("id")}/reset", "").text_at("code")
+      code = reset(ada, given.text_at("id")).text_at("code")
       expect join("owner", code).status() == 204
     }
 
@@ -270,7 +263,7 @@ test "readmitting ends every old way in, or says why not and changes nothing, wh
   with_server(() => {
     ada = log_in("ada")
     (role, standing, is_disabled) = (each(Role.all), each(Standing.all), each(true, false))
-    invitation = ada.post("/staff", object("name", "cal"))
+    invitation = try_invite(ada, "cal")
     id = invitation.text_at("id")
     var codes: List<Text> = [invitation.text_at("code")], sessions = List<TestClient>()
     if standing is not :invited {
@@ -278,9 +271,7 @@ test "readmitting ends every old way in, or says why not and changes nothing, wh
       sessions.push(log_in("cal"))
     }
 
-    if standing is :reset {
-      codes.push(ada.post("/staff/{id}/reset", "").text_at("code"))
-    }
+    if standing is :reset { codes.push(reset(ada, id).text_at("code")) }
 
     change = json.object().put("role", role.name).put("disabled", is_disabled).finish()
     before = ada.patch("/staff/{id}", change)
@@ -289,7 +280,7 @@ test "readmitting ends every old way in, or says why not and changes nothing, wh
     if role is :admin or not is_disabled {
       expect outcome(reply) == if role is :admin { "403 outranked" } else { "409 not_shut_out" }
       expect ada.get("/staff").json_at("staff.1") == before.body
-      expect ada.patch("/staff/{id}", `{"disabled":false}`).status() == 200
+      enable(ada, id)
       expect can_log_in("cal", "cal password") == (standing is :joined)
       expect (join("cal", codes[codes.size - 1]).status() == 204)
         == (standing is not :joined and not is_disabled)
@@ -335,12 +326,11 @@ test "a thief who's already signing in or changing the password keeps nothing af
   with_server(() => {
     ada = log_in("ada")
     (thief, bob_id) = hire(ada, "bob")
-    change = `{"old_password":"bob password","password":"the thief's password"}`
     (login, changed, readmitted) = simulate(
       only: [],
       () => tasks.all(
         () => try_log_in("bob", "bob password"),
-        () => thief.post("/password", change),
+        () => try_change(thief, "bob password", "the thief's password"),
         () => {
           shut_out(ada, bob_id)
           readmit(ada, bob_id)
@@ -374,14 +364,14 @@ test "a readmitted member can't join with their stolen password, or change back 
     expect outcome(join("rob", "a guess")) == "403 bad_code"
     expect join_with("his second one", code).status() == 204
 
-    rob = as_user("rob").with_login(try_log_in("rob", "his second one"))
+    rob = log_in_with("rob", "his second one")
     expect_barred(try_change(rob, "his second one", "rob password"))
     expect outcome(try_change(rob, "a wrong guess", "rob password")) == "403 bad_password"
     expect rob.get("/cases").status() == 200 and can_log_in("rob", "his second one")
 
-    reset = ada.post("/staff/{rob_id}/reset", "").text_at("code")
-    expect_barred(join("rob", reset))
-    expect join_with("his second one", reset).status() == 204
+    later_code = reset(ada, rob_id).text_at("code")
+    expect_barred(join("rob", later_code))
+    expect join_with("his second one", later_code).status() == 204
   })
 }
 
@@ -390,7 +380,7 @@ test "a readmission bars a thief's password too, even after a reset, and for tha
     ada = log_in("ada")
     ((thief, rob_id), (amy, _)) = (hire(ada, "rob"), hire(ada, "amy"))
     expect try_change(thief, "rob password", "the thief's own").status() == 200
-    expect ada.post("/staff/{rob_id}/reset", "").status() == 201
+    expect reset(ada, rob_id).status() == 201
     shut_out(ada, rob_id)
     code = readmit(ada, rob_id).text_at("code")
     for password in ["rob password", "the thief's own"] { expect_barred(join_with(password, code)) }
@@ -402,8 +392,8 @@ test "a readmission bars a thief's password too, even after a reset, and for tha
 test "a readmission bars a password that came from the server's settings" {
   with_server(() => {
     abe = hire(log_in("ada"), "abe", "admin").0
-    ada_id = abe.get("/staff").text_at("staff.0.id")
-    expect abe.patch("/staff/{ada_id}", `{"role":"supervisor","disabled":true}`).status() == 200
+    ada_id = id_of_ada(abe)
+    demote_and_shut_out(abe, ada_id)
     code = readmit(abe, ada_id).text_at("code")
     expect_barred(join("ada", code))
     expect join("ada second", code).status() == 204
@@ -414,16 +404,12 @@ test "a password that's being chosen during a readmission is either refused or b
   with_server(() => {
     ada = log_in("ada")
     (thief, rob_id) = hire(ada, "rob")
-    reset: Text? = if each(true, false) {
-      ada.post("/staff/{rob_id}/reset", "").text_at("code")
-    } else {
-      none
-    }
+    reset_code: Text? = if each(true, false) { reset(ada, rob_id).text_at("code") } else { none }
 
     (chosen, readmitted) = simulate(
       only: [],
       () => tasks.all(
-        () => match reset {
+        () => match reset_code {
           some(code) => join_with("the thief's own", code)
           none => try_change(thief, "rob password", "the thief's own")
         },
@@ -474,13 +460,11 @@ test "after 200 passwords, each new one takes a reset, and the first can still b
     for tried in ["rob password", password] { expect_barred(join_with(tried, code)) }
     expect join_with("his second one", code).status() == 204
 
-    readmitted = as_user("rob").with_login(try_log_in("rob", "his second one"))
+    readmitted = log_in_with("rob", "his second one")
     expect_barred(try_change(readmitted, "his second one", "rob password"))
     expect outcome(try_change(readmitted, "his second one", "his third one"))
       == "409 too_many_passwords"
-    expect join_with("his third one", ada.post("/staff/{rob_id}/reset", "").text_at("code"))
-        .status()
-      == 204
+    expect join_with("his third one", reset(ada, rob_id).text_at("code")).status() == 204
   })
 }
 
@@ -513,7 +497,7 @@ fn Account.new(admin: TestClient, name: Str) -> Account {
 fn Account.choose(edit self, pick: Pick) {
   reply = match @password {
     some(current) => {
-      client = as_user(@name).with_login(try_log_in(@name, current.text()))
+      client = log_in_with(@name, current.text())
       try_change(client, current.text(), pick.text())
     }
     none => join_with(pick.text(), @code)
@@ -534,10 +518,9 @@ fn Account.start_again(edit self, given: Reply, pick: Pick?) {
 }
 
 fn Account.act(edit self, admin: TestClient, action: AccountAction) {
-  member = "/staff/{@id}"
   match action {
     :choose(pick) => @choose(pick)
-    :reset(pick) => @start_again(admin.post("{member}/reset", ""), pick)
+    :reset(pick) => @start_again(reset(admin, @id), pick)
     :readmit(pick) => {
       shut_out(admin, @id)
       @barred = @ever_had
@@ -545,8 +528,8 @@ fn Account.act(edit self, admin: TestClient, action: AccountAction) {
     }
     :leave_and_return => {
       shut_out(admin, @id)
-      expect admin.patch(member, `{"disabled":false}`).status() == 200
-      if @password is none { @start_again(admin.post("{member}/reset", ""), none) }
+      enable(admin, @id)
+      if @password is none { @start_again(reset(admin, @id), none) }
     }
     :restart => {
       power_loss()
@@ -580,24 +563,23 @@ test "every refusal about an account is explained, whoever it's for and whoever 
   with_server(() => {
     ada = log_in("ada")
     (role, has_joined, is_disabled) = (each(Role.all), each(true, false), each(true, false))
-    invitation = ada.post("/staff", object("name", "cal"))
+    invitation = try_invite(ada, "cal")
     (member, code) = ("/staff/{invitation.text_at("id")}", invitation.text_at("code"))
     if has_joined { expect join("cal", code).status() == 204 }
     change = json.object().put("role", role.name).put("disabled", is_disabled).finish()
     expect ada.patch(member, change).status() == 200
     _ = outcome(try_log_in("cal", "cal password"))
 
-    own = "/staff/{ada.get("/staff").text_at("staff.0.id")}"
+    own = "/staff/{id_of_ada(ada)}"
     for caller in [anonymous(), hire(ada, "sue", "supervisor").0, ada] {
-      for name in ["cal", "ada", ""] { _ = outcome(caller.post("/staff", object("name", name))) }
+      for name in ["cal", "ada", ""] { _ = outcome(try_invite(caller, name)) }
       for path in [member, own, "/staff/nobody"] {
         for action in ["reset", "readmit"] { _ = outcome(caller.post("{path}/{action}", "")) }
         _ = outcome(caller.patch(path, change))
       }
 
       for old_password in ["a wrong guess", "ada password"] {
-        body = json.object().put("old_password", old_password).put("password", "password").finish()
-        _ = outcome(caller.post("/password", body))
+        _ = outcome(try_change(caller, old_password, "password"))
       }
     }
 
@@ -626,7 +608,7 @@ test "nobody is invited twice, and someone who lost their invitation's code gets
     ada = log_in("ada")
     kim = try_invite(ada, "kim")
     expect outcome(try_invite(ada, "Kim")) == "409 taken"
-    expect ada.patch("/staff/{kim.text_at("id")}", object("role", "admin")).status() == 200
+    set_role(ada, kim.text_at("id"), "admin")
     expect outcome(try_invite(ada, "Kim")) == "409 taken"
     expect join("kim", kim.text_at("code")).status() == 204
 
@@ -634,10 +616,10 @@ test "nobody is invited twice, and someone who lost their invitation's code gets
     lee = try_invite(keyed, "lee")
     expect outcome(try_invite(keyed, "lee")) == "409 already_done"
     expect ada.get("/staff").int_at("staff.size") == 3
-    reset = ada.post("/staff/{lee.text_at("id")}/reset", "")
-    expect reset.status() == 201
+    given = reset(ada, lee.text_at("id"))
+    expect given.status() == 201
     expect outcome(join("lee", lee.text_at("code"))) == "403 bad_code"
-    expect join("lee", reset.text_at("code")).status() == 204
+    expect join("lee", given.text_at("code")).status() == 204
   })
 }
 
@@ -731,10 +713,9 @@ test "a code that nobody is known to hold lets nobody in" {
     kill()
     start(["BUILD=this"])
 
-    expect ada.patch("/staff/{abe_id}", `{"disabled":true}`).status() == 200
-    refusal = join("eve", eve.text_at("code"))
-    expect refusal.status() == 403 and refusal.text_at("error") == "bad_code"
-    code = ada.post("/staff/{eve.text_at("id")}/reset", "").text_at("code")
+    shut_out(ada, abe_id)
+    expect outcome(join("eve", eve.text_at("code"))) == "403 bad_code"
+    code = reset(ada, eve.text_at("id")).text_at("code")
     expect join("eve", code).status() == 204 and log_in("eve").get("/cases").status() == 200
   })
 }
@@ -744,11 +725,11 @@ test "a password from an earlier build is barred once it has been changed, even 
     kill()
     start(["BUILD=this"])
     ada = log_in("ada")
-    (abe, ada_id) = (hire(ada, "abe", "admin").0, ada.get("/staff").text_at("staff.0.id"))
+    (abe, ada_id) = (hire(ada, "abe", "admin").0, id_of_ada(ada))
     password = each("ada password", "the thief's own")
     expect try_change(ada, "ada password", password).status() == 200
 
-    expect abe.patch("/staff/{ada_id}", `{"role":"supervisor","disabled":true}`).status() == 200
+    demote_and_shut_out(abe, ada_id)
     code = readmit(abe, ada_id).text_at("code")
     for tried in ["ada password", password] { expect_barred(join_with(tried, code)) }
     expect join("ada second", code).status() == 204
@@ -1119,7 +1100,7 @@ test "a supervisor can undo their own acceptance of their own statement, until t
     april = said(sue, case, letter, during("2026-04"), "set_aside")
     expect accept(sue, case, april, [march]).status() == 200
     (role, expected) = each(("supervisor", "200"), ("caseworker", "403 ruled_on"))
-    expect ada.patch("/staff/{sue_id}", object("role", role)).status() == 200
+    set_role(ada, sue_id, role)
     expect outcome(decide(sue, case, april, "withdraw")) == expected
   })
 }
@@ -1131,7 +1112,7 @@ test "a supervisor who's demoted settles nothing more, even in the same session"
     letter = add_event(ada, case, "Letter")
     _ = said(ada, case, letter, during("2026-03"))
     april = said(ada, case, letter, during("2026-04"), "set_aside")
-    expect ada.patch("/staff/{sue_id}", object("role", "caseworker")).status() == 200
+    set_role(ada, sue_id, "caseworker")
     expect decide(sue, case, april, each("accept", "dismiss", "withdraw")).status() == 403
   })
 }
@@ -2127,11 +2108,10 @@ fn set_up_customer(name: Str) -> Customer {
   _ = said(cal, case, call, `{"type":"between","earliest":"2026-05"}`)
   _ = said(cal, case, letter, `{"type":"before","event":"ID"}`.replace("ID", call))
   _ = said(cal, case, letter, `{"type":"within","event":"ID","days":90}`.replace("ID", call))
-  expect ada.patch("/staff/{leaver_id}", `{"disabled":true}`).status() == 200
+  shut_out(ada, leaver_id)
 
   password = "{name}-pat password"
-  change = json.object().put("old_password", password).put("password", "new {password}").finish()
-  expect hire(ada, "{name}-pat").0.post("/password", change).status() == 200
+  expect try_change(hire(ada, "{name}-pat").0, password, "new {password}").status() == 200
 
   Customer {
     people: [ada, sue, cal],
@@ -2161,7 +2141,7 @@ test "only current staff add a statement, whichever kind it is" {
     ada = log_in("ada")
     (cal, (lee, lee_id), case) = (hire(ada, "cal").0, hire(ada, "lee", "admin"), open_case(ada))
     (letter, call) = (add_event(lee, case, "Letter"), add_event(lee, case, "Call"))
-    expect ada.patch("/staff/{lee_id}", `{"disabled":true}`).status() == 200
+    shut_out(ada, lee_id)
     forger = anonymous().with_header("authorization", "Bearer [REDACTED]")
     kinds = [
       `{"type":"between","earliest":"2026"}`,

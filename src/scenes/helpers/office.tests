@@ -14,6 +14,12 @@ pub fn try_log_in(name: Str, password: Str) -> Reply {
 
 pub fn can_log_in(name: Str, password: Str) -> Bool { try_log_in(name, password).status() == 200 }
 
+pub fn log_in_with(name: Str, password: Str) -> TestClient {
+  as_user(name).with_login(try_log_in(name, password))
+}
+
+pub fn id_of_ada(client: TestClient) -> Text { client.get("/staff").text_at("staff.0.id") }
+
 pub fn try_invite(admin: TestClient, name: Str) -> Reply {
   admin.post("/staff", object("name", name))
 }
@@ -22,23 +28,41 @@ pub fn join_with(password: Str, code: Str) -> Reply {
   anonymous().post("/join", json.object().put("code", code).put("password", password).finish())
 }
 
+// Joins with the password that `log_in` uses for that name.
 pub fn join(name: Str, code: Str) -> Reply { join_with("{name} password", code) }
 
 // Has the admin invite someone, and returns their client and their id.
 pub fn hire(admin: TestClient, name: Str, role: Str = "caseworker") -> (TestClient, Text) {
-  invitation = admin.post("/staff", object("name", name))
+  invitation = try_invite(admin, name)
   id = invitation.text_at("id")
   expect join(name, invitation.text_at("code")).status() == 204
-  expect admin.patch("/staff/{id}", object("role", role)).text_at("role") == role
+  set_role(admin, id, role)
   (log_in(name), id)
+}
+
+pub fn set_role(admin: TestClient, id: Str, role: Str) {
+  reply = admin.patch("/staff/{id}", object("role", role))
+  expect reply.status() == 200 and reply.text_at("role") == role
 }
 
 pub fn shut_out(admin: TestClient, id: Str) {
   expect admin.patch("/staff/{id}", `{"disabled":true}`).status() == 200
 }
 
+// An admin has to be demoted before they can be readmitted.
+pub fn demote_and_shut_out(admin: TestClient, id: Str) {
+  expect admin.patch("/staff/{id}", `{"role":"supervisor","disabled":true}`).status() == 200
+}
+
+pub fn enable(admin: TestClient, id: Str) {
+  expect admin.patch("/staff/{id}", `{"disabled":false}`).status() == 200
+}
+
+pub fn reset(admin: TestClient, id: Str) -> Reply { admin.post("/staff/{id}/reset", "") }
+
 pub fn readmit(admin: TestClient, id: Str) -> Reply { admin.post("/staff/{id}/readmit", "") }
 
+// Asks to change the client's password.
 pub fn try_change(client: TestClient, from: Str, to: Str) -> Reply {
   client.post("/password", json.object().put("old_password", from).put("password", to).finish())
 }
