@@ -14,8 +14,9 @@ import ./scenes/helpers/casework {
 }
 import ./scenes/helpers/common { ids_at, object, outcome }
 import ./scenes/helpers/office {
-  can_log_in, demote_and_shut_out, enable, expect_barred, hire, id_of_ada, join, join_with, log_in,
-  log_in_with, readmit, reset, set_role, shut_out, try_change, try_invite, try_log_in,
+  can_log_in, demote_and_shut_out, each_situation, enable, expect_barred, hire, id_of_ada, join,
+  join_with, log_in, log_in_with, readmit, reset, set_role, set_up_colleague, shut_out, Situation,
+  try_change, try_invite, try_log_in,
 }
 
 with scenarios
@@ -122,26 +123,16 @@ test "resetting an admin, or yourself, says in a sentence why it's refused" {
 
 test "a reset either works or says why not and changes nothing, whoever it's for" {
   with_server(() => {
-    ada = log_in("ada")
-    (role, has_joined, is_disabled) = (each(Role.all), each(true, false), each(true, false))
-    invitation = try_invite(ada, "cal")
-    member = "/staff/{invitation.text_at("id")}"
-    if has_joined {
-      expect join("cal", invitation.text_at("code")).status() == 204
-    }
+    (ada, situation) = (log_in("ada"), each_situation())
+    Situation { role, standing, is_disabled } = situation
+    cal = set_up_colleague(ada, "cal", situation)
 
-    before =
-      ada.patch(member, json.object().put("role", role.name).put("disabled", is_disabled).finish())
-    expect before.json_at("has_joined") == "{has_joined}"
-      and before.json_at("disabled") == "{is_disabled}"
-
-    reply = ada.post("{member}/reset", "")
+    reply = reset(ada, cal.id)
     if role is :admin or is_disabled {
-      refusal = if role is :admin { "403 outranked" } else { "409 shut_out" }
-      expect "{reply.status()} {reply.text_at("error")}" == refusal
-      expect ada.get("/staff").json_at("staff.1") == before.body
-      expect ada.patch(member, `{"disabled":false}`).status() == 200
-      expect can_log_in("cal", "cal password") == has_joined
+      expect outcome(reply) == if role is :admin { "403 outranked" } else { "409 shut_out" }
+      expect ada.get("/staff").json_at("staff.1") == cal.shown
+      enable(ada, cal.id)
+      expect can_log_in("cal", "cal password") == (standing is :joined)
     } else {
       expect reply.status() == 201 and reply.json_at("has_joined") == "false"
       expect join("cal second", reply.text_at("code")).status() == 204
@@ -256,33 +247,19 @@ test "the codes that a thief got as an admin stay dead once that admin is readmi
   })
 }
 
-// How far a member has got with their account.
-type Standing = invited | joined | reset
-
 test "readmitting ends every old way in, or says why not and changes nothing, whoever it's for" {
   with_server(() => {
-    ada = log_in("ada")
-    (role, standing, is_disabled) = (each(Role.all), each(Standing.all), each(true, false))
-    invitation = try_invite(ada, "cal")
-    id = invitation.text_at("id")
-    var codes: List<Text> = [invitation.text_at("code")], sessions = List<TestClient>()
-    if standing is not :invited {
-      expect join("cal", codes[0]).status() == 204
-      sessions.push(log_in("cal"))
-    }
+    (ada, situation) = (log_in("ada"), each_situation())
+    Situation { role, standing, is_disabled } = situation
+    cal = set_up_colleague(ada, "cal", situation)
 
-    if standing is :reset { codes.push(reset(ada, id).text_at("code")) }
-
-    change = json.object().put("role", role.name).put("disabled", is_disabled).finish()
-    before = ada.patch("/staff/{id}", change)
-
-    reply = readmit(ada, id)
+    reply = readmit(ada, cal.id)
     if role is :admin or not is_disabled {
       expect outcome(reply) == if role is :admin { "403 outranked" } else { "409 not_shut_out" }
-      expect ada.get("/staff").json_at("staff.1") == before.body
-      enable(ada, id)
+      expect ada.get("/staff").json_at("staff.1") == cal.shown
+      enable(ada, cal.id)
       expect can_log_in("cal", "cal password") == (standing is :joined)
-      expect (join("cal", codes[codes.size - 1]).status() == 204)
+      expect (join("cal", cal.latest_code()).status() == 204)
         == (standing is not :joined and not is_disabled)
       return
     }
@@ -294,8 +271,8 @@ test "readmitting ends every old way in, or says why not and changes nothing, wh
       }
 
       expect try_log_in("cal", "cal password").status() == 401
-      for session in sessions { expect session.get("/cases").status() == 401 }
-      for code in codes { expect outcome(join("thief", code)) == "403 bad_code" }
+      if cal.session is some(session) { expect session.get("/cases").status() == 401 }
+      for code in cal.codes { expect outcome(join("thief", code)) == "403 bad_code" }
       expect can_log_in("cal", "cal second password") == has_rejoined
     }
   })
@@ -561,21 +538,17 @@ test "a member may choose any password but those from before their latest readmi
 
 test "every refusal about an account is explained, whoever it's for and whoever asks" {
   with_server(() => {
-    ada = log_in("ada")
-    (role, has_joined, is_disabled) = (each(Role.all), each(true, false), each(true, false))
-    invitation = try_invite(ada, "cal")
-    (member, code) = ("/staff/{invitation.text_at("id")}", invitation.text_at("code"))
-    if has_joined { expect join("cal", code).status() == 204 }
-    change = json.object().put("role", role.name).put("disabled", is_disabled).finish()
-    expect ada.patch(member, change).status() == 200
+    (ada, situation) = (log_in("ada"), each_situation())
+    cal = set_up_colleague(ada, "cal", situation)
     _ = outcome(try_log_in("cal", "cal password"))
 
-    own = "/staff/{id_of_ada(ada)}"
+    ada_id = id_of_ada(ada)
     for caller in [anonymous(), hire(ada, "sue", "supervisor").0, ada] {
       for name in ["cal", "ada", ""] { _ = outcome(try_invite(caller, name)) }
-      for path in [member, own, "/staff/nobody"] {
-        for action in ["reset", "readmit"] { _ = outcome(caller.post("{path}/{action}", "")) }
-        _ = outcome(caller.patch(path, change))
+      for id in [cal.id, ada_id, "nobody"] {
+        _ = outcome(reset(caller, id))
+        _ = outcome(readmit(caller, id))
+        _ = outcome(caller.patch("/staff/{id}", situation.change()))
       }
 
       for old_password in ["a wrong guess", "ada password"] {
@@ -583,7 +556,7 @@ test "every refusal about an account is explained, whoever it's for and whoever 
       }
     }
 
-    for tried in [code, "a guess"] { _ = outcome(join("cal", tried)) }
+    for tried in cal.codes + ["a guess"] { _ = outcome(join("cal", tried)) }
   })
 }
 
@@ -625,17 +598,10 @@ test "nobody is invited twice, and someone who lost their invitation's code gets
 
 test "an invitation makes a new caseworker or changes nothing, whoever has the name" {
   with_server(() => {
-    ada = log_in("ada")
-    (role, standing, is_disabled) = (each(Role.all), each(Standing.all), each(true, false))
+    (ada, situation) = (log_in("ada"), each_situation())
+    Situation { role, standing, is_disabled } = situation
     for name in ["cal", "Élan", "cal@office.example"] {
-      invitation = try_invite(ada, name)
-      member = "/staff/{invitation.text_at("id")}"
-      var code = invitation.text_at("code")
-      if standing is not :invited { expect join("own", code).status() == 204 }
-      if standing is :reset { code = ada.post("{member}/reset", "").text_at("code") }
-      change = json.object().put("role", role.name).put("disabled", is_disabled).finish()
-      expect ada.patch(member, change).status() == 200
-
+      member = set_up_colleague(ada, name, situation)
       staff = ada.get("/staff")
       for spelling in [name, unicode.upper(name), unicode.lower(name)] {
         expect outcome(try_invite(ada, spelling)) == "409 taken"
@@ -649,10 +615,10 @@ test "an invitation makes a new caseworker or changes nothing, whoever has the n
       expect not can_log_in(name, "newcomer password")
 
       // They get in as they would have. Shutting them out had already ended their code.
-      expect ada.patch(member, `{"disabled":false}`).status() == 200
+      enable(ada, member.id)
       if standing is :joined or not is_disabled {
-        if standing is not :joined { expect join("own", code).status() == 204 }
-        expect try_log_in(name, "own password").text_at("role") == role.name
+        if standing is not :joined { expect join(name, member.latest_code()).status() == 204 }
+        expect try_log_in(name, "{name} password").text_at("role") == role.name
       }
     }
   })

@@ -1,6 +1,7 @@
 // Helpers for the staff and their accounts. Ada is the first admin.
 import json
 import server/scenarios { Reply, TestClient, anonymous, as_user }
+import ../../access { Role }
 import ./common { object, outcome }
 
 pub fn log_in(name: Str) -> TestClient {
@@ -69,4 +70,44 @@ pub fn try_change(client: TestClient, from: Str, to: Str) -> Reply {
 
 pub fn expect_barred(reply: Reply) {
   expect outcome(reply) == "400 bad_password" and reply.text_at("message").contains("haven't used")
+}
+
+// How far a member has got with their account.
+pub type Standing = invited | joined | reset
+
+pub data Situation { role: Role, standing: Standing, is_disabled: Bool }
+
+// Has the test run once for every role and standing, both shut out and not.
+pub fn each_situation() -> Situation {
+  Situation { role: each(Role.all), standing: each(Standing.all), is_disabled: each(true, false) }
+}
+
+// The body of a `PATCH /staff/:id`.
+pub fn Situation.change(self) -> Text {
+  json.object().put("role", @role.name).put("disabled", @is_disabled).finish()
+}
+
+// `codes` has each one that was made for them, oldest first. They have a `session` if they ever
+// joined. `shown` is their entry in `GET /staff`.
+pub data Colleague { id: Text, codes: List<Text>, session: TestClient?, shown: Text }
+
+pub fn Colleague.latest_code(self) -> Text { @codes[@codes.size - 1] }
+
+// Invites someone, and puts them in that situation.
+pub fn set_up_colleague(admin: TestClient, name: Str, situation: Situation) -> Colleague {
+  invitation = try_invite(admin, name)
+  id = invitation.text_at("id")
+  var codes: List<Text> = [invitation.text_at("code")], session: TestClient? = none
+  if situation.standing is not :invited {
+    expect join(name, codes[0]).status() == 204
+    session = log_in_with(name, "{name} password")
+  }
+
+  if situation.standing is :reset { codes.push(reset(admin, id).text_at("code")) }
+
+  shown = admin.patch("/staff/{id}", situation.change())
+  expect shown.status() == 200 and shown.text_at("role") == situation.role.name
+  expect shown.json_at("has_joined") == "{situation.standing is :joined}"
+    and shown.json_at("disabled") == "{situation.is_disabled}"
+  Colleague { id, codes, session, shown: shown.body }
 }
