@@ -9,10 +9,11 @@ import server/scenarios { Reply, TestClient, anonymous, as_user, kill, power_los
 import server/verbs { Verbs }
 import ./model { Saying }
 import ./scenes/helpers/casework {
-  accept, add_event, after, because, between, deadline, deadline_body, decide, Desk, during,
-  findings, numbered, open_case, order, ranges, rename, said, say, titles, with_desk, withdraw,
+  accept, add_event, after, because, between, deadline, deadline_body, decide, delete_event, Desk,
+  dismiss, during, findings, numbered, open_case, order, ranges, rename, said, say, titles,
+  with_desk, withdraw, withdraw_deadline,
 }
-import ./scenes/helpers/common { ids_at, object, outcome }
+import ./scenes/helpers/common { ids_at, in_any_order, object, outcome }
 import ./scenes/helpers/office {
   can_log_in, demote_and_shut_out, each_situation, enable, expect_barred, hire, id_of_ada, join,
   join_with, log_in, log_in_with, readmit, reset, set_role, set_up_colleague, shut_out, Situation,
@@ -50,7 +51,7 @@ test "an admin who leaves can be shut out, and the office always keeps one" {
     ada_id = id_of_ada(ada)
     expect ada.patch("/staff/{ada_id}", `{"disabled":true}`).status() == 403
 
-    statuses = simulate(only: [], () => tasks.map_index(2, i => {
+    statuses = in_any_order(() => tasks.map_index(2, i => {
       [ada, abe][i].patch("/staff/{[abe_id, ada_id][i]}", `{"disabled":true}`).status()
     }))
 
@@ -303,8 +304,7 @@ test "a thief who's already signing in or changing the password keeps nothing af
   with_server(() => {
     ada = log_in("ada")
     (thief, bob_id) = hire(ada, "bob")
-    (login, changed, readmitted) = simulate(
-      only: [],
+    (login, changed, readmitted) = in_any_order(
       () => tasks.all(
         () => try_log_in("bob", "bob password"),
         () => try_change(thief, "bob password", "the thief's password"),
@@ -312,7 +312,7 @@ test "a thief who's already signing in or changing the password keeps nothing af
           shut_out(ada, bob_id)
           readmit(ada, bob_id)
         },
-      ),
+      )
     )
 
     expect readmitted.status() == 201
@@ -383,8 +383,7 @@ test "a password that's being chosen during a readmission is either refused or b
     (thief, rob_id) = hire(ada, "rob")
     reset_code: Text? = if each(true, false) { reset(ada, rob_id).text_at("code") } else { none }
 
-    (chosen, readmitted) = simulate(
-      only: [],
+    (chosen, readmitted) = in_any_order(
       () => tasks.all(
         () => match reset_code {
           some(code) => join_with("the thief's own", code)
@@ -394,7 +393,7 @@ test "a password that's being chosen during a readmission is either refused or b
           shut_out(ada, rob_id)
           readmit(ada, rob_id)
         },
-      ),
+      )
     )
 
     expect chosen.status() < 500 and not can_log_in("rob", "the thief's own")
@@ -628,7 +627,7 @@ test "of two admins who invite one name at once, one gets a code that works, and
   with_server(() => {
     ada = log_in("ada")
     admins = [ada, hire(ada, "abe", "admin").0]
-    replies = simulate(only: [], () => tasks.map_index(2, i => try_invite(admins[i], "kim")))
+    replies = in_any_order(() => tasks.map_index(2, i => try_invite(admins[i], "kim")))
     expect replies.map(reply => outcome(reply)).sorted() == ["201", "409 taken"]
     for reply in replies {
       if reply.status() == 201 { expect join("kim", reply.text_at("code")).status() == 204 }
@@ -738,15 +737,15 @@ test "an event is corrected by its author or a supervisor, and only in its own c
     (case, other_case) = (open_case(dee), open_case(dee))
     id = add_event(cal, case, "Leter")
     expect cal.post("/cases/nothing/events", `{"title":"Letter"}`).status() == 404
-    expect cal.delete("{other_case}/events/{id}").status() == 404
-    expect dee.patch("{case}/events/{id}", `{"title":"Call"}`).status() == 403
-    expect dee.delete("{case}/events/{id}").status() == 403
+    expect delete_event(cal, other_case, id).status() == 404
+    expect rename(dee, case, id, "Call").status() == 403
+    expect delete_event(dee, case, id).status() == 403
 
-    expect cal.patch("{case}/events/{id}", `{"title":"Letter"}`).status() == 200
+    expect rename(cal, case, id, "Letter").status() == 200
     shown = dee.get(case)
     expect shown.text_at("events.0.title") == "Letter"
     expect "/cases/{shown.text_at("id")}" == case and shown.text_at("title") == "Delayed passport"
-    expect sue.delete("{case}/events/{id}").status() == 204
+    expect delete_event(sue, case, id).status() == 204
     expect dee.get(case).int_at("events.size") == 0
   })
 }
@@ -762,7 +761,7 @@ test "everyone's statements narrow the events, in both directions" {
     expect ranges(cal, case) == ["Letter 2026-03-01 2026-03-31", "Call 2026-03-11 null"]
     _ = said(cal, case, call, during("2026-03"))
     expect ranges(ada, case) == ["Letter 2026-03-01 2026-03-21", "Call 2026-03-11 2026-03-31"]
-    expect ada.delete("{case}/events/{call}").status() == 409
+    expect delete_event(ada, case, call).status() == 409
   })
 }
 
@@ -771,12 +770,12 @@ test "an event stays while any statement names it, even a withdrawn one that onl
     ada = log_in("ada")
     case = open_case(ada)
     (letter, call) = (add_event(ada, case, "Letter"), add_event(ada, case, "Call"))
-    expect decide(ada, case, said(ada, case, call, after(letter, 10)), "withdraw").status() == 200
+    expect withdraw(ada, case, said(ada, case, call, after(letter, 10))).status() == 200
     for event in [letter, call] {
-      expect ada.delete("{case}/events/{event}").text_at("error") == "in_use"
+      expect outcome(delete_event(ada, case, event)) == "409 in_use"
     }
 
-    expect ada.delete("{case}/events/{add_event(ada, case, "A mistake")}").status() == 204
+    expect delete_event(ada, case, add_event(ada, case, "A mistake")).status() == 204
   })
 }
 
@@ -804,9 +803,9 @@ test "a statement has to name different events of its own case" {
     ada = log_in("ada")
     case = open_case(ada)
     (letter, foreign) = (add_event(ada, case, "Letter"), add_event(ada, open_case(ada), "Call"))
-    expect say(ada, case, foreign, during("2026")).text_at("error") == "no_such_event"
-    expect say(ada, case, letter, after(foreign, 1)).text_at("error") == "no_such_event"
-    expect say(ada, case, letter, after(letter, 0)).text_at("error") == "same_event"
+    expect outcome(say(ada, case, foreign, during("2026"))) == "400 no_such_event"
+    expect outcome(say(ada, case, letter, after(foreign, 1))) == "400 no_such_event"
+    expect outcome(say(ada, case, letter, after(letter, 0))) == "400 same_event"
     expect say(ada, case, letter, during("2026-02-30")).text_at("field") == "when.period"
     expect say(ada, "/cases/nothing", letter, during("2026")).status() == 404
   })
@@ -840,14 +839,13 @@ test "renaming an event is recorded, and rewords no statement" {
     _ = said(cal, case, letter, during("2026-05"))
     _ = said(cal, case, call, after(letter, 10))
     for _ in 0..2 {
-      expect cal.patch("{case}/events/{letter}", object("title", "Approval granted")).status()
-        == 200
+      expect rename(cal, case, letter, "Approval granted").status() == 200
     }
 
     _ = said(ada, case, letter, during("2026"))
     _ = said(ada, case, call, after(letter, 1))
     wait(1h)
-    expect ada.patch("{case}/events/{letter}", object("title", "Reply")).status() == 200
+    expect rename(ada, case, letter, "Reply").status() == 200
 
     listed = ada.get("{case}/statements")
     expect List.filled_by(4, i => listed.text_at("statements.{i}.text")) == [
@@ -894,7 +892,7 @@ test "an event is shared by a colleague's statement that's timed from it, withdr
     (sue, bob, cyd) = (hire(ada, "sue", "supervisor").0, hire(ada, "bob").0, hire(ada, "cyd").0)
     case = open_case(bob)
     (denial, appeal) = (add_event(bob, case, "Denial"), add_event(cyd, case, "Appeal"))
-    expect decide(cyd, case, said(cyd, case, appeal, after(denial, 1)), "withdraw").status() == 200
+    expect withdraw(cyd, case, said(cyd, case, appeal, after(denial, 1))).status() == 200
     expect outcome(rename(bob, case, denial, "Approval")) == "403 shared_event"
     expect rename(cyd, case, appeal, "First appeal").status() == 200
 
@@ -924,20 +922,18 @@ test "an event's history can't grow without limit, and a supervisor can still co
     ada = log_in("ada")
     (sue, cal, case) = (hire(ada, "sue", "supervisor").0, hire(ada, "cal").0, open_case(ada))
     id = add_event(cal, case, "Letter")
-    event = "{case}/events/{id}"
     for (client, versions) in [(cal, (1, 40)), (sue, (41, 50))] {
       for version in versions.0..=versions.1 {
-        expect client.patch(event, object("title", "Letter {version}")).status() == 200
+        expect rename(client, case, id, "Letter {version}").status() == 200
       }
 
-      refusal = client.patch(event, object("title", "One more"))
-      expect refusal.status() == 409 and refusal.text_at("error") == "too_many_renamings"
+      expect outcome(rename(client, case, id, "One more")) == "409 too_many_renamings"
 
       // A retry changes nothing, so it isn't refused.
-      expect client.patch(event, object("title", "Letter {versions.1}")).status() == 200
+      expect rename(client, case, id, "Letter {versions.1}").status() == 200
     }
 
-    expect cal.get(event).int_at("renamings.size") == 50
+    expect cal.get("{case}/events/{id}").int_at("renamings.size") == 50
     _ = said(cal, case, id, during("2026"))
     expect ranges(cal, case) == ["Letter 50 2026-01-01 2026-12-31"]
   })
@@ -956,12 +952,12 @@ test "withdrawing a statement undoes its narrowing, however far that had spread"
 
     // Two sources say the same, so it takes both withdrawals.
     (first, second) = (said(cal, case, a, during("2026-03")), said(cal, case, a, during("2026-03")))
-    expect decide(dee, case, first, "withdraw").status() == 403
-    expect decide(cal, case, first, "withdraw").text_at("status") == "withdrawn"
+    expect withdraw(dee, case, first).status() == 403
+    expect withdraw(cal, case, first).text_at("status") == "withdrawn"
     expect ranges(cal, case)[2] == "C 2026-03-12 2026-04-12"
-    expect decide(sue, case, second, "withdraw").text_at("decisions.0.by") == "sue"
+    expect withdraw(sue, case, second).text_at("decisions.0.by") == "sue"
     expect ranges(cal, case) == before
-    expect decide(cal, case, first, "withdraw").status() == 409
+    expect withdraw(cal, case, first).status() == 409
   })
 }
 
@@ -980,7 +976,7 @@ test "a supervisor accepts a statement only by withdrawing all that stands in it
     refusal = accept(sue, case, april, [day])
     expect refusal.status() == 409 and refusal.text_at("chain.0.id") == month
     for ids in [[month, day, april], [month, day, day], [month, day, "nothing"]] {
-      expect accept(sue, case, april, ids).text_at("error") == "wrong_status"
+      expect outcome(accept(sue, case, april, ids)) == "409 wrong_status"
     }
 
     expect ranges(cal, case) == ["Letter 2026-03-05 2026-03-05"]
@@ -1001,7 +997,7 @@ test "a statement stays aside until a supervisor settles it, even once it fits" 
     march = said(cal, case, letter, during("2026-03"))
     april = said(cal, case, letter, during("2026-04"), "set_aside")
     may = said(cal, case, letter, during("2026-05"), "set_aside")
-    expect decide(cal, case, march, "withdraw").status() == 200
+    expect withdraw(cal, case, march).status() == 200
     expect ranges(cal, case) == ["Letter null null"]
     listed = cal.get("{case}/conflicts")
     expect listed.json_at("conflicts.0.fits_now") == "true"
@@ -1009,10 +1005,10 @@ test "a statement stays aside until a supervisor settles it, even once it fits" 
 
     expect decide(ada, case, april, "accept").status() == 200
     expect cal.get("{case}/conflicts").text_at("conflicts.0.chain.0.id") == april
-    expect decide(cal, case, may, "dismiss").status() == 403
-    expect decide(ada, case, april, "dismiss").status() == 409
-    expect decide(ada, case, may, "dismiss").text_at("status") == "dismissed"
-    expect decide(cal, case, may, "withdraw").status() == 409
+    expect dismiss(cal, case, may).status() == 403
+    expect dismiss(ada, case, april).status() == 409
+    expect dismiss(ada, case, may).text_at("status") == "dismissed"
+    expect withdraw(cal, case, may).status() == 409
     expect ranges(cal, case) == ["Letter 2026-04-01 2026-04-30"]
   })
 }
@@ -1028,16 +1024,16 @@ test "only a supervisor withdraws a statement that a supervisor accepted" {
     accepted = accept(sue, case, april, [march])
     expect accepted.text_at("status") == "accepted" and accepted.int_at("decisions.size") == 1
 
-    refusal = decide(amy, case, april, "withdraw")
+    refusal = withdraw(amy, case, april)
     expect outcome(refusal) == "403 ruled_on"
     expect refusal.text_at("message").contains("ask a supervisor")
     expect amy.get("{case}/statements/{april}").body == accepted.body
     expect ranges(amy, case) == ["Denial 2026-04-01 2026-04-30"]
 
-    expect outcome(decide(cyd, case, april, "withdraw")) == "403 not_yours"
-    expect decide(bob, case, april, "withdraw").status() == 200
+    expect outcome(withdraw(cyd, case, april)) == "403 not_yours"
+    expect withdraw(bob, case, april).status() == 200
     expect ranges(amy, case) == ["Denial null null"]
-    expect outcome(decide(amy, case, april, "withdraw")) == "409 wrong_status"
+    expect outcome(withdraw(amy, case, april)) == "409 wrong_status"
   })
 }
 
@@ -1050,10 +1046,10 @@ test "an acceptance that displaced nothing is a ruling too, and authors withdraw
     march = said(cyd, case, call, during("2026-03"))
     april = said(amy, case, call, during("2026-04"), "set_aside")
     may = said(amy, case, call, during("2026-05"), "set_aside")
-    expect decide(amy, case, may, "withdraw").status() == 200
-    expect decide(cyd, case, march, "withdraw").status() == 200
+    expect withdraw(amy, case, may).status() == 200
+    expect withdraw(cyd, case, march).status() == 200
     expect accept(sue, case, april, []).status() == 200
-    expect outcome(decide(amy, case, april, "withdraw")) == "403 ruled_on"
+    expect outcome(withdraw(amy, case, april)) == "403 ruled_on"
   })
 }
 
@@ -1067,7 +1063,7 @@ test "a supervisor can undo their own acceptance of their own statement, until t
     expect accept(sue, case, april, [march]).status() == 200
     (role, expected) = each(("supervisor", "200"), ("caseworker", "403 ruled_on"))
     set_role(ada, sue_id, role)
-    expect outcome(decide(sue, case, april, "withdraw")) == expected
+    expect outcome(withdraw(sue, case, april)) == expected
   })
 }
 
@@ -1090,13 +1086,12 @@ test "a statement is shown as it was given, with who decided what, when and why"
     (letter, call) = (add_event(cal, case, "Letter"), add_event(cal, case, "Call"))
     same_day = said(ada, case, call, after(letter, 0, 0))
     when = `{"type":"before","event":"ID","min_days":2,"max_days":5}`.replace("ID", letter)
-    body = "\{\"event\":\"{call}\",\"when\":{when},\"source\":\"The call log\"}"
-    statement = "{case}/statements/{cal.post("{case}/statements", body).text_at("id")}"
+    statement = "{case}/statements/{say(cal, case, call, when, "The call log").text_at("id")}"
 
     wait(1h)
     (action, status) =
       each(("accept", "accepted"), ("dismiss", "dismissed"), ("withdraw", "withdrawn"))
-    expect decide(ada, case, same_day, "withdraw").status() == 200
+    expect withdraw(ada, case, same_day).status() == 200
     expect sue.post("{statement}/{action}", object("reason", "The postmark")).status() == 200
 
     wait(1h)
@@ -1120,12 +1115,11 @@ fn send_everywhere(
   text: Str,
 ) -> List<(Reply, Text)> {
   (title, reason) = (object("title", text), object("reason", text))
-  statement = "\{\"event\":\"{letter}\",\"when\":{during("2026")},\"source\":{json.quote(text)}}"
   [
     (client.post("/cases", title), "title"),
     (client.post("{case}/events", title), "title"),
-    (client.patch("{case}/events/{letter}", title), "title"),
-    (client.post("{case}/statements", statement), "source"),
+    (rename(client, case, letter, text), "title"),
+    (say(client, case, letter, during("2026"), text), "source"),
     (client.post("{case}/statements/{aside[0]}/withdraw", reason), "decisions.0.reason"),
     (client.post("{case}/statements/{aside[1]}/accept", reason), "decisions.0.reason"),
     (client.post("{case}/statements/{aside[2]}/dismiss", reason), "decisions.0.reason"),
@@ -1140,7 +1134,7 @@ fn expect_text(text: Str, shows: Bool) {
     letter = add_event(ada, case, "Letter")
     march = said(ada, case, letter, during("2026-03"))
     aside = List.filled_by(3, _ => said(ada, case, letter, during("2026-04"), "set_aside"))
-    expect decide(ada, case, march, "withdraw").status() == 200
+    expect withdraw(ada, case, march).status() == 200
 
     paths = ["/cases", case, "{case}/statements"]
     before = paths.map(path => ada.get(path).body)
@@ -1243,7 +1237,7 @@ test "events share a step unless a statement that's accepted now orders them" {
     expect numbered(ada, case) == "Application 1, Call 2, Visit 2, Denial 3"
     ordering = said(ada, case, ids[2], after(ids[1], 1))
     expect numbered(ada, case) == "Application 1, Call 2, Visit 3, Denial 4"
-    expect decide(ada, case, ordering, "withdraw").status() == 200
+    expect withdraw(ada, case, ordering).status() == 200
     expect numbered(ada, case) == "Application 1, Call 2, Visit 2, Denial 3"
     kill()
     start([])
@@ -1259,7 +1253,7 @@ test "events that may share a day share a step" {
     expect numbered(ada, case) == "Letter 1, Call 1"
     ninth = said(ada, case, letter, between(none, "2026-03-09"))
     expect numbered(ada, case) == "Letter 1, Call 2"
-    expect decide(ada, case, ninth, "withdraw").status() == 200
+    expect withdraw(ada, case, ninth).status() == 200
     for event in ids { _ = said(ada, case, event, during("2026-03-10")) }
     expect numbered(ada, case) == "Letter 1, Call 1"
   })
@@ -1286,7 +1280,7 @@ test "an event that no accepted statement names has no step, even if a deadline 
     expect numbered(ada, case) == "Form 1, Transfer null, Denial 2"
     may = said(ada, case, transfer, during("2026-05"))
     expect numbered(ada, case) == "Form 1, Transfer 2, Denial 3"
-    expect decide(ada, case, may, "withdraw").status() == 200
+    expect withdraw(ada, case, may).status() == 200
     expect numbered(ada, case) == "Form 1, Transfer null, Denial 2"
   })
 }
@@ -1344,9 +1338,9 @@ test "a deadline is shown as it was sent, with who added it and when" {
     expect bob.get("{case}/deadlines").json_at("deadlines.0") == shown.body
     expect bob.get(deadline(bob, case, to, from, 3_650)).json_at("holidays") == "[]"
     elsewhere = path.replace(case, open_case(bob))
-    expect bob.get(elsewhere).status() == 404 and withdraw(cyd, elsewhere).status() == 404
+    expect bob.get(elsewhere).status() == 404 and withdraw_deadline(cyd, elsewhere).status() == 404
     for event in [from, to] {
-      expect outcome(bob.delete("{case}/events/{event}")) == "409 in_use"
+      expect outcome(delete_event(bob, case, event)) == "409 in_use"
     }
   })
 }
@@ -1384,7 +1378,7 @@ test "a case holds 200 deadlines, which are listed oldest first, 20 to a page" {
     paths = List.filled_by(200, i => deadline(bob, case, from, to, 200 - i))
     for path in paths.first_items(2) {
       expect bob.post("{case}/deadlines", deadline_body(from, to, 1, "calendar")).status() == 409
-      expect withdraw(bob, path).status() == 200
+      expect withdraw_deadline(bob, path).status() == 200
     }
 
     var listed = List<Text>(), next = ""
@@ -1423,30 +1417,31 @@ test "once a colleague's deadline names an event, only a supervisor renames it" 
 test "a withdrawn deadline stays listed, and goes on naming its events" {
   with_desk(Desk { sue, bob, cyd, case, from, to } => {
     path = deadline(cyd, case, from, to, 60)
-    expect outcome(withdraw(bob, path)) == "403 not_yours"
-    expect withdraw(cyd, path, "\u{200b}").status() == 400
+    expect outcome(withdraw_deadline(bob, path)) == "403 not_yours"
+    expect withdraw_deadline(cyd, path, "\u{200b}").status() == 400
     for is_withdrawn in [false, true] {
       if is_withdrawn {
         wait(1h)
-        reply = withdraw(cyd, path)
+        reply = withdraw_deadline(cyd, path)
         expect reply.status() == 200 and reply.text_at("status") == "withdrawn"
         expect ["status", "by", "reason"].map(name => reply.text_at("decisions.0.{name}"))
           == ["withdrawn", "cyd", "The wrong law"]
         expect reply.int_at("decisions.size") == 1 and reply.is_time_near("decisions.0.at", 0s)
         expect findings(bob, path) == "null null null null null" and because(bob, path).is_empty()
-        expect outcome(withdraw(sue, path)) == "409 wrong_status"
-        expect outcome(withdraw(bob, path)) == "403 not_yours"
+        expect outcome(withdraw_deadline(sue, path)) == "409 wrong_status"
+        expect outcome(withdraw_deadline(bob, path)) == "403 not_yours"
         expect bob.get("{case}/deadlines").json_at("deadlines.0") == reply.body
       }
 
       for event in [from, to] {
-        expect outcome(bob.delete("{case}/events/{event}")) == "409 in_use"
+        expect outcome(delete_event(bob, case, event)) == "409 in_use"
         expect outcome(rename(bob, case, event, "Approval")) == "403 shared_event"
       }
     }
 
     for event in [from, to] { expect rename(sue, case, event, "Approval").status() == 200 }
-    expect withdraw(sue, deadline(bob, case, from, to, 1)).text_at("decisions.0.by") == "sue"
+    expect withdraw_deadline(sue, deadline(bob, case, from, to, 1)).text_at("decisions.0.by")
+      == "sue"
   })
 }
 
@@ -1457,7 +1452,7 @@ test "each route for deadlines needs a token" {
       anonymous().post("{case}/deadlines", deadline_body(from, to, 60, "calendar")),
       anonymous().get("{case}/deadlines"),
       anonymous().get(path),
-      withdraw(anonymous(), path),
+      withdraw_deadline(anonymous(), path),
     ]
 
     expect replies.all(reply => reply.status() == 401)
@@ -1481,7 +1476,7 @@ test "a verdict follows the statements that are accepted now, and narrows nothin
     expect accept(sue, case, third, [no_later]).status() == 200
     expect findings(bob, path) == "missed 2026-10-02 2026-10-02 1 1"
     expect because(bob, path) == [denial, third]
-    expect decide(sue, case, third, "withdraw").status() == 200
+    expect withdraw(sue, case, third).status() == 200
     expect findings(bob, path) == "unknown 2026-10-02 2026-10-02 -31 29"
   })
 }
@@ -1498,7 +1493,7 @@ test "a verdict goes by the days between the events, even where their ranges lea
     // An end that's before the start is on time.
     expect findings(bob, deadline(bob, case, to, from, 1)) == "met 2026-04-06 2026-05-11 -41 -36"
 
-    expect withdraw(bob, path).status() == 200
+    expect withdraw_deadline(bob, path).status() == 200
     expect findings(bob, path) == "null null null null null" and because(bob, path).is_empty()
   })
 }
@@ -1542,7 +1537,7 @@ test "a start with no dates could be on any day of the week, or near any holiday
     expect findings(bob, deadline(bob, case, from, to, 5, "business", ["2026-11-11"]))
       == "unknown null null -2 3"
 
-    expect decide(bob, case, eight, "withdraw").status() == 200
+    expect withdraw(bob, case, eight).status() == 200
     six = said(bob, case, to, after(from, 6, 6))
     expect findings(bob, path) == "unknown null null -1 1"
     week = said(bob, case, from, between("2026-03-02", "2026-03-06"))
@@ -1678,7 +1673,7 @@ fn Trial.withdraw(edit self, id: Str) {
     (_, false) => "200"
   }
 
-  expect outcome(decide(@author, @case, id, "withdraw")) == expected
+  expect outcome(withdraw(@author, @case, id)) == expected
   if expected == "200" { return @move(id, "withdrawn") }
   @decide(id, "withdraw", ["accepted", "set_aside"], "withdrawn")
 }
@@ -1708,8 +1703,7 @@ fn Trial.act(edit self, action: Action) {
       @decide(id, "dismiss", ["set_aside"], "dismissed")
     }
     :rename(event) => {
-      title = object("title", "{event} #{@said.size}")
-      expect @client.patch("{@case}/events/{@events[event]}", title).status() == 200
+      expect rename(@client, @case, @events[event], "{event} #{@said.size}").status() == 200
     }
   }
 }
@@ -1894,18 +1888,17 @@ test "deadlines agree with a plain model after every step, and change nothing el
       for i, watch in watches { trial.compare_deadline(watch, paths[i]) }
     }
 
-    expect withdraw(trial.client, paths[0]).status() == 200
+    expect withdraw_deadline(trial.client, paths[0]).status() == 200
     trial.compare()
   })
 }
 
-// With `only: []` there are no faults, and just the order of the server's tasks changes.
 test "of statements that arrive together and can't all be true, exactly one is accepted" {
   with_server(() => {
     ada = log_in("ada")
     (clients, case) = ([ada, hire(ada, "cal").0, hire(ada, "dee").0], open_case(ada))
     letter = add_event(ada, case, "Letter")
-    statuses = simulate(only: [], () => tasks.map_index(3, i => {
+    statuses = in_any_order(() => tasks.map_index(3, i => {
       say(clients[i], case, letter, during("2026-0{i + 1}")).text_at("status")
     }))
 
@@ -1918,12 +1911,11 @@ test "a rename that arrives with a colleague's statement comes before it or is r
     ada = log_in("ada")
     (bob, cyd, case) = (hire(ada, "bob").0, hire(ada, "cyd").0, open_case(ada))
     letter = add_event(bob, case, "Letter")
-    (renamed, statement) = simulate(
-      only: [],
+    (renamed, statement) = in_any_order(
       () => tasks.all(
         () => rename(bob, case, letter, "Approval"),
         () => say(cyd, case, letter, during("2026")),
-      ),
+      )
     )
 
     expect outcome(renamed) is ("200" | "403 shared_event")
@@ -1940,12 +1932,8 @@ test "when two supervisors settle a conflict in opposite ways at once, one of th
     letter = add_event(ada, case, "Letter")
     march = said(ada, case, letter, during("2026-03"))
     april = said(ada, case, letter, during("2026-04"), "set_aside")
-    statuses = simulate(only: [], () => tasks.map_index(2, i => {
-      (if i == 0 {
-        accept(ada, case, april, [march])
-      } else {
-        decide(sue, case, april, "dismiss")
-      }).status()
+    statuses = in_any_order(() => tasks.map_index(2, i => {
+      (if i == 0 { accept(ada, case, april, [march]) } else { dismiss(sue, case, april) }).status()
     }))
 
     expect statuses.sorted() == [200, 409]
@@ -1966,12 +1954,8 @@ test "a withdrawal that arrives with a supervisor's acceptance comes before it o
     letter = add_event(ada, case, "Letter")
     march = said(ada, case, letter, during("2026-03"))
     april = said(amy, case, letter, during("2026-04"), "set_aside")
-    (accepted, withdrawn) = simulate(
-      only: [],
-      () => tasks.all(
-        () => accept(ada, case, april, [march]),
-        () => decide(amy, case, april, "withdraw"),
-      ),
+    (accepted, withdrawn) = in_any_order(
+      () => tasks.all(() => accept(ada, case, april, [march]), () => withdraw(amy, case, april))
     )
 
     if accepted.status() == 200 {
@@ -2011,12 +1995,11 @@ test "whatever fails, a settlement is whole, an acknowledged write is kept, and 
 
 test "a deadline that arrives with the deletion of its event comes before it or is refused" {
   with_desk(Desk { bob, cyd, case, from, to, .. } => {
-    (deleted, added) = simulate(
-      only: [],
+    (deleted, added) = in_any_order(
       () => tasks.all(
-        () => bob.delete("{case}/events/{to}"),
+        () => delete_event(bob, case, to),
         () => cyd.post("{case}/deadlines", deadline_body(from, to, 30, "calendar")),
-      ),
+      )
     )
 
     expect "{outcome(deleted)}, {outcome(added)}" is ("409 in_use, 201" | "204, 400 no_such_event")
@@ -2029,7 +2012,7 @@ test "of two people who withdraw a deadline at once, just the one who's told so 
   with_desk(Desk { sue, bob, case, from, to, .. } => {
     path = deadline(bob, case, from, to, 30)
     statuses =
-      simulate(only: [], () => tasks.map_index(2, i => withdraw([bob, sue][i], path).status()))
+      in_any_order(() => tasks.map_index(2, i => withdraw_deadline([bob, sue][i], path).status()))
     expect statuses.sorted() == [200, 409]
     expect bob.get(path).text_at("decisions.0.by") == if statuses[0] == 200 { "bob" } else { "sue" }
   })
@@ -2040,7 +2023,8 @@ test "whatever fails, an acknowledged deadline or withdrawal is kept, and a retr
     path = deadline(bob, case, from, to, 30)
     (keyed, body) =
       (bob.with_header("idempotency-key", "once"), deadline_body(from, to, 60, "rolled"))
-    (withdrawn, added) = simulate(() => (withdraw(bob, path), keyed.post("{case}/deadlines", body)))
+    (withdrawn, added) =
+      simulate(() => (withdraw_deadline(bob, path), keyed.post("{case}/deadlines", body)))
     if withdrawn.end is :status(200) { expect bob.get(path).body == withdrawn.body }
     if added.end is :status(201) {
       expect bob.get("{case}/deadlines").json_at("deadlines.1") == added.body
@@ -2065,10 +2049,10 @@ fn set_up_customer(name: Str) -> Customer {
   _ = said(cal, case, call, after(letter, 10))
   aside = List.filled_by(4, i => said(cal, case, letter, during("2026-0{i + 4}"), "set_aside"))
   _ = accept(sue, case, aside[0], [march])
-  _ = decide(sue, case, aside[1], "dismiss")
-  _ = decide(cal, case, aside[2], "withdraw")
+  _ = dismiss(sue, case, aside[1])
+  _ = withdraw(cal, case, aside[2])
   _ = order(cal, case, letter, call)
-  _ = withdraw(cal, deadline(cal, case, letter, call, 30))
+  _ = withdraw_deadline(cal, deadline(cal, case, letter, call, 30))
   _ = deadline(cal, case, letter, call, 20, "business", ["2026-04-06", "2026-05-25"])
   for period in ["2026", "2026-04-02"] { _ = said(cal, case, letter, during(period)) }
   _ = said(cal, case, call, `{"type":"between","earliest":"2026-05"}`)

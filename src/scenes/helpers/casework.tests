@@ -10,8 +10,13 @@ pub fn open_case(client: TestClient, title: Str = "Delayed passport") -> Text {
   "/cases/" + client.post("/cases", object("title", title)).text_at("id")
 }
 
+// Returns the new event's id.
 pub fn add_event(client: TestClient, case: Str, title: Str) -> Text {
   client.post("{case}/events", object("title", title)).text_at("id")
+}
+
+pub fn delete_event(client: TestClient, case: Str, event: Str) -> Reply {
+  client.delete("{case}/events/{event}")
 }
 
 pub fn rename(client: TestClient, case: Str, event: Str, title: Str) -> Reply {
@@ -41,10 +46,16 @@ pub fn after(event: Str, min_days: Int, max_days: Int? = none) -> Text {
   "\{\"type\":\"after\",\"event\":\"{event}\",\"min_days\":{min_days},\"max_days\":{limit}}"
 }
 
-pub fn say(client: TestClient, case: Str, event: Str, when: Str) -> Reply {
+pub fn say(
+  client: TestClient,
+  case: Str,
+  event: Str,
+  when: Str,
+  source: Str = "A letter",
+) -> Reply {
   client.post(
     "{case}/statements",
-    "\{\"event\":\"{event}\",\"when\":{when},\"source\":\"A letter\"}",
+    "\{\"event\":\"{event}\",\"when\":{when},\"source\":{json.quote(source)}}",
   )
 }
 
@@ -61,13 +72,21 @@ pub fn said(
   reply.text_at("id")
 }
 
-// The action is the last part of the route, such as "withdraw".
+// Sends a statement's route just a reason. The action is "withdraw", "accept" or "dismiss".
 pub fn decide(client: TestClient, case: Str, id: Str, action: Str) -> Reply {
   client.post("{case}/statements/{id}/{action}", `{"reason":"Checked the file"}`)
 }
 
-pub fn accept(client: TestClient, case: Str, id: Str, withdraw: List<Text>) -> Reply {
-  body = json.object().put("reason", "The postmark").put("withdraw", withdraw).finish()
+pub fn withdraw(client: TestClient, case: Str, id: Str) -> Reply {
+  decide(client, case, id, "withdraw")
+}
+
+pub fn dismiss(client: TestClient, case: Str, id: Str) -> Reply {
+  decide(client, case, id, "dismiss")
+}
+
+pub fn accept(client: TestClient, case: Str, id: Str, losers: List<Text>) -> Reply {
+  body = json.object().put("reason", "The postmark").put("withdraw", losers).finish()
   client.post("{case}/statements/{id}/accept", body)
 }
 
@@ -132,7 +151,7 @@ pub fn deadline(
   path
 }
 
-pub fn withdraw(client: TestClient, path: Str, reason: Str = "The wrong law") -> Reply {
+pub fn withdraw_deadline(client: TestClient, path: Str, reason: Str = "The wrong law") -> Reply {
   client.post("{path}/withdraw", object("reason", reason))
 }
 

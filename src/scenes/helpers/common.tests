@@ -16,3 +16,6 @@ pub fn outcome(reply: Reply) -> Text {
 pub fn ids_at(reply: Reply, path: Str) -> List<Text> {
   List.filled_by(reply.int_at("{path}.size"), i => reply.text_at("{path}.{i}.id"))
 }
+
+// Has the test run again with the server's tasks in other orders, and with no faults.
+pub fn in_any_order<T>(work: fn() -> T) -> T { simulate(only: [], work) }
