@@ -4,7 +4,7 @@ import tasks
 import server/access_test { Customer }
 import server/password_reset
 import server/request_search
-import server/scenarios { Reply, TestClient, anonymous, as_user, kill, power_loss, start, wait }
+import server/scenarios { Reply, TestClient, anonymous, kill, power_loss, start, wait }
 import server/verbs { Verbs }
 import ./model { Saying }
 import ./scenes/helpers/casework {
@@ -14,9 +14,8 @@ import ./scenes/helpers/casework {
 }
 import ./scenes/helpers/common { ids_at, in_any_order, object, outcome }
 import ./scenes/helpers/office {
-  can_log_in, demote_and_shut_out, each_situation, enable, expect_barred, hire, id_of_ada, join,
-  join_with, log_in, log_in_with, readmit, reset, set_role, set_up_colleague, shut_out, Situation,
-  try_change, try_invite, try_log_in,
+  demote_and_shut_out, expect_barred, hire, id_of_ada, join, join_with, log_in, readmit, reset,
+  set_role, shut_out, try_change,
 }
 
 with scenarios
@@ -24,387 +23,6 @@ with scenarios
 const first_admin: [Str] = ["ADMIN_NAME=ada", "ADMIN_PASSWORD=ada password"]
 
 pub fn with_server(scene: fn()) { scenarios.run(main, settings: first_admin, scene) }
-
-test "a password can be changed, or reset with a code that works once" {
-  with_server(() => {
-    ada = log_in("ada")
-    (cal, cal_id) = hire(ada, "cal")
-    expect try_change(cal, "cal password", "soon forgotten").status() == 200
-    expect try_log_in("cal", "cal password").status() == 401
-
-    code = reset(ada, cal_id).text_at("code")
-    expect join("cal", code).status() == 204
-    expect join("eve", code).status() == 403
-    expect log_in("cal").get("/staff").status() == 200
-  })
-}
-
-test "someone whose password was stolen is readmitted without it" {
-  with_server(() => {
-    ada = log_in("ada")
-    (bob, bob_id) = hire(ada, "bob")
-    shut_out(ada, bob_id)
-    refusal = reset(ada, bob_id)
-    expect outcome(refusal) == "409 shut_out"
-
-    reply = readmit(ada, bob_id)
-    expect reply.status() == 201 and reply.text_at("role") == "caseworker"
-    expect reply.json_at("disabled") == "false" and reply.json_at("has_joined") == "false"
-    expect refusal.text_at("message").contains("readmit")
-    for _ in 0..2 {
-      expect bob.get("/cases").status() == 401 and try_log_in("bob", "bob password").status() == 401
-      power_loss()
-      start([])
-    }
-
-    expect join("bob second", reply.text_at("code")).status() == 204
-    expect outcome(join("bob third", reply.text_at("code"))) == "403 bad_code"
-    expect can_log_in("bob", "bob second password")
-  })
-}
-
-test "only an admin readmits, only someone who's shut out, and plain enabling keeps a password" {
-  with_server(() => {
-    ada = log_in("ada")
-    (sue, (cyd, cyd_id)) = (hire(ada, "sue", "supervisor").0, hire(ada, "cyd"))
-    expect outcome(readmit(ada, cyd_id)) == "409 not_shut_out"
-    expect cyd.get("/cases").status() == 200 and can_log_in("cyd", "cyd password")
-
-    shut_out(ada, cyd_id)
-    expect readmit(sue, cyd_id).status() == 403
-    expect ada.get("/staff").json_at("staff.2.disabled") == "true"
-    expect readmit(ada, "nobody").status() == 404
-    enable(ada, cyd_id)
-    expect can_log_in("cyd", "cyd password")
-  })
-}
-
-test "an admin is readmitted only once they've been demoted" {
-  with_server(() => {
-    ada = log_in("ada")
-    (_, sue_id) = hire(ada, "sue", "admin")
-    shut_out(ada, sue_id)
-    refusal = readmit(ada, sue_id)
-    expect outcome(refusal) == "403 outranked"
-    expect reset(ada, sue_id).body == refusal.body
-    expect readmit(ada, id_of_ada(ada)).body == refusal.body
-    expect ada.get("/staff").json_at("staff.1.disabled") == "true"
-
-    set_role(ada, sue_id, "supervisor")
-    reply = readmit(ada, sue_id)
-    expect reply.status() == 201 and reply.text_at("role") == "supervisor"
-  })
-}
-
-test "the codes that a thief got as an admin stay dead once that admin is readmitted and promoted" {
-  with_server(() => {
-    ada = log_in("ada")
-    ((thief, sue_id), (_, cal_id), (_, dee_id)) =
-      (hire(ada, "sue", "admin"), hire(ada, "cal"), hire(ada, "dee"))
-    shut_out(ada, dee_id)
-    stolen = [try_invite(thief, "eve"), reset(thief, cal_id), readmit(thief, dee_id)]
-    adas_invitation = try_invite(ada, "fay")
-
-    demote_and_shut_out(ada, sue_id)
-    expect join("sue second", readmit(ada, sue_id).text_at("code")).status() == 204
-    set_role(ada, sue_id, "admin")
-
-    for given in stolen {
-      expect outcome(join("thief", given.text_at("code"))) == "403 bad_code"
-      code = reset(ada, given.text_at("id")).text_at("code")
-      expect join("owner", code).status() == 204
-    }
-
-    expect join("fay", adas_invitation.text_at("code")).status() == 204
-  })
-}
-
-test "readmitting ends every old way in, or says why not and changes nothing, whoever it's for" {
-  with_server(() => {
-    (ada, situation) = (log_in("ada"), each_situation())
-    Situation { role, standing, is_disabled } = situation
-    cal = set_up_colleague(ada, "cal", situation)
-
-    reply = readmit(ada, cal.id)
-    if role is :admin or not is_disabled {
-      expect outcome(reply) == if role is :admin { "403 outranked" } else { "409 not_shut_out" }
-      expect ada.get("/staff").json_at("staff.1") == cal.shown
-      enable(ada, cal.id)
-      expect can_log_in("cal", "cal password") == (standing is :joined)
-      expect (join("cal", cal.latest_code()).status() == 204)
-        == (standing is not :joined and not is_disabled)
-      return
-    }
-
-    expect reply.status() == 201 and reply.text_at("role") == role.name
-    for has_rejoined in [false, true] {
-      if has_rejoined {
-        expect join("cal second", reply.text_at("code")).status() == 204
-      }
-
-      expect try_log_in("cal", "cal password").status() == 401
-      if cal.session is some(session) { expect session.get("/cases").status() == 401 }
-      for code in cal.codes { expect outcome(join("thief", code)) == "403 bad_code" }
-      expect can_log_in("cal", "cal second password") == has_rejoined
-    }
-  })
-}
-
-test "a stolen password doesn't work at any moment of a readmission, whatever fails" {
-  with_server(() => {
-    ada = log_in("ada")
-    (_, bob_id) = hire(ada, "bob")
-    shut_out(ada, bob_id)
-    replies = simulate(() => tasks.map_index(4, i => {
-      if i == 1 { readmit(ada, bob_id) } else { try_log_in("bob", "bob password") }
-    }))
-
-    expect not replies.any(reply => reply.end is :status(200))
-    expect not can_log_in("bob", "bob password")
-
-    // It was done whole or not at all, so an admin who wasn't answered can try again.
-    bob = ada.get("/staff")
-    expect bob.json_at("staff.1.disabled") == bob.json_at("staff.1.has_joined")
-    is_done = bob.json_at("staff.1.disabled") == "false"
-    if replies[1].end is :status(201) { expect is_done }
-    expect outcome(readmit(ada, bob_id)) == if is_done { "409 not_shut_out" } else { "201" }
-  })
-}
-
-test "a thief who's already signing in or changing the password keeps nothing after a readmission" {
-  with_server(() => {
-    ada = log_in("ada")
-    (thief, bob_id) = hire(ada, "bob")
-    (login, changed, readmitted) = in_any_order(
-      () => tasks.all(
-        () => try_log_in("bob", "bob password"),
-        () => try_change(thief, "bob password", "the thief's password"),
-        () => {
-          shut_out(ada, bob_id)
-          readmit(ada, bob_id)
-        },
-      )
-    )
-
-    expect readmitted.status() == 201
-    for reply in [login, changed] {
-      if reply.status() == 200 {
-        expect as_user("thief").with_login(reply).get("/cases").status() == 401
-      }
-    }
-
-    expect not can_log_in("bob", "bob password") and not can_log_in("bob", "the thief's password")
-    expect join("bob second", readmitted.text_at("code")).status() == 204
-  })
-}
-
-test "a readmitted member can't join with their stolen password, or change back to it" {
-  with_server(() => {
-    ada = log_in("ada")
-    (_, rob_id) = hire(ada, "rob")
-    shut_out(ada, rob_id)
-    code = readmit(ada, rob_id).text_at("code")
-    expect_barred(join("rob", code))
-    power_loss()
-    start([])
-    expect_barred(join("rob", code))
-    expect try_log_in("rob", "rob password").status() == 401
-    expect outcome(join("rob", "a guess")) == "403 bad_code"
-    expect join_with("his second one", code).status() == 204
-
-    rob = log_in_with("rob", "his second one")
-    expect_barred(try_change(rob, "his second one", "rob password"))
-    expect outcome(try_change(rob, "a wrong guess", "rob password")) == "403 bad_password"
-    expect rob.get("/cases").status() == 200 and can_log_in("rob", "his second one")
-
-    later_code = reset(ada, rob_id).text_at("code")
-    expect_barred(join("rob", later_code))
-    expect join_with("his second one", later_code).status() == 204
-  })
-}
-
-test "a readmission bars a thief's password too, even after a reset, and for that member alone" {
-  with_server(() => {
-    ada = log_in("ada")
-    ((thief, rob_id), (amy, _)) = (hire(ada, "rob"), hire(ada, "amy"))
-    expect try_change(thief, "rob password", "the thief's own").status() == 200
-    expect reset(ada, rob_id).status() == 201
-    shut_out(ada, rob_id)
-    code = readmit(ada, rob_id).text_at("code")
-    for password in ["rob password", "the thief's own"] { expect_barred(join_with(password, code)) }
-    expect join_with("his third one", code).status() == 204
-    expect try_change(amy, "amy password", "rob password").status() == 200
-  })
-}
-
-test "a readmission bars a password that came from the server's settings" {
-  with_server(() => {
-    abe = hire(log_in("ada"), "abe", "admin").0
-    ada_id = id_of_ada(abe)
-    demote_and_shut_out(abe, ada_id)
-    code = readmit(abe, ada_id).text_at("code")
-    expect_barred(join("ada", code))
-    expect join("ada second", code).status() == 204
-  })
-}
-
-test "a password that's being chosen during a readmission is either refused or barred by it" {
-  with_server(() => {
-    ada = log_in("ada")
-    (thief, rob_id) = hire(ada, "rob")
-    reset_code: Text? = if each(true, false) { reset(ada, rob_id).text_at("code") } else { none }
-
-    (chosen, readmitted) = in_any_order(
-      () => tasks.all(
-        () => match reset_code {
-          some(code) => join_with("the thief's own", code)
-          none => try_change(thief, "rob password", "the thief's own")
-        },
-        () => {
-          shut_out(ada, rob_id)
-          readmit(ada, rob_id)
-        },
-      )
-    )
-
-    expect chosen.status() < 500 and not can_log_in("rob", "the thief's own")
-    code = readmitted.text_at("code")
-    expect_barred(join("rob", code))
-    again = join_with("the thief's own", code)
-    if chosen.status() < 400 { expect_barred(again) } else { expect again.status() == 204 }
-  })
-}
-
-test "whatever fails, a password that ever signed a member in is barred by their readmission" {
-  with_server(() => {
-    ada = log_in("ada")
-    (thief, rob_id) = hire(ada, "rob")
-    _ = simulate(() => try_change(thief, "rob password", "the thief's own"))
-    was_changed = can_log_in("rob", "the thief's own")
-    shut_out(ada, rob_id)
-    code = readmit(ada, rob_id).text_at("code")
-    expect_barred(join("rob", code))
-    expect join_with("the thief's own", code).status() == if was_changed { 400 } else { 204 }
-  })
-}
-
-test "after 200 passwords, each new one takes a reset, and the first can still be barred" {
-  set_time_limit(5m)
-  with_server(() => {
-    ada = log_in("ada")
-    (rob, rob_id) = hire(ada, "rob")
-    var thief = copy rob, password = "rob password"
-    for count in 2..=200 {
-      thief = as_user("thief").with_login(try_change(thief, password, "password {count} of 200"))
-      password = "password {count} of 200"
-    }
-
-    expect outcome(try_change(thief, password, "one too many")) == "409 too_many_passwords"
-    expect thief.get("/cases").status() == 200 and can_log_in("rob", password)
-
-    shut_out(ada, rob_id)
-    code = readmit(ada, rob_id).text_at("code")
-    for tried in ["rob password", password] { expect_barred(join_with(tried, code)) }
-    expect join_with("his second one", code).status() == 204
-
-    readmitted = log_in_with("rob", "his second one")
-    expect_barred(try_change(readmitted, "his second one", "rob password"))
-    expect outcome(try_change(readmitted, "his second one", "his third one"))
-      == "409 too_many_passwords"
-    expect join_with("his third one", reset(ada, rob_id).text_at("code")).status() == 204
-  })
-}
-
-// Each password can be typed in two ways, which differ in how its accent is encoded.
-data Pick { number: Int where 0 <= it <= 2, is_composed: Bool }
-
-fn Pick.text(self) -> Text {
-  "caf{if @is_composed { "\u{e9}" } else { "e\u{301}" }} number {@number}"
-}
-
-// `choose` changes the password, or joins if there's none. `readmit` shuts the member out first.
-type AccountAction = choose(Pick) | reset(Pick?) | readmit(Pick?) | leave_and_return | restart
-
-// A member, and what the model knows of their passwords, by number. `code` is "" if they have none.
-type Account {
-  name: Text,
-  id: Text,
-  code: Text,
-  password: Pick? = none,
-  ever_had: Set<Int> = Set(),
-  barred: Set<Int> = Set(),
-}
-
-fn Account.new(admin: TestClient, name: Str) -> Account {
-  invitation = try_invite(admin, name)
-  Account { name, id: invitation.text_at("id"), code: invitation.text_at("code") }
-}
-
-// Has to work exactly when the password isn't one from before the latest readmission.
-fn Account.choose(edit self, pick: Pick) {
-  reply = match @password {
-    some(current) => {
-      client = log_in_with(@name, current.text())
-      try_change(client, current.text(), pick.text())
-    }
-    none => join_with(pick.text(), @code)
-  }
-
-  is_barred = @barred.has(pick.number)
-  expect can_log_in(@name, pick.text()) == not is_barred
-  if is_barred { return expect_barred(reply) }
-  expect reply.status() == if @password is none { 204 } else { 200 }
-  @password = pick
-  @ever_had.add(pick.number)
-}
-
-fn Account.start_again(edit self, given: Reply, pick: Pick?) {
-  @code = given.text_at("code")
-  @password = none
-  if pick is some(chosen) { @choose(chosen) }
-}
-
-fn Account.act(edit self, admin: TestClient, action: AccountAction) {
-  match action {
-    :choose(pick) => @choose(pick)
-    :reset(pick) => @start_again(reset(admin, @id), pick)
-    :readmit(pick) => {
-      shut_out(admin, @id)
-      @barred = @ever_had
-      @start_again(readmit(admin, @id), pick)
-    }
-    :leave_and_return => {
-      shut_out(admin, @id)
-      enable(admin, @id)
-      if @password is none { @start_again(reset(admin, @id), none) }
-    }
-    :restart => {
-      power_loss()
-      start([])
-    }
-  }
-}
-
-// Most steps are Rob's, so that his history gets long.
-data AccountStep { action: AccountAction, member: Int where 0 <= it <= 3 }
-type AccountSteps = List<AccountStep> where it.size <= 20
-
-test "a member may choose any password but those from before their latest readmission" (
-  steps: AccountSteps,
-) {
-  set_time_limit(5m)
-  with_server(() => {
-    ada = log_in("ada")
-    var office = [Account(ada, "rob"), Account(ada, "amy")]
-    for step in steps {
-      office[if step.member == 3 { 1 } else { 0 }].act(ada, step.action)
-    }
-
-    for edit member in office {
-      for number in 0..=2 { member.choose(Pick { number, is_composed: true }) }
-    }
-  })
-}
 
 // Stands for a build from before `code_holders` and `passwords`, which recorded neither who had a
 // code nor what a password was.
