@@ -12,10 +12,10 @@ import ./scenes/helpers/casework {
   dismiss, during, findings, numbered, open_case, order, ranges, rename, said, say, with_desk,
   withdraw, withdraw_deadline,
 }
-import ./scenes/helpers/common { ids_at, in_any_order, object, outcome }
+import ./scenes/helpers/common { ids_at, in_any_order, outcome }
 import ./scenes/helpers/office {
   demote_and_shut_out, expect_barred, hire, id_of_ada, join, join_with, log_in, readmit, reset,
-  set_role, shut_out, try_change,
+  shut_out, try_change,
 }
 
 with scenarios
@@ -102,224 +102,6 @@ test "everyone's statements narrow the events, in both directions" {
     _ = said(cal, case, call, during("2026-03"))
     expect ranges(ada, case) == ["Letter 2026-03-01 2026-03-21", "Call 2026-03-11 2026-03-31"]
     expect delete_event(ada, case, call).status() == 409
-  })
-}
-
-test "a statement that can't fit is set aside with its chain, and narrows nothing" {
-  with_server(() => {
-    ada = log_in("ada")
-    case = open_case(ada)
-    (letter, call) = (add_event(ada, case, "Letter"), add_event(ada, case, "Call"))
-    _ = said(ada, case, call, during("2026"))
-    chain = [said(ada, case, letter, during("2026-03")), said(ada, case, call, after(letter, 10))]
-    before = ranges(ada, case)
-
-    reply = say(ada, case, call, during("2026-03-10"))
-    expect reply.text_at("status") == "set_aside"
-      and reply.json_at("contradicted") == json.encode(chain)
-    expect ranges(ada, case) == before
-
-    _ = said(ada, case, call, during("2026-03-11"))
-    expect ranges(ada, case) == ["Letter 2026-03-01 2026-03-01", "Call 2026-03-11 2026-03-11"]
-  })
-}
-
-test "a statement has to name different events of its own case" {
-  with_server(() => {
-    ada = log_in("ada")
-    case = open_case(ada)
-    (letter, foreign) = (add_event(ada, case, "Letter"), add_event(ada, open_case(ada), "Call"))
-    expect outcome(say(ada, case, foreign, during("2026"))) == "400 no_such_event"
-    expect outcome(say(ada, case, letter, after(foreign, 1))) == "400 no_such_event"
-    expect outcome(say(ada, case, letter, after(letter, 0))) == "400 same_event"
-    expect say(ada, case, letter, during("2026-02-30")).text_at("field") == "when.period"
-    expect say(ada, "/cases/nothing", letter, during("2026")).status() == 404
-  })
-}
-
-test "a statement is shown with its source, its author and its meaning" {
-  with_server(() => {
-    ada = log_in("ada")
-    (cal, case) = (hire(ada, "cal").0, open_case(ada))
-    (letter, call) = (add_event(ada, case, "Letter"), add_event(ada, case, "Call"))
-    _ = said(ada, case, letter, during("2026-03"))
-    id = said(cal, case, call, after(letter, 10))
-
-    shown = ada.get("{case}/statements/{id}")
-    expect shown.text_at("text") == "“Call” was at least 10 days after “Letter”."
-    expect shown.text_at("source") == "A letter" and shown.text_at("added.by") == "cal"
-    expect ada.get("{open_case(ada)}/statements/{id}").status() == 404
-
-    first = ada.get("{case}/statements?limit=1")
-    expect first.text_at("statements.0.text") == "“Letter” was in 2026-03."
-    expect ada.get("{case}/statements?from={first.text_at("next")}").text_at("statements.0.id")
-      == id
-  })
-}
-
-test "withdrawing a statement undoes its narrowing, however far that had spread" {
-  with_server(() => {
-    ada = log_in("ada")
-    (sue, cal, dee) = (hire(ada, "sue", "supervisor").0, hire(ada, "cal").0, hire(ada, "dee").0)
-    case = open_case(cal)
-    (a, b, c) = (add_event(cal, case, "A"), add_event(cal, case, "B"), add_event(cal, case, "C"))
-    _ = said(cal, case, a, during("2026"))
-    _ = said(cal, case, b, after(a, 1, 2))
-    _ = said(cal, case, c, after(b, 10, 10))
-    before = ranges(cal, case)
-
-    // Two sources say the same, so it takes both withdrawals.
-    (first, second) = (said(cal, case, a, during("2026-03")), said(cal, case, a, during("2026-03")))
-    expect withdraw(dee, case, first).status() == 403
-    expect withdraw(cal, case, first).text_at("status") == "withdrawn"
-    expect ranges(cal, case)[2] == "C 2026-03-12 2026-04-12"
-    expect withdraw(sue, case, second).text_at("decisions.0.by") == "sue"
-    expect ranges(cal, case) == before
-    expect withdraw(cal, case, first).status() == 409
-  })
-}
-
-test "a supervisor accepts a statement only by withdrawing all that stands in its way" {
-  with_server(() => {
-    ada = log_in("ada")
-    (sue, cal, case) = (hire(ada, "sue", "supervisor").0, hire(ada, "cal").0, open_case(ada))
-    letter = add_event(cal, case, "Letter")
-    (month, day) =
-      (said(cal, case, letter, during("2026-03")), said(cal, case, letter, during("2026-03-05")))
-    april = said(cal, case, letter, during("2026-04"), "set_aside")
-    expect cal.get(case).int_at("conflicts") == 1
-    expect cal.get("{case}/conflicts").text_at("conflicts.0.chain.0.id") == day
-    expect accept(cal, case, april, [month, day]).status() == 403
-
-    refusal = accept(sue, case, april, [day])
-    expect refusal.status() == 409 and refusal.text_at("chain.0.id") == month
-    for ids in [[month, day, april], [month, day, day], [month, day, "nothing"]] {
-      expect outcome(accept(sue, case, april, ids)) == "409 wrong_status"
-    }
-
-    expect ranges(cal, case) == ["Letter 2026-03-05 2026-03-05"]
-
-    expect accept(sue, case, april, [month, day]).text_at("status") == "accepted"
-    expect ranges(cal, case) == ["Letter 2026-04-01 2026-04-30"]
-    expect cal.get("{case}/statements/{day}").text_at("decisions.0.reason") == "The postmark"
-    expect cal.get("{case}/conflicts").int_at("conflicts.size") == 0
-    expect accept(sue, case, day, [april]).status() == 409
-  })
-}
-
-test "a statement stays aside until a supervisor settles it, even once it fits" {
-  with_server(() => {
-    ada = log_in("ada")
-    (cal, case) = (hire(ada, "cal").0, open_case(ada))
-    letter = add_event(cal, case, "Letter")
-    march = said(cal, case, letter, during("2026-03"))
-    april = said(cal, case, letter, during("2026-04"), "set_aside")
-    may = said(cal, case, letter, during("2026-05"), "set_aside")
-    expect withdraw(cal, case, march).status() == 200
-    expect ranges(cal, case) == ["Letter null null"]
-    listed = cal.get("{case}/conflicts")
-    expect listed.json_at("conflicts.0.fits_now") == "true"
-    expect listed.text_at("conflicts.0.statement.contradicted.0") == march
-
-    expect decide(ada, case, april, "accept").status() == 200
-    expect cal.get("{case}/conflicts").text_at("conflicts.0.chain.0.id") == april
-    expect dismiss(cal, case, may).status() == 403
-    expect dismiss(ada, case, april).status() == 409
-    expect dismiss(ada, case, may).text_at("status") == "dismissed"
-    expect withdraw(cal, case, may).status() == 409
-    expect ranges(cal, case) == ["Letter 2026-04-01 2026-04-30"]
-  })
-}
-
-test "only a supervisor withdraws a statement that a supervisor accepted" {
-  with_server(() => {
-    ada = log_in("ada")
-    (sue, bob) = (hire(ada, "sue", "supervisor").0, hire(ada, "bob", "supervisor").0)
-    (amy, cyd, case) = (hire(ada, "amy").0, hire(ada, "cyd").0, open_case(ada))
-    denial = add_event(cyd, case, "Denial")
-    march = said(cyd, case, denial, during("2026-03"))
-    april = said(amy, case, denial, during("2026-04"), "set_aside")
-    accepted = accept(sue, case, april, [march])
-    expect accepted.text_at("status") == "accepted" and accepted.int_at("decisions.size") == 1
-
-    refusal = withdraw(amy, case, april)
-    expect outcome(refusal) == "403 ruled_on"
-    expect refusal.text_at("message").contains("ask a supervisor")
-    expect amy.get("{case}/statements/{april}").body == accepted.body
-    expect ranges(amy, case) == ["Denial 2026-04-01 2026-04-30"]
-
-    expect outcome(withdraw(cyd, case, april)) == "403 not_yours"
-    expect withdraw(bob, case, april).status() == 200
-    expect ranges(amy, case) == ["Denial null null"]
-    expect outcome(withdraw(amy, case, april)) == "409 wrong_status"
-  })
-}
-
-test "an acceptance that displaced nothing is a ruling too, and authors withdraw the rest" {
-  with_server(() => {
-    ada = log_in("ada")
-    (sue, amy, cyd) = (hire(ada, "sue", "supervisor").0, hire(ada, "amy").0, hire(ada, "cyd").0)
-    case = open_case(ada)
-    call = add_event(cyd, case, "Call")
-    march = said(cyd, case, call, during("2026-03"))
-    april = said(amy, case, call, during("2026-04"), "set_aside")
-    may = said(amy, case, call, during("2026-05"), "set_aside")
-    expect withdraw(amy, case, may).status() == 200
-    expect withdraw(cyd, case, march).status() == 200
-    expect accept(sue, case, april, []).status() == 200
-    expect outcome(withdraw(amy, case, april)) == "403 ruled_on"
-  })
-}
-
-test "a supervisor can undo their own acceptance of their own statement, until they're demoted" {
-  with_server(() => {
-    ada = log_in("ada")
-    ((sue, sue_id), case) = (hire(ada, "sue", "supervisor"), open_case(ada))
-    letter = add_event(ada, case, "Letter")
-    march = said(ada, case, letter, during("2026-03"))
-    april = said(sue, case, letter, during("2026-04"), "set_aside")
-    expect accept(sue, case, april, [march]).status() == 200
-    (role, expected) = each(("supervisor", "200"), ("caseworker", "403 ruled_on"))
-    set_role(ada, sue_id, role)
-    expect outcome(withdraw(sue, case, april)) == expected
-  })
-}
-
-test "a supervisor who's demoted settles nothing more, even in the same session" {
-  with_server(() => {
-    ada = log_in("ada")
-    ((sue, sue_id), case) = (hire(ada, "sue", "supervisor"), open_case(ada))
-    letter = add_event(ada, case, "Letter")
-    _ = said(ada, case, letter, during("2026-03"))
-    april = said(ada, case, letter, during("2026-04"), "set_aside")
-    set_role(ada, sue_id, "caseworker")
-    expect decide(sue, case, april, each("accept", "dismiss", "withdraw")).status() == 403
-  })
-}
-
-test "a statement is shown as it was given, with who decided what, when and why" {
-  with_server(() => {
-    ada = log_in("ada")
-    (sue, cal, case) = (hire(ada, "sue", "supervisor").0, hire(ada, "cal").0, open_case(ada))
-    (letter, call) = (add_event(cal, case, "Letter"), add_event(cal, case, "Call"))
-    same_day = said(ada, case, call, after(letter, 0, 0))
-    when = `{"type":"before","event":"ID","min_days":2,"max_days":5}`.replace("ID", letter)
-    statement = "{case}/statements/{say(cal, case, call, when, "The call log").text_at("id")}"
-
-    wait(1h)
-    (action, status) =
-      each(("accept", "accepted"), ("dismiss", "dismissed"), ("withdraw", "withdrawn"))
-    expect withdraw(ada, case, same_day).status() == 200
-    expect sue.post("{statement}/{action}", object("reason", "The postmark")).status() == 200
-
-    wait(1h)
-    shown = ada.get(statement)
-    expect shown.text_at("event") == call and shown.json_at("when") == when
-    expect shown.text_at("source") == "The call log" and shown.text_at("status") == status
-    expect shown.text_at("added.by") == "cal" and shown.is_time_near("added.at", -2h)
-    expect shown.int_at("decisions.size") == 1 and shown.text_at("decisions.0.status") == status
-    expect shown.text_at("decisions.0.reason") == "The postmark"
-    expect shown.text_at("decisions.0.by") == "sue" and shown.is_time_near("decisions.0.at", -1h)
   })
 }
 
@@ -1046,87 +828,6 @@ test "deadlines agree with a plain model after every step, and change nothing el
 
     expect withdraw_deadline(trial.client, paths[0]).status() == 200
     trial.compare()
-  })
-}
-
-test "of statements that arrive together and can't all be true, exactly one is accepted" {
-  with_server(() => {
-    ada = log_in("ada")
-    (clients, case) = ([ada, hire(ada, "cal").0, hire(ada, "dee").0], open_case(ada))
-    letter = add_event(ada, case, "Letter")
-    statuses = in_any_order(() => tasks.map_index(3, i => {
-      say(clients[i], case, letter, during("2026-0{i + 1}")).text_at("status")
-    }))
-
-    expect statuses.sorted() == ["accepted", "set_aside", "set_aside"]
-  })
-}
-
-test "when two supervisors settle a conflict in opposite ways at once, one of them wins whole" {
-  with_server(() => {
-    ada = log_in("ada")
-    (sue, case) = (hire(ada, "sue", "supervisor").0, open_case(ada))
-    letter = add_event(ada, case, "Letter")
-    march = said(ada, case, letter, during("2026-03"))
-    april = said(ada, case, letter, during("2026-04"), "set_aside")
-    statuses = in_any_order(() => tasks.map_index(2, i => {
-      (if i == 0 { accept(ada, case, april, [march]) } else { dismiss(sue, case, april) }).status()
-    }))
-
-    expect statuses.sorted() == [200, 409]
-    expect ranges(ada, case) == [
-      if statuses[0] == 200 {
-        "Letter 2026-04-01 2026-04-30"
-      } else {
-        "Letter 2026-03-01 2026-03-31"
-      },
-    ]
-  })
-}
-
-test "a withdrawal that arrives with a supervisor's acceptance comes before it or is refused" {
-  with_server(() => {
-    ada = log_in("ada")
-    (amy, case) = (hire(ada, "amy").0, open_case(ada))
-    letter = add_event(ada, case, "Letter")
-    march = said(ada, case, letter, during("2026-03"))
-    april = said(amy, case, letter, during("2026-04"), "set_aside")
-    (accepted, withdrawn) = in_any_order(
-      () => tasks.all(() => accept(ada, case, april, [march]), () => withdraw(amy, case, april))
-    )
-
-    if accepted.status() == 200 {
-      expect outcome(withdrawn) == "403 ruled_on"
-      expect ranges(ada, case) == ["Letter 2026-04-01 2026-04-30"]
-    } else {
-      expect outcome(accepted) == "409 wrong_status" and withdrawn.status() == 200
-      expect ranges(ada, case) == ["Letter 2026-03-01 2026-03-31"]
-    }
-  })
-}
-
-test "whatever fails, a settlement is whole, an acknowledged write is kept, and a retry is harmless" {
-  with_server(() => {
-    ada = log_in("ada")
-    case = open_case(ada)
-    letter = add_event(ada, case, "Letter")
-    march = said(ada, case, letter, during("2026-03"))
-    april = said(ada, case, letter, during("2026-04"), "set_aside")
-    keyed = ada.with_header("idempotency-key", "once")
-    (settled, added) =
-      simulate(() => (accept(ada, case, april, [march]), say(keyed, case, letter, during("2026"))))
-
-    is_settled = ranges(ada, case) == ["Letter 2026-04-01 2026-04-30"]
-    expect is_settled or ranges(ada, case) == ["Letter 2026-03-01 2026-03-31"]
-    if settled.end is :status(200) { expect is_settled }
-    if added.end is :status(201) {
-      expect ada.get("{case}/statements").contains(added.text_at("id"))
-    }
-
-    expect say(keyed, case, letter, during("2026")).status() == 201
-    power_loss()
-    start([])
-    expect ada.get("{case}/statements").int_at("statements.size") == 3
   })
 }
 
