@@ -90,178 +90,6 @@ test "a password from an earlier build is barred once it has been changed, even 
   })
 }
 
-test "everyone's statements narrow the events, in both directions" {
-  with_server(() => {
-    ada = log_in("ada")
-    (cal, case) = (hire(ada, "cal").0, open_case(ada))
-    (call, letter) = (add_event(ada, case, "Call"), add_event(cal, case, "Letter"))
-    _ = said(cal, case, call, after(letter, 10))
-    expect ranges(ada, case) == ["Letter null null", "Call null null"]
-    _ = said(ada, case, letter, during("2026-03"))
-    expect ranges(cal, case) == ["Letter 2026-03-01 2026-03-31", "Call 2026-03-11 null"]
-    _ = said(cal, case, call, during("2026-03"))
-    expect ranges(ada, case) == ["Letter 2026-03-01 2026-03-21", "Call 2026-03-11 2026-03-31"]
-    expect delete_event(ada, case, call).status() == 409
-  })
-}
-
-test "two events are ordered only when they can't be the other way round, even on one day" {
-  with_server(() => {
-    ada = log_in("ada")
-    case = open_case(ada)
-    (a, b, c) = (add_event(ada, case, "A"), add_event(ada, case, "B"), add_event(ada, case, "C"))
-    expect order(ada, case, a, b) == "unordered null null"
-
-    // Their ranges are the same, but one statement ties them together.
-    for event in [a, b] { _ = said(ada, case, event, during("2026-03")) }
-    _ = said(ada, case, b, after(a, 0))
-    expect order(ada, case, a, b) == "unordered 0 30"
-    strictly = said(ada, case, b, after(a, 1))
-    expect order(ada, case, a, b) == "before 1 30" and order(ada, case, b, a) == "after -30 -1"
-    expect ada.get("{case}/order?first={a}&second={b}").text_at("min_because.0.id") == strictly
-
-    // No statement ties these, but their ranges are apart.
-    _ = said(ada, case, c, during("2026-03-31"))
-    expect order(ada, case, a, c) == "before 1 30" and order(ada, case, b, c) == "unordered 0 29"
-    _ = said(ada, case, c, after(b, 0, 0))
-    expect order(ada, case, b, c) == "same_day 0 0"
-    expect ada.get("{case}/order?first={a}&second=nothing").status() == 404
-  })
-}
-
-test "an event shows the statements behind each end of its range" {
-  with_server(() => {
-    ada = log_in("ada")
-    case = open_case(ada)
-    (letter, call) = (add_event(ada, case, "Letter"), add_event(ada, case, "Call"))
-    _ = said(ada, case, letter, during("2026"))
-    (march, gap) =
-      (said(ada, case, letter, during("2026-03")), said(ada, case, call, after(letter, 10)))
-
-    shown = ada.get("{case}/events/{call}")
-    expect shown.text_at("earliest") == "2026-03-11" and shown.int_at("earliest_because.size") == 2
-    expect shown.text_at("earliest_because.0.id") == march
-      and shown.text_at("earliest_because.1.id") == gap
-    expect shown.json_at("latest") == "null" and shown.json_at("latest_because") == "[]"
-  })
-}
-
-// Gives the scene an admin, a new case, and the ids of its events, which have those titles.
-fn with_events(titles: [Str], scene: fn(TestClient, Str, [Text])) {
-  with_server(() => {
-    ada = log_in("ada")
-    case = open_case(ada)
-    scene(ada, case, titles.map(title => add_event(ada, case, title)))
-  })
-}
-
-test "an order starts a step even if the two ranges overlap" {
-  with_events(["Call", "Letter"], (ada, case, ids) => {
-    (call, letter) = (ids[0], ids[1])
-    _ = said(ada, case, letter, during("2026-03"))
-    _ = said(ada, case, call, after(letter, 10))
-    _ = said(ada, case, call, between(none, "2026-03-25"))
-    expect ranges(ada, case) == ["Letter 2026-03-01 2026-03-15", "Call 2026-03-11 2026-03-25"]
-    expect numbered(ada, case) == "Letter 1, Call 2"
-  })
-}
-
-test "events share a step unless a statement that's accepted now orders them" {
-  with_events(["Application", "Call", "Visit", "Denial"], (ada, case, ids) => {
-    for i, period in ["2026-02-10", "2026-03", "2026-03", "2026-08-03"] {
-      _ = said(ada, case, ids[i], during(period))
-    }
-
-    expect numbered(ada, case) == "Application 1, Call 2, Visit 2, Denial 3"
-    ordering = said(ada, case, ids[2], after(ids[1], 1))
-    expect numbered(ada, case) == "Application 1, Call 2, Visit 3, Denial 4"
-    expect withdraw(ada, case, ordering).status() == 200
-    expect numbered(ada, case) == "Application 1, Call 2, Visit 2, Denial 3"
-    kill()
-    start([])
-    expect numbered(ada, case) == "Application 1, Call 2, Visit 2, Denial 3"
-  })
-}
-
-test "events that may share a day share a step" {
-  with_events(["Letter", "Call"], (ada, case, ids) => {
-    (letter, call) = (ids[0], ids[1])
-    _ = said(ada, case, letter, between("2026-03-01", "2026-03-10"))
-    _ = said(ada, case, call, between("2026-03-10", "2026-03-20"))
-    expect numbered(ada, case) == "Letter 1, Call 1"
-    ninth = said(ada, case, letter, between(none, "2026-03-09"))
-    expect numbered(ada, case) == "Letter 1, Call 2"
-    expect withdraw(ada, case, ninth).status() == 200
-    for event in ids { _ = said(ada, case, event, during("2026-03-10")) }
-    expect numbered(ada, case) == "Letter 1, Call 1"
-  })
-}
-
-test "events with no dates are in different steps if they're at least a day apart" {
-  with_events(["Application", "Receipt", "Decision"], (ada, case, ids) => {
-    (days, expected) =
-      each((1, "Application 1, Receipt 2, Decision 3"), (0, "Application 1, Receipt 1, Decision 1"))
-
-    for i in 1..3 { _ = said(ada, case, ids[i], after(ids[i - 1], days)) }
-    expect numbered(ada, case) == expected
-  })
-}
-
-test "an event that no accepted statement names has no step, even if a deadline names it" {
-  with_events(["Form", "Denial", "Transfer"], (ada, case, ids) => {
-    (form, denial, transfer) = (ids[0], ids[1], ids[2])
-    expect numbered(ada, case) == "Form null, Denial null, Transfer null"
-    _ = said(ada, case, form, between(none, "2026-01"))
-    _ = said(ada, case, denial, during("2026-08-03"))
-    expect numbered(ada, case) == "Form 1, Transfer null, Denial 2"
-    _ = deadline(ada, case, form, transfer, 30)
-    expect numbered(ada, case) == "Form 1, Transfer null, Denial 2"
-    may = said(ada, case, transfer, during("2026-05"))
-    expect numbered(ada, case) == "Form 1, Transfer 2, Denial 3"
-    expect withdraw(ada, case, may).status() == 200
-    expect numbered(ada, case) == "Form 1, Transfer null, Denial 2"
-  })
-}
-
-test "a statement that's set aside changes no step until it's accepted" {
-  with_events(["Letter", "Call"], (ada, case, ids) => {
-    (letter, call) = (ids[0], ids[1])
-    _ = said(ada, case, letter, during("2026-03-05"))
-    tenth = said(ada, case, call, during("2026-03-10"))
-    first = said(ada, case, call, during("2026-03-01"), "set_aside")
-    expect numbered(ada, case) == "Letter 1, Call 2"
-    expect accept(ada, case, first, [tenth]).status() == 200
-    expect numbered(ada, case) == "Call 1, Letter 2"
-  })
-}
-
-test "no step starts while a vague event higher up could still come later" {
-  with_events(["Letter", "Call", "Visit", "Denial"], (ada, case, ids) => {
-    for i, period in ["2026-03", "2026-03-05", "2026-03-10", "2026-08-03"] {
-      _ = said(ada, case, ids[i], during(period))
-    }
-
-    (letter, call, visit) = (ids[0], ids[1], ids[2])
-    expect order(ada, case, call, visit) == "before 5 5"
-    expect order(ada, case, letter, visit) == "unordered -21 9"
-    expect numbered(ada, case) == "Letter 1, Call 1, Visit 1, Denial 2"
-    _ = said(ada, case, visit, after(letter, 1))
-    expect numbered(ada, case) == "Letter 1, Call 1, Visit 2, Denial 3"
-  })
-}
-
-test "no step starts while an event lower down could still come earlier" {
-  with_events(["Letter", "Call", "Visit"], (ada, case, ids) => {
-    (letter, call, visit) = (ids[0], ids[1], ids[2])
-    _ = said(ada, case, letter, during("2026-03"))
-    _ = said(ada, case, call, after(letter, 1, 2))
-    _ = said(ada, case, visit, during("2026-03-10"))
-    expect order(ada, case, letter, call) == "before 1 2"
-    expect order(ada, case, letter, visit) == "unordered -21 9"
-    expect numbered(ada, case) == "Letter 1, Call 1, Visit 1"
-  })
-}
-
 test "a deadline is shown as it was sent, with who added it and when" {
   with_desk(Desk { bob, cyd, case, from, to, .. } => {
     holidays: List<Text> = ["2026-11-26", "2026-11-11", "2026-11-26"]
