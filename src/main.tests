@@ -3,10 +3,11 @@
 import server/password_reset
 import server/scenarios { kill, start }
 import server/verbs { Verbs }
+import ./scenes/helpers/casework { open_case }
 import ./scenes/helpers/common { outcome }
 import ./scenes/helpers/office {
-  demote_and_shut_out, expect_barred, hire, id_of_ada, join, join_with, log_in, readmit, reset,
-  shut_out, try_change,
+  can_log_in, demote_and_shut_out, expect_barred, hire, id_of_ada, join, join_with, log_in, readmit,
+  reset, shut_out, try_change, try_log_in,
 }
 
 with scenarios
@@ -14,6 +15,18 @@ with scenarios
 const first_admin: [Str] = ["ADMIN_NAME=ada", "ADMIN_PASSWORD=ada password"]
 
 pub fn with_server(scene: fn()) { scenarios.run(main, settings: first_admin, scene) }
+
+test "the settings add an admin who has a new name, and never change a password" {
+  with_server(() => {
+    case = open_case(log_in("ada"))
+    start(["ADMIN_NAME=abe", "ADMIN_PASSWORD=abe password"])
+    expect try_log_in("abe", "abe password").text_at("role") == "admin"
+    expect log_in("abe").get(case).text_at("title") == "Delayed passport"
+
+    start(["ADMIN_NAME=ada", "ADMIN_PASSWORD=a new password"])
+    expect can_log_in("ada", "ada password") and try_log_in("ada", "a new password").status() == 401
+  })
+}
 
 // Stands for a build from before `code_holders` and `passwords`, which recorded neither who had a
 // code nor what a password was.

@@ -1,8 +1,9 @@
 // Opening and listing cases.
-import server/scenarios { anonymous }
+import server/scenarios { anonymous, wait }
 import ../main { with_server }
 import ./helpers/casework { open_case }
-import ./helpers/office { log_in }
+import ./helpers/common { object, outcome }
+import ./helpers/office { hire, log_in }
 
 with scenarios
 
@@ -32,5 +33,22 @@ test "a case that doesn't exist isn't shown as an empty one" {
     for list in ["", "/statements", "/conflicts", "/deadlines"] {
       expect ada.get("/cases/nothing{list}").status() == 404
     }
+  })
+}
+
+test "an idempotency key stands for one member's one request, for a day" {
+  with_server(() => {
+    ada = log_in("ada").with_header("idempotency-key", "once")
+    amy = hire(log_in("ada"), "amy").0.with_header("idempotency-key", "once")
+    first = open_case(ada)
+    expect outcome(ada.post("/cases", object("title", "Another title"))) == "409 key_reused"
+    amys = open_case(amy)
+    expect amys != first
+
+    wait(23h)
+    expect open_case(ada) == first
+    wait(2h)
+    expect not [first, amys].has(open_case(ada))
+    expect ada.get("/cases").int_at("cases.size") == 3
   })
 }

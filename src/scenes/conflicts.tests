@@ -3,7 +3,8 @@ import tasks
 import server/scenarios { power_loss, start }
 import ../main { with_server }
 import ./helpers/casework {
-  accept, add_event, decide, dismiss, during, open_case, ranges, said, say, withdraw,
+  accept, add_event, decide, dismiss, during, numbered, open_case, ranges, rename, said, say,
+  with_events, withdraw,
 }
 import ./helpers/common { in_any_order, outcome }
 import ./helpers/office { hire, log_in, set_role }
@@ -102,6 +103,32 @@ test "an acceptance that displaced nothing is a ruling too, and authors withdraw
   })
 }
 
+test "an acceptance withdraws all that's listed, and a later rename doesn't undo it" {
+  with_server(() => {
+    ada = log_in("ada")
+    (sue, amy, case) = (hire(ada, "sue", "supervisor").0, hire(ada, "amy").0, open_case(ada))
+    (letter, call) = (add_event(amy, case, "Letter"), add_event(amy, case, "Call"))
+    march = said(amy, case, letter, during("2026-03"))
+    june = said(amy, case, call, during("2026-06"))
+    april = said(amy, case, letter, during("2026-04"), "set_aside")
+    expect accept(sue, case, april, [march, june]).status() == 200
+
+    // The June one wasn't in the way.
+    bystander = amy.get("{case}/statements/{june}")
+    expect ["status", "decisions.0.by", "decisions.0.reason"].map(name => bystander.text_at(name))
+      == ["withdrawn", "sue", "The postmark"]
+    expect ranges(amy, case) == ["Call null null", "Letter 2026-04-01 2026-04-30"]
+    expect numbered(amy, case) == "Call null, Letter 1"
+
+    // Only Amy's statements name the letter, so she can still rename it.
+    expect rename(amy, case, letter, "Denial").status() == 200
+    ruled_on = amy.get("{case}/statements/{april}")
+    expect ruled_on.text_at("status") == "accepted"
+    expect ruled_on.text_at("text") == "“Letter” was in 2026-04."
+    expect outcome(withdraw(amy, case, april)) == "403 ruled_on"
+  })
+}
+
 test "a supervisor can undo their own acceptance of their own statement, until they're demoted" {
   with_server(() => {
     ada = log_in("ada")
@@ -125,6 +152,23 @@ test "a supervisor who's demoted settles nothing more, even in the same session"
     april = said(ada, case, letter, during("2026-04"), "set_aside")
     set_role(ada, sue_id, "caseworker")
     expect decide(sue, case, april, each("accept", "dismiss", "withdraw")).status() == 403
+  })
+}
+
+test "a page has 50 statements or 20 conflicts, and can ask for up to 100 or 20" {
+  with_events(["Letter"], (ada, case, ids) => {
+    _ = said(ada, case, ids[0], during("2026-03"))
+    for _ in 0..50 { _ = said(ada, case, ids[0], during("2026-04"), "set_aside") }
+    for (list, usual, most) in [("statements", 50, 100), ("conflicts", 20, 20)] {
+      page = ada.get("{case}/{list}")
+      expect page.int_at("{list}.size") == usual and page.json_at("next") != "null"
+      for limit in [0, most + 1] {
+        expect ada.get("{case}/{list}?limit={limit}").status() == 400
+      }
+    }
+
+    all = ada.get("{case}/statements?limit=100")
+    expect all.int_at("statements.size") == 51 and all.json_at("next") == "null"
   })
 }
 

@@ -1,5 +1,5 @@
 // Signing in and out, and how long that lasts.
-import server/scenarios { wait }
+import server/scenarios { TestClient, wait }
 import ../main { with_server }
 import ./helpers/office { join, log_in, try_invite }
 
@@ -25,5 +25,22 @@ test "a code lasts a week, and a session 30 days" {
     expect ada.get("/cases").status() == 200
     wait(2m)
     expect ada.get("/cases").status() == 401
+  })
+}
+
+test "a member's 21st session ends their least recently used one" {
+  with_server(() => {
+    var sessions = List<TestClient>()
+    for _ in 0..20 {
+      sessions.push(log_in("ada"))
+      wait(1m)
+    }
+
+    expect sessions[0].get("/cases").status() == 200
+    wait(1m)
+    sessions.push(log_in("ada"))
+    for i, session in sessions {
+      expect session.get("/cases").status() == if i == 1 { 401 } else { 200 }
+    }
   })
 }

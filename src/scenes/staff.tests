@@ -192,6 +192,19 @@ test "a code stops working once the admin who was given it is shut out or demote
   })
 }
 
+test "a code works again once the admin who was given it is enabled or promoted again" {
+  with_server(() => {
+    ada = log_in("ada")
+    (abe, abe_id) = hire(ada, "abe", "admin")
+    code = try_invite(abe, "eve").text_at("code")
+    is_demoted = each(true, false)
+    if is_demoted { set_role(ada, abe_id, "supervisor") } else { shut_out(ada, abe_id) }
+    expect outcome(join("eve", code)) == "403 bad_code"
+    if is_demoted { set_role(ada, abe_id, "admin") } else { enable(ada, abe_id) }
+    expect join("eve", code).status() == 204
+  })
+}
+
 test "every refusal about an account is explained, whoever it's for and whoever asks" {
   with_server(() => {
     (ada, situation) = (log_in("ada"), each_situation())

@@ -1,22 +1,10 @@
 // The steps that number a chronology's events.
-import server/scenarios { TestClient, kill, start }
-import ../main { with_server }
+import server/scenarios { kill, start }
 import ./helpers/casework {
-  accept, add_event, after, between, deadline, during, numbered, open_case, order, ranges, said,
-  withdraw,
+  accept, after, between, deadline, during, numbered, order, ranges, said, with_events, withdraw,
 }
-import ./helpers/office { log_in }
 
 with scenarios
-
-// Gives the scene an admin, a new case, and the ids of its events, which have those titles.
-fn with_events(titles: [Str], scene: fn(TestClient, Str, [Text])) {
-  with_server(() => {
-    ada = log_in("ada")
-    case = open_case(ada)
-    scene(ada, case, titles.map(title => add_event(ada, case, title)))
-  })
-}
 
 test "an order starts a step even if the two ranges overlap" {
   with_events(["Call", "Letter"], (ada, case, ids) => {

@@ -1,7 +1,9 @@
 // What a title, a source or a reason may be.
 import server/scenarios { Reply, TestClient }
 import ../main { with_server }
-import ./helpers/casework { add_event, during, open_case, rename, said, say, titles, withdraw }
+import ./helpers/casework {
+  add_event, during, open_case, rename, said, say, titles, with_events, withdraw,
+}
 import ./helpers/common { object }
 import ./helpers/office { log_in }
 
@@ -67,4 +69,25 @@ test "a title, a source or a reason that shows nothing is refused as a blank one
 
 test "text that shows anything is kept as it was sent" {
   expect_text(each("?", "a\u{200b}b", " \u{200b}e\u{301}\n"), shows: true)
+}
+
+test "a title has at most 200 characters, and a source or a reason 1,000, whatever their bytes" {
+  with_events(["Letter"], (ada, case, ids) => {
+    events = "{case}/events"
+    expect ada.post(events, object("title", "😀".repeat(200))).status() == 201
+    expect_bad_field(ada.post(events, object("title", "😀".repeat(201))), "title")
+
+    (longest, too_long) = ("😀".repeat(1_000), "😀".repeat(1_001))
+    statement = say(ada, case, ids[0], during("2026"), longest)
+    expect statement.status() == 201
+    expect_bad_field(say(ada, case, ids[0], during("2026"), too_long), "source")
+
+    withdrawal = "{case}/statements/{statement.text_at("id")}/withdraw"
+    expect_bad_field(ada.post(withdrawal, object("reason", too_long)), "reason")
+    expect ada.post(withdrawal, object("reason", longest)).status() == 200
+  })
+}
+
+fn expect_bad_field(reply: Reply, field: Str) {
+  expect reply.status() == 400 and reply.text_at("field") == field
 }

@@ -187,3 +187,12 @@ pub fn with_desk(scene: fn(Desk)) {
     scene(Desk { sue, bob, cyd, case, from, to })
   })
 }
+
+// Gives the scene an admin, a new case, and the ids of its events, which have those titles.
+pub fn with_events(titles: [Str], scene: fn(TestClient, Str, [Text])) {
+  with_server(() => {
+    ada = log_in("ada")
+    case = open_case(ada)
+    scene(ada, case, titles.map(title => add_event(ada, case, title)))
+  })
+}
