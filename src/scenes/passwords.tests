@@ -1,11 +1,12 @@
 // Choosing a password, and the ones that a readmission bars.
+import json
 import tasks
-import server/scenarios { as_user, power_loss, start }
+import server/scenarios { anonymous, as_user, power_loss, start }
 import ../main { with_server }
 import ./helpers/common { in_any_order, outcome }
 import ./helpers/office {
   can_log_in, demote_and_shut_out, expect_barred, hire, id_of_ada, join, join_with, log_in,
-  log_in_with, readmit, reset, shut_out, try_change, try_log_in,
+  log_in_with, readmit, reset, shut_out, try_change, try_invite, try_log_in,
 }
 
 with scenarios
@@ -21,6 +22,39 @@ test "a password can be changed, or reset with a code that works once" {
     expect join("cal", code).status() == 204
     expect join("eve", code).status() == 403
     expect log_in("cal").get("/staff").status() == 200
+  })
+}
+
+test "joining asks about the code, then the password, and then whether the code's holder has left" {
+  with_server(() => {
+    ada = log_in("ada")
+    ((abe, abe_id), (_, rob_id)) = (hire(ada, "abe", "admin"), hire(ada, "rob"))
+    shut_out(ada, rob_id)
+    code = readmit(abe, rob_id).text_at("code")
+    shut_out(ada, abe_id)
+    expect outcome(join_with("short", "a guess")) == "403 bad_code"
+    expect outcome(join_with("short", code)) == "400 bad_password"
+
+    // So a code that its holder kept doesn't tell them which passwords are barred.
+    expect outcome(join("rob", code)) == "403 bad_code"
+  })
+}
+
+test "someone who repeats a request to join is told that it's done, and not that the code is bad" {
+  with_server(() => {
+    code = try_invite(log_in("ada"), "cal").text_at("code")
+
+    // A key from someone who isn't signed in counts only if it's hard to guess.
+    keyed = anonymous().with_header("idempotency-key", "3f1c9a52-7b0e-4d6a-9c11-58e2a7d4b903")
+    body = json.object().put("code", code).put("password", "cal password").finish()
+    expect keyed.post("/join", body).status() == 204
+    expect outcome(keyed.post("/join", body)) == "409 already_done"
+  })
+}
+
+test "a new password that's too short is refused before the old one is looked at" {
+  with_server(() => {
+    expect outcome(try_change(log_in("ada"), "a wrong guess", "short")) == "400 bad_password"
   })
 }
 
