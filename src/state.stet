@@ -8,6 +8,8 @@ import ./chronology { Chronology }
 import ./term { Term }
 import ./timing { Timing }
 
+part state/accounts, state/cases, state/text
+
 // A search takes time in proportion to a case's events times its statements.
 const max_events = 500
 const max_statements = 10_000
@@ -15,28 +17,6 @@ const max_deadlines = 200
 
 // An event's renamings are saved again with each new one, and copied whenever it's shown.
 pub const max_renamings = 50
-
-// Saved text may show nothing, if it's from before that was refused.
-pub type Title = Text
-  where 1 <= it.char_count() <= 200 and not unicode.trim(it).is_empty(),
-    "must be 1 to 200 characters, and not blank"
-
-pub type Remark = Text
-  where 1 <= it.char_count() <= 1_000 and not unicode.trim(it).is_empty(),
-    "must be 1 to 1,000 characters, and not blank"
-
-// What a request may send.
-pub type NewTitle = Title where shows_something(it), "must be 1 to 200 characters, and not blank"
-
-pub type NewRemark = Remark
-  where shows_something(it), "must be 1 to 1,000 characters, and not blank"
-
-// Whether it has a character that isn't white space, a control character or default ignorable.
-fn shows_something(text: Str) -> Bool {
-  text.chars.any(c => {
-    not (c.is_space() or unicode.category(c) is :control or unicode.is_default_ignorable(c))
-  })
-}
 
 // Who did something, and when. `by` is a member's id.
 pub data Stamp { by: Text, name: Text, at: Moment }
@@ -50,9 +30,6 @@ pub fn Stamp.of(tx: Tx) -> Stamp {
 fn Stamp.is_of(self, tx: Tx) -> Bool {
   @by == tx.user_id and @at == tx.now and tx.members.get(@by)?.name == @name
 }
-
-// One constituent's matter, which has one chronology.
-pub data Case { title: Title, opened: Stamp }
 
 pub data Renaming { was: Title, made: Stamp }
 
@@ -128,16 +105,6 @@ pub data Deadline {
   withdrawal: Withdrawal? = none,
 }
 
-// `hashes` has each password that a member has chosen, oldest first. The first `barred_count` are
-// from before their latest readmission. `code_hash` is the SHA-256 of their latest code.
-pub data PasswordHistory {
-  hashes: List<Text> = [],
-  barred_count: Size = 0,
-  code_hash: [u8; 32]? = none,
-} where barred_count <= hashes.size
-
-pub fn PasswordHistory.barred(self) -> [Text] { @hashes[..@barred_count] }
-
 // A case's id, and the id of something in it.
 pub type Key = (Text, Text)
 
@@ -178,20 +145,17 @@ pub State is store.Tables
 
 pub const database = saved_state.Database<State>.new()
 
-// These fail with 404 if there's no such row.
-pub fn State.case(self, id: Str) -> Case { error.found(@cases.get(id)) }
+// Fails with 404 if there's no such event.
 pub fn State.event(self, case: Str, id: Str) -> Event { error.found(@events.get((case, id))) }
 
+// Fails with 404 if there's no such statement.
 pub fn State.statement(self, case: Str, id: Str) -> Statement {
   error.found(@statements.get((case, id)))
 }
 
+// Fails with 404 if there's no such deadline.
 pub fn State.deadline(self, case: Str, id: Str) -> Deadline {
   error.found(@deadlines.get((case, id)))
-}
-
-pub fn State.passwords_of(self, member: Str) -> PasswordHistory {
-  @passwords.get(member) else PasswordHistory {}
 }
 
 pub fn State.decide(edit self, case: Str, id: Str, take decision: Decision) {
@@ -322,38 +286,11 @@ pub State is saved_state.Stored {
 
   fn rules(before: State, after: State, edit tx: Tx) {
     // A new table won't compile until it's listed.
-    State { cases, events, statements, deadlines, code_holders, passwords } = after
+    State { cases, events, statements, deadlines, code_holders: _, passwords: _ } = after
 
-    holds_own = code_holders.all_changes(before.code_holders, (member, was, now) => {
-      (now else member) == tx.user_id
-        or (now is none and was is some(holder) and not access.may_hold_code(tx, holder))
-    })
-
-    kept_holds_own = tx.keeps_rule(
-      "a code is held by the admin who asked for it, until it's used or they stop being one",
-      holds_own,
-    )
-    proved require kept_holds_own
-
-    passwords_stay = passwords.all_changes(before.passwords, (_, was, now) => match (was, now) {
-      (none, _) => true
-      (some(earlier), some(later)) => later.barred_count >= earlier.barred_count
-        and later.hashes.first_items(earlier.hashes.size) == earlier.hashes
-      (_, none) => false
-    })
-
-    kept_passwords_stay =
-      tx.keeps_rule("no password is forgotten, and one that's barred stays barred", passwords_stay)
-    proved require kept_passwords_stay
-
-    cases_stay = cases.all_changes(before.cases, (_, was, now) => {
-      now is some(case)
-        and if was is some(earlier) { case.opened == earlier.opened } else { case.opened.is_of(tx) }
-    })
-
-    kept_cases_stay =
-      tx.keeps_rule("a case is signed by whoever opened it, and never removed", cases_stay)
-    proved require kept_cases_stay
+    account_rules(before, after, edit tx)
+    case_rules(before, after, edit tx)
+    text_rules(before, after, edit tx)
 
     in_a_case = events.all_changes(before.events, ((case, _), _, _) => cases.has(case))
     kept_in_a_case = tx.keeps_rule("an event belongs to a case", in_a_case)
@@ -520,22 +457,6 @@ pub State is saved_state.Stored {
     kept_events_exist = tx.keeps_rule("a statement's events are in its case", events_exist)
     proved require kept_events_exist
     if not events_exist { return }  // There's no chronology without them.
-
-    // Text that was saved before this rule may show nothing, and stays as it is.
-    text_shows = cases.all_new_values(before.cases, it => it.title, shows_something)
-      and events.all_new_values(before.events, it => it.title, shows_something)
-      and statements.all_new_values(before.statements, it => it.report.source, shows_something)
-      and statements.all_changes(before.statements, (_, _, now) => {
-        if now?.decisions.last() is some(last) { shows_something(last.reason) } else { true }
-      })
-      and deadlines.all_new_values(before.deadlines, it => it.title, shows_something)
-      and deadlines.all_new_values(before.deadlines, it => it.source, shows_something)
-      and deadlines.all_changes(before.deadlines, (_, _, now) => {
-        if now?.withdrawal is some(withdrawal) { shows_something(withdrawal.reason) } else { true }
-      })
-
-    kept_text_shows = tx.keeps_rule("a new title, source or reason shows something", text_shows)
-    proved require kept_text_shows
 
     starts_blank = statements.all_changes(before.statements, ((case, _), was, now) => {
       was is not none

@@ -107,48 +107,6 @@ fn unless(is_allowed: Bool, rule: Str) -> Text {
   if is_allowed { "none" } else { rule }
 }
 
-test "a code is held by the admin who asked for it, until it's used or they stop being one" {
-  rule = "a code is held by the admin who asked for it, until it's used or they stop being one"
-  member = each("ada", "sue", "eve")
-  expect broken(member, office => office.state.code_holders.put("new", office.stamp("ada").by))
-    == unless(member == "ada", rule)
-  expect broken(member, office => office.state.code_holders.remove(office.stamp("eve").by))
-    == unless(member == "eve", rule)
-
-  // Dee is no longer an admin, so her code may be ended, but not passed to someone else.
-  heir: Text? = each(none, "dee's heir")
-  expect broken_after(
-    office => office.state.code_holders.put("new", office.stamp("dee").by),
-    member,
-    office => match heir {
-      some(id) => office.state.code_holders.put("new", id)
-      none => office.state.code_holders.remove("new")
-    },
-  ) == unless(heir is none, rule)
-}
-
-test "no password is forgotten, and one that's barred stays barred" {
-  rule = "no password is forgotten, and one that's barred stays barred"
-  (hashes, barred_count, is_allowed): (List<Text>, Size, Bool) = each(
-    (["a", "b", "c"], 1, true),
-    (["a", "b"], 2, true),
-    (["a", "b"], 0, false),
-    (["a"], 1, false),
-    (["b", "a"], 1, false),
-    (["a", "c", "b"], 1, false),
-  )
-
-  expect broken_after(add_passwords, "cal", office => {
-    office.state.passwords.put("cal", PasswordHistory { hashes, barred_count })
-  }) == unless(is_allowed, rule)
-
-  expect broken_after(add_passwords, "cal", office => office.state.passwords.remove("cal")) == rule
-}
-
-fn add_passwords(edit office: Office) {
-  office.state.passwords.put("cal", PasswordHistory { hashes: ["a", "b"], barred_count: 1 })
-}
-
 type Forgery = honest | id | name | time
 
 fn Stamp.forged(self, how: Forgery) -> Stamp {
@@ -158,15 +116,6 @@ fn Stamp.forged(self, how: Forgery) -> Stamp {
     :name => Stamp { ..self, name: "sue" }
     :time => Stamp { ..self, at: @at + 1s }
   }
-}
-
-test "a case is signed by whoever opened it, and never removed" {
-  rule = "a case is signed by whoever opened it, and never removed"
-  (member, how, id) = (each("cal", "sue", ""), each(Forgery.all), each("c", "new"))
-  expect broken(member, office => office.state.cases.remove("c")) == rule
-  expect broken(member, office => {
-    office.state.cases.put(id, Case { title: "Other", opened: office.stamp("cal").forged(how) })
-  }) == unless(how is :honest and (member == "cal" or id == "c"), rule)
 }
 
 test "an event belongs to a case" {
@@ -476,82 +425,4 @@ test "no record of who settled what is erased or forged, with a withdrawal or wi
       :repeat => first.decisions.push(first.decisions[0])
     })
   }) == history_rule
-}
-
-// Unicode 17's White_Space, Cc and Default_Ignorable_Code_Point, written out.
-fn is_unseen(code: Int) -> Bool {
-  code is (0..=0x20 | 0x7f..=0xa0 | 0xad | 0x34f | 0x61c | 0x115f..=0x1160 | 0x1680
-    | 0x17b4..=0x17b5 | 0x180b..=0x180f | 0x2000..=0x200f | 0x2028..=0x202f | 0x205f..=0x206f
-    | 0x3000 | 0x3164 | 0xfe00..=0xfe0f | 0xfeff | 0xffa0 | 0xfff0..=0xfff8 | 0x1bca0..=0x1bca3
-    | 0x1d173..=0x1d17a | 0xe0000..=0xe0fff)
-}
-
-test "every character shows, except white space, controls and those that are default ignorable" {
-  for code in 0..=0x10ffff {
-    c = Char.of(u32(code)) else continue
-    expect shows_something("{c}") == not is_unseen(code)
-  }
-}
-
-test "text shows something if any one of its characters does" (before: Text, after: Text) {
-  expect shows_something(before + after) == (shows_something(before) or shows_something(after))
-}
-
-test "a new title, source or reason shows something" {
-  text: Title = each("?", "\u{200b}")
-  expected = unless(text == "?", "a new title, source or reason shows something")
-  id = each("c", "new")
-  expect broken("cal", office => office.state.cases.put(id, Case {
-    title: text,
-    opened: office.stamp("cal"),
-  })) == expected
-
-  expect broken("cal", office => {
-    office.put_event("c", "visit")
-    office.edit_event("visit", event => event.title = text)
-  }) == expected
-
-  expect broken("cal", office => {
-    made = office.stamp("cal")
-    office.edit_event("call", event => event = event.renamed(text, made))
-  }) == expected
-
-  expect broken("cal", office => {
-    office.say("new", "call", 2026)
-    office.edit_statement("new", new => new.report.source = text)
-  }) == expected
-
-  expect broken("sue", office => {
-    office.state.decide("c", "first", Decision {
-      status: :withdrawn,
-      reason: text,
-      made: office.stamp("sue"),
-    })
-  }) == expected
-
-  expect broken("cal", office => {
-    add_reply(edit office)
-    office.edit_deadline("reply", it => if id == "c" { it.title = text } else { it.source = text })
-  }) == expected
-
-  expect broken_after(add_reply, "cal", office => office.withdraw_reply(office.stamp("cal"), text))
-    == expected
-}
-
-test "text that shows nothing stops no change if it was saved already" {
-  unseen: Title = "\u{200b}"
-  expect broken_after(
-    office => {
-      office.edit_event("letter", event => event.title = unseen)
-      office.edit_statement("first", first => {
-        first.report.source = unseen
-        first.decisions[0].reason = unseen
-      })
-    },
-    "sue",
-    office => {
-      office.rename("letter", "sue")
-      office.move("first", :withdrawn, "sue")
-    },
-  ) == "none"
 }
