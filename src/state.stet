@@ -8,15 +8,11 @@ import ./chronology { Chronology }
 import ./term { Term }
 import ./timing { Timing }
 
-part state/accounts, state/cases, state/text
+part state/accounts, state/cases, state/text, state/events
 
 // A search takes time in proportion to a case's events times its statements.
-const max_events = 500
 const max_statements = 10_000
 const max_deadlines = 200
-
-// An event's renamings are saved again with each new one, and copied whenever it's shown.
-pub const max_renamings = 50
 
 // Who did something, and when. `by` is a member's id.
 pub data Stamp { by: Text, name: Text, at: Moment }
@@ -29,30 +25,6 @@ pub fn Stamp.of(tx: Tx) -> Stamp {
 // Whether it has the id, the name and the time of the member who's making this change.
 fn Stamp.is_of(self, tx: Tx) -> Bool {
   @by == tx.user_id and @at == tx.now and tx.members.get(@by)?.name == @name
-}
-
-pub data Renaming { was: Title, made: Stamp }
-
-// `renamings` has the oldest first.
-pub data Event { title: Title, added: Stamp, renamings: List<Renaming> = [] }
-
-// How many times the event has been renamed.
-pub fn Event.version(self) -> Size { @renamings.size }
-
-pub fn Event.title_at(self, version: Size) -> Title {
-  require version <= @version()
-  claim if version == @version() { result == @title }
-
-  if version == @version() { @title } else { @renamings[version].was }
-}
-
-pub fn Event.renamed(self, title: Title, made: Stamp) -> Event {
-  claim result.title == title
-
-  // What was said about the event keeps its words.
-  claim every version in 0..=@version() { result.title_at(version) == @title_at(version) }
-
-  Event { ..self, title, renamings: @renamings + [Renaming { was: @title, made }] }
 }
 
 // What someone says about an event, and where they learned it. It never changes. The versions are
@@ -144,9 +116,6 @@ pub type State {
 pub State is store.Tables
 
 pub const database = saved_state.Database<State>.new()
-
-// Fails with 404 if there's no such event.
-pub fn State.event(self, case: Str, id: Str) -> Event { error.found(@events.get((case, id))) }
 
 // Fails with 404 if there's no such statement.
 pub fn State.statement(self, case: Str, id: Str) -> Statement {
@@ -255,23 +224,6 @@ fn records_move(tx: Tx, earlier: Statement, later: Statement) -> Bool {
     and last.made.is_of(tx)
 }
 
-// Whether `later` has all of `earlier`'s history, and one more renaming, from `earlier`'s title.
-fn records_renaming(tx: Tx, earlier: Event, later: Event) -> Bool {
-  later.added == earlier.added
-    and later.renamings.last() is some(last)
-    and later.renamings[..later.renamings.size - 1] == earlier.renamings
-    and last.was == earlier.title
-    and last.made.is_of(tx)
-}
-
-// No change that the rules allow alters a title that a statement uses.
-pub proof fn renaming_rewords_nothing(tx: Tx, earlier: Event, later: Event) {
-  require records_renaming(tx, earlier, later)
-  claim every version in 0..=earlier.version() {
-    later.title_at(version) == earlier.title_at(version)
-  }
-}
-
 fn State.is_first_status(self, case: Str, id: Str, new: Statement) -> Bool {
   match new.status {
     :accepted => new.contradicted.is_empty()
@@ -286,58 +238,12 @@ pub State is saved_state.Stored {
 
   fn rules(before: State, after: State, edit tx: Tx) {
     // A new table won't compile until it's listed.
-    State { cases, events, statements, deadlines, code_holders: _, passwords: _ } = after
+    State { cases: _, events, statements, deadlines, code_holders: _, passwords: _ } = after
 
     account_rules(before, after, edit tx)
     case_rules(before, after, edit tx)
+    event_rules(before, after, edit tx)
     text_rules(before, after, edit tx)
-
-    in_a_case = events.all_changes(before.events, ((case, _), _, _) => cases.has(case))
-    kept_in_a_case = tx.keeps_rule("an event belongs to a case", in_a_case)
-    proved require kept_in_a_case
-
-    amended_rightly =
-      events.all_old_rows(before.events, event => access.may_amend(tx, event.added.by))
-    kept_amended_rightly =
-      tx.keeps_rule("only its author or a supervisor changes an event", amended_rightly)
-    proved require kept_amended_rightly
-
-    titles_stay = events.all_changes(before.events, (_, was, now) => match (was, now) {
-      (none, some(new)) => new.added.is_of(tx) and new.renamings.is_empty()
-      (some(earlier), some(later)) => records_renaming(tx, earlier, later)
-      (_, none) => true
-    })
-
-    kept_titles_stay = tx.keeps_rule(
-      "an event keeps its author, its former titles and who changed each",
-      titles_stay,
-    )
-    proved require kept_titles_stay
-
-    renamed_rightly = events.all_changes(before.events, (key, was, now) => {
-      was is none or now is none or access.may_change_meaning(tx, after, key)
-    })
-
-    kept_renamed_rightly = tx.keeps_rule(
-      "only a supervisor renames an event that someone else's statement or deadline names",
-      renamed_rightly,
-    )
-    proved require kept_renamed_rightly
-
-    few_renamings = events.all_changes(
-      before.events,
-      (_, _, now) => (now?.renamings.size else 0) <= max_renamings,
-    )
-    kept_few_renamings = tx.keeps_rule("an event is renamed at most 50 times", few_renamings)
-    proved require kept_few_renamings
-
-    few_events =
-      events.all_changes(before.events, ((case, _), _, _) => events.count_under(case) <= max_events)
-    tx.guard_rule(
-      "a case has at most 500 events",
-      few_events,
-      message: "A case can have at most 500 events.",
-    )
 
     few_statements = statements.all_changes(
       before.statements,
