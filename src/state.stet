@@ -8,11 +8,10 @@ import ./chronology { Chronology }
 import ./term { Term }
 import ./timing { Timing }
 
-part state/accounts, state/cases, state/text, state/events
+part state/accounts, state/cases, state/text, state/events, state/deadlines
 
 // A search takes time in proportion to a case's events times its statements.
 const max_statements = 10_000
-const max_deadlines = 200
 
 // Who did something, and when. `by` is a member's id.
 pub data Stamp { by: Text, name: Text, at: Moment }
@@ -64,19 +63,6 @@ pub spec fn Statement.follows(self, earlier: Statement, decision: Decision) -> B
     and @decisions == earlier.decisions + [decision]
 }
 
-pub data Withdrawal { reason: Remark, made: Stamp }
-
-// The time that `source` allows from one event to another. It isn't evidence about either.
-pub data Deadline {
-  title: Title,
-  source: Remark,
-  start: Text,
-  end: Text,
-  term: Term,
-  added: Stamp,
-  withdrawal: Withdrawal? = none,
-}
-
 // A case's id, and the id of something in it.
 pub type Key = (Text, Text)
 
@@ -87,15 +73,6 @@ pub StatementIndexes is store.Indexes<Key, Statement> {
     @status.add((key.0, statement.status.name))
     @event.add((key.0, statement.report.event))
     if statement.report.when.other_event() is some(other) { @event.add((key.0, other)) }
-  }
-}
-
-pub data DeadlineIndexes { event: store.Index<Key> }
-
-pub DeadlineIndexes is store.Indexes<Key, Deadline> {
-  fn add_keys(edit self, key: Key, deadline: Deadline) {
-    @event.add((key.0, deadline.start))
-    @event.add((key.0, deadline.end))
   }
 }
 
@@ -120,11 +97,6 @@ pub const database = saved_state.Database<State>.new()
 // Fails with 404 if there's no such statement.
 pub fn State.statement(self, case: Str, id: Str) -> Statement {
   error.found(@statements.get((case, id)))
-}
-
-// Fails with 404 if there's no such deadline.
-pub fn State.deadline(self, case: Str, id: Str) -> Deadline {
-  error.found(@deadlines.get((case, id)))
 }
 
 pub fn State.decide(edit self, case: Str, id: Str, take decision: Decision) {
@@ -183,29 +155,6 @@ pub fn State.others_mention(self, event: Key, member: Str) -> Bool {
   @statements.all_with_key(it => it.event, event).any(row => row.value().report.added.by != member)
 }
 
-// Whether any deadline names the event, whatever its status.
-pub fn State.has_deadline(self, event: Key) -> Bool {
-  // The rules and the routes both rely on this too.
-  claim result == any id: Text {
-    @deadlines.row((event.0, id)) is some(deadline)
-      and (deadline.start == event.1 or deadline.end == event.1)
-  }
-
-  @deadlines.count_by(it => it.event, event) > 0
-}
-
-// Whether a deadline by anyone but that member names the event, whatever its status.
-pub fn State.has_others_deadline(self, event: Key, member: Str) -> Bool {
-  // The rules and the routes both rely on this too.
-  claim result == any id: Text {
-    @deadlines.row((event.0, id)) is some(deadline)
-      and deadline.added.by != member
-      and (deadline.start == event.1 or deadline.end == event.1)
-  }
-
-  @deadlines.all_with_key(it => it.event, event).any(row => row.value().added.by != member)
-}
-
 fn may_move(tx: Tx, statement: Statement, to: Status) -> Bool {
   match (statement.status, to) {
     (:accepted | :set_aside, :withdrawn) => access.may_amend(tx, statement.report.added.by)
@@ -238,11 +187,12 @@ pub State is saved_state.Stored {
 
   fn rules(before: State, after: State, edit tx: Tx) {
     // A new table won't compile until it's listed.
-    State { cases: _, events, statements, deadlines, code_holders: _, passwords: _ } = after
+    State { cases: _, events, statements, deadlines: _, code_holders: _, passwords: _ } = after
 
     account_rules(before, after, edit tx)
     case_rules(before, after, edit tx)
     event_rules(before, after, edit tx)
+    deadline_rules(before, after, edit tx)
     text_rules(before, after, edit tx)
 
     few_statements = statements.all_changes(
@@ -254,61 +204,6 @@ pub State is saved_state.Stored {
       few_statements,
       message: "A case can have at most 10,000 statements.",
     )
-
-    few_deadlines = deadlines.all_changes(
-      before.deadlines,
-      ((case, _), _, _) => deadlines.count_under(case) <= max_deadlines,
-    )
-    tx.guard_rule(
-      "a case has at most 200 deadlines",
-      few_deadlines,
-      message: "A case can have at most 200 deadlines.",
-    )
-
-    deadlines_stay = deadlines.all_changes(before.deadlines, (_, was, now) => match (was, now) {
-      (none, some(new)) => new.added.is_of(tx) and new.withdrawal is none
-      (some(earlier), some(later)) =>
-        Deadline { ..later, withdrawal: earlier.withdrawal } == earlier
-      (_, none) => false
-    })
-
-    kept_deadlines_stay = tx.keeps_rule(
-      "a deadline is signed by its author, and never reworded or removed",
-      deadlines_stay,
-    )
-    proved require kept_deadlines_stay
-
-    withdrawn_rightly = deadlines.all_changes(before.deadlines, (_, was, now) => {
-      if was is some(earlier) and now is some(later) {
-        earlier.withdrawal is none
-          and access.may_amend(tx, earlier.added.by)
-          and later.withdrawal is some(withdrawal)
-          and withdrawal.made.is_of(tx)
-      } else {
-        true
-      }
-    })
-
-    kept_withdrawn_rightly = tx.keeps_rule(
-      "only its author or a supervisor withdraws a deadline, which is signed and final",
-      withdrawn_rightly,
-    )
-    proved require kept_withdrawn_rightly
-
-    ends_exist = deadlines.all_changes(before.deadlines, ((case, _), was, now) => {
-      if was is none and now is some(new) {
-        new.start != new.end and events.has((case, new.start)) and events.has((case, new.end))
-      } else {
-        true
-      }
-    })
-      and events.all_changes(
-        before.events,
-        (key, _, _) => events.has(key) or not after.has_deadline(key),
-      )
-
-    kept_ends_exist = tx.keeps_rule("a deadline names two events of its case", ends_exist)
-    proved require kept_ends_exist
 
     reports_stay = statements.all_changes(
       before.statements,
