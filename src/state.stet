@@ -1,4 +1,5 @@
-// The stored data, and the rules that every change to it has to pass.
+// The stored data, and the rules that every change to it has to pass. Each kind of row has a file
+// in state/, with its type, its queries and all of its rules.
 import error
 import unicode
 import server/saved_state { Tx }
@@ -8,10 +9,7 @@ import ./chronology { Chronology }
 import ./term { Term }
 import ./timing { Timing }
 
-part state/accounts, state/cases, state/text, state/events, state/deadlines
-
-// A search takes time in proportion to a case's events times its statements.
-const max_statements = 10_000
+part state/accounts, state/cases, state/deadlines, state/events, state/statements, state/text
 
 // Who did something, and when. `by` is a member's id.
 pub data Stamp { by: Text, name: Text, at: Moment }
@@ -26,55 +24,8 @@ fn Stamp.is_of(self, tx: Tx) -> Bool {
   @by == tx.user_id and @at == tx.now and tx.members.get(@by)?.name == @name
 }
 
-// What someone says about an event, and where they learned it. It never changes. The versions are
-// those that its events had when it arrived, so it goes on using those titles.
-pub data Report {
-  event: Text,
-  when: Timing,
-  source: Remark,
-  added: Stamp,
-  event_version: Size = 0,
-  other_version: Size = 0,
-}
-
-pub fn Report.events(self) -> List<Text> {
-  if @when.other_event() is some(other) { [@event, other] } else { [@event] }
-}
-
-// Only an accepted statement narrows anything.
-pub type Status = accepted | set_aside | withdrawn | dismissed
-
-// A change of a statement's status.
-pub data Decision { status: Status, reason: Remark, made: Stamp }
-
-// `contradicted` has the ids of the chain that it was set aside for, if it ever was.
-pub data Statement {
-  report: Report,
-  status: Status,
-  contradicted: List<Text> = [],
-  decisions: List<Decision> = [],
-}
-
-// Whether it's `earlier`, with that decision made.
-pub spec fn Statement.follows(self, earlier: Statement, decision: Decision) -> Bool {
-  @report == earlier.report
-    and @contradicted == earlier.contradicted
-    and @status == decision.status
-    and @decisions == earlier.decisions + [decision]
-}
-
 // A case's id, and the id of something in it.
 pub type Key = (Text, Text)
-
-pub data StatementIndexes { status: store.Index<(Text, Text)>, event: store.Index<Key> }
-
-pub StatementIndexes is store.Indexes<Key, Statement> {
-  fn add_keys(edit self, key: Key, statement: Statement) {
-    @status.add((key.0, statement.status.name))
-    @event.add((key.0, statement.report.event))
-    if statement.report.when.other_event() is some(other) { @event.add((key.0, other)) }
-  }
-}
 
 // The whole office shares every row, so none of them is `Private`.
 pub type State {
@@ -94,200 +45,20 @@ pub State is store.Tables
 
 pub const database = saved_state.Database<State>.new()
 
-// Fails with 404 if there's no such statement.
-pub fn State.statement(self, case: Str, id: Str) -> Statement {
-  error.found(@statements.get((case, id)))
-}
-
-pub fn State.decide(edit self, case: Str, id: Str, take decision: Decision) {
-  claim if succeeds {
-    (old @statements).row((case, id)) is some(was)
-      and @statements.row((case, id)) is some(now)
-      and now.follows(was, old decision)
-  }
-
-  claim @statements.differs_only_at(old @statements, (case, id))
-
-  var statement = @statement(case, id)
-  statement.status = decision.status
-  statement.decisions.push(decision)
-  @statements.put((case, id), statement)
-}
-
-// Whether the report calls its events by their present titles.
-fn State.is_current(self, case: Str, report: Report) -> Bool {
-  @events.get((case, report.event))?.version() == report.event_version
-    and if report.when.other_event() is some(other) {
-      @events.get((case, other))?.version() == report.other_version
-    } else {
-      true
-    }
-}
-
-// Whether any statement names the event, whatever its status.
-pub fn State.mentions(self, event: Key) -> Bool {
-  // The rules and the routes both rely on this, so neither would notice a slip in the index.
-  claim every id: Text {
-    if @statements.row((event.0, id))?.report is some(report) {
-      result or (report.event != event.1 and report.when.other_event() != event.1)
-    }
-  }
-
-  claim if result {
-    any id: Text {
-      @statements.row((event.0, id))?.report is some(report)
-        and (report.event == event.1 or report.when.other_event() == event.1)
-    }
-  }
-
-  @statements.count_by(it => it.event, event) > 0
-}
-
-// Whether a statement by anyone but that member names the event, whatever its status.
-pub fn State.others_mention(self, event: Key, member: Str) -> Bool {
-  // The rules and the routes both rely on this too.
-  claim result == any id: Text {
-    @statements.row((event.0, id))?.report is some(report)
-      and report.added.by != member
-      and (report.event == event.1 or report.when.other_event() == event.1)
-  }
-
-  @statements.all_with_key(it => it.event, event).any(row => row.value().report.added.by != member)
-}
-
-fn may_move(tx: Tx, statement: Statement, to: Status) -> Bool {
-  match (statement.status, to) {
-    (:accepted | :set_aside, :withdrawn) => access.may_amend(tx, statement.report.added.by)
-    (:set_aside, :accepted | :dismissed) => access.is_supervisor(tx)
-    (from, _) => from == to
-  }
-}
-
-// Whether `later` has all of `earlier`'s history, and one more decision, for its new status.
-fn records_move(tx: Tx, earlier: Statement, later: Statement) -> Bool {
-  later.contradicted == earlier.contradicted
-    and later.status != earlier.status
-    and later.decisions.last() is some(last)
-    and later.decisions[..later.decisions.size - 1] == earlier.decisions
-    and last.status == later.status
-    and last.made.is_of(tx)
-}
-
-fn State.is_first_status(self, case: Str, id: Str, new: Statement) -> Bool {
-  match new.status {
-    :accepted => new.contradicted.is_empty()
-    :set_aside => new.contradicted.all(link => @statements.get((case, link))?.status == :accepted)
-      and not chronology.can_all_be_true(self, case, new.contradicted + [id])
-    :withdrawn | :dismissed => false
-  }
-}
-
 pub State is saved_state.Stored {
   keeps_members = true
 
+  // Each of these is `inline`, so that a route's proof sees the `proved require` lines inside it.
   fn rules(before: State, after: State, edit tx: Tx) {
-    // A new table won't compile until it's listed.
-    State { cases: _, events, statements, deadlines: _, code_holders: _, passwords: _ } = after
+    // A new table won't compile until it's listed, so that nobody forgets to give it rules.
+    State { cases: _, events: _, statements: _, deadlines: _, code_holders: _, passwords: _ } =
+      after
 
     account_rules(before, after, edit tx)
     case_rules(before, after, edit tx)
     event_rules(before, after, edit tx)
     deadline_rules(before, after, edit tx)
+    statement_rules(before, after, edit tx)
     text_rules(before, after, edit tx)
-
-    few_statements = statements.all_changes(
-      before.statements,
-      ((case, _), _, _) => statements.count_under(case) <= max_statements,
-    )
-    tx.guard_rule(
-      "a case has at most 10,000 statements",
-      few_statements,
-      message: "A case can have at most 10,000 statements.",
-    )
-
-    reports_stay = statements.all_changes(
-      before.statements,
-      (_, was, now) => was is none or now?.report == was?.report,
-    )
-    kept_reports_stay = tx.keeps_rule("a statement is never reworded or removed", reports_stay)
-    proved require kept_reports_stay
-
-    moved_rightly = statements.all_changes(before.statements, (_, was, now) => {
-      if was is some(earlier) and now is some(later) {
-        may_move(tx, earlier, later.status)
-      } else {
-        true
-      }
-    })
-
-    kept_moved_rightly =
-      tx.keeps_rule("a statement's status changes only as its changer may", moved_rightly)
-    proved require kept_moved_rightly
-
-    rulings_stand = statements.all_old_rows(before.statements, statement => {
-      access.is_supervisor(tx) or statement.decisions.all(it => it.status is not :accepted)
-    })
-
-    kept_rulings_stand = tx.keeps_rule(
-      "only a supervisor changes a statement that a supervisor accepted",
-      rulings_stand,
-    )
-    proved require kept_rulings_stand
-
-    history_stays = statements.all_changes(before.statements, (_, was, now) => {
-      if was is some(earlier) and now is some(later) {
-        records_move(tx, earlier, later)
-      } else {
-        true
-      }
-    })
-
-    kept_history_stays =
-      tx.keeps_rule("each change of status is recorded, and no record is altered", history_stays)
-    proved require kept_history_stays
-
-    events_exist = statements.all_changes(before.statements, ((case, _), was, now) => {
-      now?.report == was?.report
-        or (now is some(statement) and statement.report.events().all(id => events.has((case, id))))
-    })
-      and events.all_changes(
-        before.events,
-        (key, _, _) => events.has(key) or not after.mentions(key),
-      )
-
-    kept_events_exist = tx.keeps_rule("a statement's events are in its case", events_exist)
-    proved require kept_events_exist
-    if not events_exist { return }  // There's no chronology without them.
-
-    starts_blank = statements.all_changes(before.statements, ((case, _), was, now) => {
-      was is not none
-        or (now is some(new)
-          and new.report.added.is_of(tx)
-          and after.is_current(case, new.report)
-          and new.decisions.is_empty())
-    })
-
-    kept_starts_blank =
-      tx.keeps_rule("a new statement is signed by its author, and has no decisions", starts_blank)
-    proved require kept_starts_blank
-
-    // This doesn't rely on the route's own search for a chain.
-    is_consistent = statements.all_changes(before.statements, ((case, _), _, now) => {
-      now?.status != :accepted or Chronology.of(after, case) is not none
-    })
-
-    kept_is_consistent =
-      tx.keeps_rule("the accepted statements don't contradict each other", is_consistent)
-    proved require kept_is_consistent
-
-    starts_rightly = statements.all_changes(before.statements, ((case, id), was, now) => {
-      if was is none and now is some(new) { after.is_first_status(case, id, new) } else { true }
-    })
-
-    kept_starts_rightly = tx.keeps_rule(
-      "a new statement is accepted, or set aside for a chain that contradicts it",
-      starts_rightly,
-    )
-    proved require kept_starts_rightly
   }
 }
