@@ -55,7 +55,8 @@ pub fn check_may_undo_rulings(tx: Tx, statement: Statement) {
 // the member couldn't withdraw.
 pub fn may_change_meaning(tx: Tx, state: State, event: Key) -> Bool {
   is_supervisor(tx)
-    or not (state.others_mention(event, tx.user_id) or state.has_others_deadline(event, tx.user_id))
+    or not (state.any_statement_names(event, not_by: tx.user_id)
+      or state.any_deadline_names(event, not_by: tx.user_id))
 }
 
 // An event's last ten renamings are for supervisors, so its author can't make a wrong title final.

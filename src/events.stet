@@ -52,11 +52,11 @@ fn delete(caller: SignedIn<Text>, request: Request, case: Str, id: Str) -> Respo
   database.write(request, caller, (state, tx) => {
     _ = state.case(case)
     access.check_may_amend(tx, state.event(case, id).added.by)
-    if state.mentions((case, id)) {
+    if state.any_statement_names((case, id)) {
       fail error.conflict("a statement names this event", code: "in_use")
     }
 
-    if state.has_deadline((case, id)) {
+    if state.any_deadline_names((case, id)) {
       fail error.conflict("a deadline names this event", code: "in_use")
     }
 

@@ -30,27 +30,16 @@ pub fn State.deadline(self, case: Str, id: Str) -> Deadline {
   error.found(@deadlines.get((case, id)))
 }
 
-// Whether any deadline names the event, whatever its status.
-pub fn State.has_deadline(self, event: Key) -> Bool {
-  // The rules and the routes both rely on this too.
+// Whether a deadline in any status names the event. One by the member `not_by` doesn't count.
+pub fn State.any_deadline_names(self, event: Key, not_by: Str? = none) -> Bool {
+  // The rules and the routes both rely on this, so neither would notice a slip in the index.
   claim result == any id: Text {
     @deadlines.row((event.0, id)) is some(deadline)
+      and deadline.added.by != not_by
       and (deadline.start == event.1 or deadline.end == event.1)
   }
 
-  @deadlines.count_by(it => it.event, event) > 0
-}
-
-// Whether a deadline by anyone but that member names the event, whatever its status.
-pub fn State.has_others_deadline(self, event: Key, member: Str) -> Bool {
-  // The rules and the routes both rely on this too.
-  claim result == any id: Text {
-    @deadlines.row((event.0, id)) is some(deadline)
-      and deadline.added.by != member
-      and (deadline.start == event.1 or deadline.end == event.1)
-  }
-
-  @deadlines.all_with_key(it => it.event, event).any(row => row.value().added.by != member)
+  @deadlines.all_with_key(it => it.event, event).any(row => row.value().added.by != not_by)
 }
 
 inline fn deadline_rules(before: State, after: State, edit tx: Tx) {
@@ -104,7 +93,7 @@ inline fn deadline_rules(before: State, after: State, edit tx: Tx) {
   })
     and events.all_changes(
       before.events,
-      (key, _, _) => events.has(key) or not after.has_deadline(key),
+      (key, _, _) => events.has(key) or not after.any_deadline_names(key),
     )
 
   kept_ends_exist = tx.keeps_rule("a deadline names two events of its case", ends_exist)

@@ -71,35 +71,16 @@ pub fn State.decide(edit self, case: Str, id: Str, take decision: Decision) {
   @statements.put((case, id), statement)
 }
 
-// Whether any statement names the event, whatever its status.
-pub fn State.mentions(self, event: Key) -> Bool {
+// Whether a statement in any status names the event. One by the member `not_by` doesn't count.
+pub fn State.any_statement_names(self, event: Key, not_by: Str? = none) -> Bool {
   // The rules and the routes both rely on this, so neither would notice a slip in the index.
-  claim every id: Text {
-    if @statements.row((event.0, id))?.report is some(report) {
-      result or (report.event != event.1 and report.when.other_event() != event.1)
-    }
-  }
-
-  claim if result {
-    any id: Text {
-      @statements.row((event.0, id))?.report is some(report)
-        and (report.event == event.1 or report.when.other_event() == event.1)
-    }
-  }
-
-  @statements.count_by(it => it.event, event) > 0
-}
-
-// Whether a statement by anyone but that member names the event, whatever its status.
-pub fn State.others_mention(self, event: Key, member: Str) -> Bool {
-  // The rules and the routes both rely on this too.
   claim result == any id: Text {
     @statements.row((event.0, id))?.report is some(report)
-      and report.added.by != member
+      and report.added.by != not_by
       and (report.event == event.1 or report.when.other_event() == event.1)
   }
 
-  @statements.all_with_key(it => it.event, event).any(row => row.value().report.added.by != member)
+  @statements.all_with_key(it => it.event, event).any(row => row.value().report.added.by != not_by)
 }
 
 inline fn statement_rules(before: State, after: State, edit tx: Tx) {
@@ -158,7 +139,10 @@ inline fn statement_rules(before: State, after: State, edit tx: Tx) {
     now?.report == was?.report
       or (now is some(statement) and statement.report.events().all(id => events.has((case, id))))
   })
-    and events.all_changes(before.events, (key, _, _) => events.has(key) or not after.mentions(key))
+    and events.all_changes(
+      before.events,
+      (key, _, _) => events.has(key) or not after.any_statement_names(key),
+    )
 
   kept_events_exist = tx.keeps_rule("a statement's events are in its case", events_exist)
   proved require kept_events_exist
