@@ -48,7 +48,6 @@ pub const database = saved_state.Database<State>.new()
 pub State is saved_state.Stored {
   keeps_members = true
 
-  // Each of these is `inline`, so that a route's proof sees the `proved require` lines inside it.
   fn rules(before: State, after: State, edit tx: Tx) {
     // A new table won't compile until it's listed, so that nobody forgets to give it rules.
     State { cases: _, events: _, statements: _, deadlines: _, code_holders: _, passwords: _ } =
@@ -59,6 +58,11 @@ pub State is saved_state.Stored {
     event_rules(before, after, edit tx)
     deadline_rules(before, after, edit tx)
     statement_rules(before, after, edit tx)
-    text_rules(before, after, edit tx)
+
+    // This rule spans the tables. Keep it here: the `proved require` lines of the functions above
+    // reach the routes' proofs only because this function has one too.
+    text_shows = new_text_shows(before, after)
+    kept_text_shows = tx.keeps_rule("a new title, source or reason shows something", text_shows)
+    proved require kept_text_shows
   }
 }

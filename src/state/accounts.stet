@@ -15,7 +15,7 @@ pub fn State.passwords_of(self, member: Str) -> PasswordHistory {
   @passwords.get(member) else PasswordHistory {}
 }
 
-inline fn account_rules(before: State, after: State, edit tx: Tx) {
+fn account_rules(before: State, after: State, edit tx: Tx) {
   State { code_holders, passwords, .. } = after
 
   holds_own = code_holders.all_changes(before.code_holders, (member, was, now) => {

@@ -7,7 +7,7 @@ pub data Case { title: Title, opened: Stamp }
 // Fails with 404 if there's no such case.
 pub fn State.case(self, id: Str) -> Case { error.found(@cases.get(id)) }
 
-inline fn case_rules(before: State, after: State, edit tx: Tx) {
+fn case_rules(before: State, after: State, edit tx: Tx) {
   State { cases, .. } = after
 
   cases_stay = cases.all_changes(before.cases, (_, was, now) => {

@@ -42,7 +42,7 @@ pub fn State.any_deadline_names(self, event: Key, not_by: Str? = none) -> Bool {
   @deadlines.all_with_key(it => it.event, event).any(row => row.value().added.by != not_by)
 }
 
-inline fn deadline_rules(before: State, after: State, edit tx: Tx) {
+fn deadline_rules(before: State, after: State, edit tx: Tx) {
   State { events, deadlines, .. } = after
 
   few_deadlines = deadlines.all_changes(

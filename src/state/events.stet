@@ -34,7 +34,7 @@ pub fn Event.renamed(self, title: Title, made: Stamp) -> Event {
 // Fails with 404 if there's no such event.
 pub fn State.event(self, case: Str, id: Str) -> Event { error.found(@events.get((case, id))) }
 
-inline fn event_rules(before: State, after: State, edit tx: Tx) {
+fn event_rules(before: State, after: State, edit tx: Tx) {
   State { cases, events, .. } = after
 
   in_a_case = events.all_changes(before.events, ((case, _), _, _) => cases.has(case))

@@ -83,7 +83,7 @@ pub fn State.any_statement_names(self, event: Key, not_by: Str? = none) -> Bool 
   @statements.all_with_key(it => it.event, event).any(row => row.value().report.added.by != not_by)
 }
 
-inline fn statement_rules(before: State, after: State, edit tx: Tx) {
+fn statement_rules(before: State, after: State, edit tx: Tx) {
   State { events, statements, .. } = after
 
   few_statements = statements.all_changes(
@@ -163,7 +163,7 @@ inline fn statement_rules(before: State, after: State, edit tx: Tx) {
   if events_exist { chronology_rules(before, after, edit tx) }
 }
 
-inline fn chronology_rules(before: State, after: State, edit tx: Tx) {
+fn chronology_rules(before: State, after: State, edit tx: Tx) {
   State { statements, .. } = after
 
   // This doesn't rely on the route's own search for a chain.

@@ -23,11 +23,12 @@ fn shows_something(text: Str) -> Bool {
   })
 }
 
-inline fn text_rules(before: State, after: State, edit tx: Tx) {
+// Whether each title, source and reason that a change adds shows something. Text that was saved
+// before this rule may show nothing, and stays as it is.
+fn new_text_shows(before: State, after: State) -> Bool {
   State { cases, events, statements, deadlines, .. } = after
 
-  // Text that was saved before this rule may show nothing, and stays as it is.
-  text_shows = cases.all_new_values(before.cases, it => it.title, shows_something)
+  cases.all_new_values(before.cases, it => it.title, shows_something)
     and events.all_new_values(before.events, it => it.title, shows_something)
     and statements.all_new_values(before.statements, it => it.report.source, shows_something)
     and statements.all_changes(before.statements, (_, _, now) => {
@@ -38,7 +39,4 @@ inline fn text_rules(before: State, after: State, edit tx: Tx) {
     and deadlines.all_changes(before.deadlines, (_, _, now) => {
       if now?.withdrawal is some(withdrawal) { shows_something(withdrawal.reason) } else { true }
     })
-
-  kept_text_shows = tx.keeps_rule("a new title, source or reason shows something", text_shows)
-  proved require kept_text_shows
 }

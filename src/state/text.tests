@@ -1,4 +1,4 @@
-// These break each rule in text.stet, with the helpers in ../state.tests.
+// These test which text shows something, and break the rule about it with ../state.tests's helpers.
 
 // Unicode 17's White_Space, Cc and Default_Ignorable_Code_Point, written out.
 fn is_unseen(code: Int) -> Bool {
