@@ -3,6 +3,7 @@ import json { Json }
 import server/http { Created, Reply, Request, Response, SignedIn }
 import server/verbs { Verbs }
 import ./chronology { Chronology, Entry }
+import ./requests { Paging }
 import ./state { Case, database, Stamp, Status, NewTitle }
 import ./timing { date_text }
 
@@ -22,9 +23,6 @@ fn open(caller: SignedIn<Text>, request: Request, new: NewCase) -> Response {
     Created(CaseName { id, title: new.title }).respond()
   })
 }
-
-pub type PageSize = Int where 1 <= it <= 100
-pub data Paging is http.Query { from: Text = "", limit: PageSize = 50 }
 
 data CaseList { cases: List<CaseName>, next: Text? }
 CaseList is Json { writes_null = true }

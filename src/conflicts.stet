@@ -5,8 +5,8 @@ import server/http { Request, Response, SignedIn }
 import server/verbs { Verbs }
 import ./access { check_is_supervisor, Supervisor }
 import ./chronology { Chronology }
+import ./requests { Reasoned, searching, ShortPaging }
 import ./state { database, Decision, Key, NewRemark, Stamp, State, Statement, Status }
-import ./statements { Reasoned, searching }
 import ./views { StatementView }
 
 pub fn add_routes(edit router: http.Router<Text>) {
@@ -18,14 +18,10 @@ pub fn add_routes(edit router: http.Router<Text>) {
 // `chain` is what the statement contradicts today, which may not be what it was set aside for.
 data Conflict is Json { statement: StatementView, fits_now: Bool, chain: List<StatementView> }
 
-// Each conflict or deadline takes a search, so these pages are shorter than the others.
-pub type PageSize = Int where 1 <= it <= 20
-pub data Paging is http.Query { from: Text = "", limit: PageSize = 20 }
-
 data ConflictList { conflicts: List<Conflict>, next: Text? }
 ConflictList is Json { writes_null = true }
 
-fn list(_: SignedIn<Text>, request: Request, case: Str, paging: Paging) -> ConflictList {
+fn list(_: SignedIn<Text>, request: Request, case: Str, paging: ShortPaging) -> ConflictList {
   database.read(request, state => {
     _ = state.case(case)
     chronology = Chronology(state, case)

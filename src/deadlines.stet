@@ -6,10 +6,9 @@ import server/http { Created, Reply, Request, Response, SignedIn }
 import server/verbs { Verbs }
 import ./access
 import ./chronology { Ranges }
-import ./conflicts { Paging }
 import ./lateness { Findings, Verdict }
+import ./requests { Reasoned, searching, ShortPaging }
 import ./state { database, Deadline, NewRemark, NewTitle, Stamp, State, Withdrawal }
-import ./statements { Reasoned, searching }
 import ./term { Term }
 import ./timing { date_text }
 import ./views { DecisionView, StampView, StatementView }
@@ -50,7 +49,7 @@ fn add(caller: SignedIn<Text>, request: Request, case: Str, new: NewDeadline) ->
 data DeadlineList { deadlines: List<DeadlineView>, next: Text? }
 DeadlineList is Json { writes_null = true }
 
-fn list(_: SignedIn<Text>, request: Request, case: Str, paging: Paging) -> DeadlineList {
+fn list(_: SignedIn<Text>, request: Request, case: Str, paging: ShortPaging) -> DeadlineList {
   database.read(request, state => {
     _ = state.case(case)
     ranges = Ranges(state, case)

@@ -4,14 +4,11 @@ import json { Json }
 import server/http { Created, Reply, Request, Response, SignedIn }
 import server/verbs { Verbs }
 import ./access
-import ./cases { Paging }
 import ./chronology { Chronology }
+import ./requests { Paging, Reasoned, searching }
 import ./state { database, Decision, NewRemark, Report, Stamp, State, Statement }
 import ./timing { Timing }
 import ./views { StatementView }
-
-// For a write that searches a case. On the largest, that comes close to the usual limit.
-pub const searching = http.Options { cpu: 1s }
 
 pub fn add_routes(edit router: http.Router<Text>) {
   router.with(searching, group => group.write("POST /cases/:case/statements", add))
@@ -80,8 +77,6 @@ fn list(_: SignedIn<Text>, request: Request, case: Str, paging: Paging) -> State
 fn show(_: SignedIn<Text>, request: Request, case: Str, id: Str) -> StatementView {
   database.read(request, state => views.statement(state, case, id))
 }
-
-pub data Reasoned is Json { reason: NewRemark }
 
 fn withdraw(
   caller: SignedIn<Text>,
