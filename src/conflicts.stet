@@ -23,7 +23,7 @@ ConflictList is Json { writes_null = true }
 
 fn list(_: SignedIn<Text>, request: Request, case: Str, paging: ShortPaging) -> ConflictList {
   database.read(request, state => {
-    _ = state.case(case)
+    state.check_case_exists(case)
     chronology = Chronology(state, case)
     rows = state.statements.all_with_key(it => it.status, (case, Status.set_aside.name))
     page = rows.page(paging.from, paging.limit, ((_, id), statement) => {

@@ -30,7 +30,7 @@ data NewDeadline is Json {
 
 fn add(caller: SignedIn<Text>, request: Request, case: Str, new: NewDeadline) -> Response {
   database.write(request, caller, (state, tx) => {
-    _ = state.case(case)
+    state.check_case_exists(case)
     NewDeadline { title, source, start, end, term } = new
     error.check(start != end, "a deadline needs two different events", code: "same_event")
     error.check(
@@ -51,7 +51,7 @@ DeadlineList is Json { writes_null = true }
 
 fn list(_: SignedIn<Text>, request: Request, case: Str, paging: ShortPaging) -> DeadlineList {
   database.read(request, state => {
-    _ = state.case(case)
+    state.check_case_exists(case)
     ranges = Ranges(state, case)
     rows = state.deadlines.all().under(case)
     page = rows.page(paging.from, paging.limit, ((_, id), _) => judged(state, ranges, id))

@@ -17,7 +17,7 @@ data EventName is Json { id: Text, title: Text }
 
 fn add(caller: SignedIn<Text>, request: Request, case: Str, new: Titled) -> Response {
   database.write(request, caller, (state, tx) => {
-    _ = state.case(case)
+    state.check_case_exists(case)
     id = tx.new_id()
     state.events.insert((case, id), Event { title: new.title, added: Stamp.of(tx) })
     Created(EventName { id, title: new.title }).respond()
@@ -26,7 +26,7 @@ fn add(caller: SignedIn<Text>, request: Request, case: Str, new: Titled) -> Resp
 
 fn rename(caller: SignedIn<Text>, request: Request, case: Str, id: Str, new: Titled) -> Response {
   database.write(request, caller, (state, tx) => {
-    _ = state.case(case)
+    state.check_case_exists(case)
     event = state.event(case, id)
     access.check_may_amend(tx, event.added.by)
     if new.title != event.title {
@@ -50,7 +50,7 @@ fn rename(caller: SignedIn<Text>, request: Request, case: Str, id: Str, new: Tit
 
 fn delete(caller: SignedIn<Text>, request: Request, case: Str, id: Str) -> Response {
   database.write(request, caller, (state, tx) => {
-    _ = state.case(case)
+    state.check_case_exists(case)
     access.check_may_amend(tx, state.event(case, id).added.by)
     if state.any_statement_names((case, id)) {
       fail error.conflict("a statement names this event", code: "in_use")

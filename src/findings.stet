@@ -57,7 +57,7 @@ OrderFindings is Json { writes_null = true }
 
 fn show_order(_: SignedIn<Text>, request: Request, case: Str, pair: Pair) -> OrderFindings {
   database.read(request, state => {
-    for id in [pair.first, pair.second] { _ = state.event(case, id) }
+    for id in [pair.first, pair.second] { state.check_event_exists(case, id) }
     chronology = Chronology(state, case)
     found = chronology.explain(pair.first, pair.second)
     OrderFindings {

@@ -22,7 +22,7 @@ data NewStatement is Json { event: Text, when: Timing, source: NewRemark }
 // A statement that can't fit is saved too, so it gets 201 like any other.
 fn add(caller: SignedIn<Text>, request: Request, case: Str, new: NewStatement) -> Response {
   database.write(request, caller, (state, tx) => {
-    _ = state.case(case)
+    state.check_case_exists(case)
     NewStatement { event, when, source } = new
     error.check(
       when.other_event() != event,
@@ -67,7 +67,7 @@ StatementList is Json { writes_null = true }
 
 fn list(_: SignedIn<Text>, request: Request, case: Str, paging: Paging) -> StatementList {
   database.read(request, state => {
-    _ = state.case(case)
+    state.check_case_exists(case)
     rows = state.statements.all().under(case)
     page = rows.page(paging.from, paging.limit, ((_, id), _) => views.statement(state, case, id))
     StatementList { statements: page.items, next: page.next }

@@ -7,6 +7,9 @@ pub data Case { title: Title, opened: Stamp }
 // Fails with 404 if there's no such case.
 pub fn State.case(self, id: Str) -> Case { error.found(@cases.get(id)) }
 
+// Fails with 404 if it doesn't.
+pub fn State.check_case_exists(self, id: Str) { _ = @case(id) }
+
 fn case_rules(before: State, after: State, edit tx: Tx) {
   State { cases, .. } = after
 

@@ -34,6 +34,9 @@ pub fn Event.renamed(self, title: Title, made: Stamp) -> Event {
 // Fails with 404 if there's no such event.
 pub fn State.event(self, case: Str, id: Str) -> Event { error.found(@events.get((case, id))) }
 
+// Fails with 404 if it doesn't.
+pub fn State.check_event_exists(self, case: Str, id: Str) { _ = @event(case, id) }
+
 fn event_rules(before: State, after: State, edit tx: Tx) {
   State { cases, events, .. } = after
 
