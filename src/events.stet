@@ -1,13 +1,17 @@
-// The routes that add and correct a case's events.
+// The routes that add, show and correct a case's events.
 import error
 import json { Json }
 import server/http { Created, Reply, Request, Response, SignedIn }
 import server/verbs { Verbs }
 import ./access
-import ./state { database, Event, Stamp, NewTitle }
+import ./chronology { Chronology }
+import ./state { database, Event, NewTitle, Stamp }
+import ./timing { date_text }
+import ./views { RenamingView, StatementView }
 
 pub fn add_routes(edit router: http.Router<Text>) {
   router.write("POST /cases/:case/events", add)
+  router.read("GET /cases/:case/events/:id", show)
   router.write("PATCH /cases/:case/events/:id", rename)
   router.write("DELETE /cases/:case/events/:id", delete)
 }
@@ -21,6 +25,35 @@ fn add(caller: SignedIn<Text>, request: Request, case: Str, new: Titled) -> Resp
     id = tx.new_id()
     state.events.insert((case, id), Event { title: new.title, added: Stamp.of(tx) })
     Created(EventName { id, title: new.title }).respond()
+  })
+}
+
+// Each `because` is a chain of statements that's enough to set that limit.
+data EventDetails {
+  id: Text,
+  title: Text,
+  renamings: List<RenamingView>,
+  earliest: Text?,
+  latest: Text?,
+  earliest_because: List<StatementView>,
+  latest_because: List<StatementView>,
+}
+
+EventDetails is Json { writes_null = true }
+
+fn show(_: SignedIn<Text>, request: Request, case: Str, id: Str) -> EventDetails {
+  database.read(request, state => {
+    event = state.event(case, id)
+    found = Chronology(state, case).explain(none, id)
+    EventDetails {
+      id,
+      title: event.title,
+      renamings: event.renamings.map(renaming => views.renaming(renaming)),
+      earliest: found.days.least.map(day => date_text(day)),
+      latest: found.days.most.map(day => date_text(day)),
+      earliest_because: views.chain(state, case, found.least_because),
+      latest_because: views.chain(state, case, found.most_because),
+    }
   })
 }
 

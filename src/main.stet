@@ -15,7 +15,7 @@ import ./cases
 import ./conflicts
 import ./deadlines
 import ./events
-import ./findings
+import ./order
 import ./state { database }
 import ./statements
 
@@ -31,7 +31,7 @@ fn add_routes(edit router: http.Router<Text>) {
   events.add_routes(edit router)
   statements.add_routes(edit router)
   conflicts.add_routes(edit router)
-  findings.add_routes(edit router)
+  order.add_routes(edit router)
   deadlines.add_routes(edit router)
   router.health("/healthz", () => true)
 }
