@@ -114,7 +114,8 @@ fn judged(state: State, ranges: Ranges, id: Str) -> DeadlineView {
 }
 
 fn view(state: State, case: Str, id: Str, found: Findings?) -> DeadlineView {
-  Deadline { title, source, start, end, term, added, withdrawal } = state.deadline(case, id)
+  deadline = state.deadline(case, id)
+  Deadline { title, source, start, end, term, added, withdrawal } = deadline
   DeadlineView {
     id,
     title,
@@ -124,11 +125,7 @@ fn view(state: State, case: Str, id: Str, found: Findings?) -> DeadlineView {
     term: format.Flat(term),
     added: views.stamp_view(added),
     status: if withdrawal is none { :standing } else { :withdrawn },
-    decisions: if withdrawal is some(it) {
-      [views.decision(:withdrawn, it.reason, it.made)]
-    } else {
-      []
-    },
+    decisions: deadline.decisions().map(it => views.decision(it)),
     verdict: found?.verdict,
     due_earliest: found?.due.least.map(day => date_text(day)),
     due_latest: found?.due.most.map(day => date_text(day)),

@@ -1,6 +1,6 @@
-// How a statement is shown, alone or in a chain.
+// How stored rows are shown in replies.
 import json { Json }
-import ./state { Renaming, Report, Stamp, State, Statement, Status }
+import ./state { Decision, Renaming, Report, Stamp, State, Statement, Status }
 import ./timing { Timing }
 
 pub data StampView is Json { by: Text, at: Moment }
@@ -34,11 +34,12 @@ pub fn statement(state: State, case: Str, id: Str) -> StatementView {
     added: stamp_view(report.added),
     status,
     contradicted,
-    decisions: decisions.map(it => decision(it.status, it.reason, it.made)),
+    decisions: decisions.map(it => decision(it)),
   }
 }
 
-pub fn decision(status: Status, reason: Str, made: Stamp) -> DecisionView {
+pub fn decision(decision: Decision) -> DecisionView {
+  Decision { status, reason, made } = decision
   DecisionView { status, reason, by: made.name, at: made.at }
 }
 

@@ -3,6 +3,7 @@ part of state
 
 const max_deadlines = 200
 
+// A `Decision` whose status can only be withdrawn. Saved deadlines have this shape, so it stays.
 pub data Withdrawal { reason: Remark, made: Stamp }
 
 // The time that `source` allows from one event to another. It isn't evidence about either.
@@ -14,6 +15,12 @@ pub data Deadline {
   term: Term,
   added: Stamp,
   withdrawal: Withdrawal? = none,
+}
+
+// Its withdrawal, if it has one, in the form that a statement's takes.
+pub fn Deadline.decisions(self) -> List<Decision> {
+  Withdrawal { reason, made } = @withdrawal else return []
+  [Decision { status: :withdrawn, reason, made }]
 }
 
 pub data DeadlineIndexes { event: store.Index<Key> }
