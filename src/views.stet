@@ -1,5 +1,7 @@
 // How stored rows are shown in replies.
 import json { Json }
+import server/members { Member }
+import ./access { Role }
 import ./state { Decision, Renaming, Report, Stamp, State, Statement, Status }
 import ./timing { Timing }
 
@@ -63,4 +65,11 @@ pub data RenamingView is Json { was: Text, by: Text, at: Moment }
 
 pub fn renaming(renaming: Renaming) -> RenamingView {
   RenamingView { was: renaming.was, by: renaming.made.name, at: renaming.made.at }
+}
+
+pub data MemberView is Json { id: Text, name: Text, role: Role, has_joined: Bool, disabled: Bool }
+
+pub fn member(member: Member) -> MemberView {
+  Member { id, name, role, invited, disabled, .. } = member
+  MemberView { id, name, role: Role.of_rank(role), has_joined: not invited, disabled }
 }

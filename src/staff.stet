@@ -1,33 +1,27 @@
-// The office's staff. The admin's account comes from the settings, and the admin invites the rest.
-// An account is disabled and never removed, so that what its owner said keeps their name.
+// The routes that list and manage the office's staff. An admin's account can come from the
+// settings, and admins invite the rest. An account is disabled and never removed, so that what its
+// owner said keeps their name.
 import error
 import json { Json }
 import client/new_token { NewToken }
 import server/account
 import server/auth
-import server/http { Anyone, Created, NoLimit, Reply, Request, Response, SignedIn, Staff }
+import server/http { Created, Reply, Request, Response, SignedIn, Staff }
 import server/members { Member }
 import server/password_reset
 import server/saved_state { Tx }
 import server/verbs { Verbs }
 import ./access { Role }
-import ./password_history { Typed }
+import ./password_history
 import ./state { database, PasswordHistory, State }
+import ./views { MemberView }
 
 pub fn add_routes(edit router: http.Router<Text>) {
-  router.write("POST /logout", log_out)
   router.read("GET /staff", list)
   router.write("POST /staff", invite)
   router.write("PATCH /staff/:id", change)
   router.write("POST /staff/:id/reset", reset)
   router.write("POST /staff/:id/readmit", readmit)
-
-  // These hash a password, so they get a longer time limit.
-  router.with(members.slow, group => {
-    group.write("POST /join", join)
-    group.write("POST /login", log_in)
-    group.write("POST /password", change_password)
-  })
 }
 
 // Adds the admin whom the settings name, unless that was done before.
@@ -49,31 +43,10 @@ pub fn add_admin_from_settings() {
   )
 }
 
-// Gives a message to the library's refusals that have only a code. Only admins manage staff, so
-// `outranked` means that the member is an admin too.
-pub fn explained(failure: error.Error) -> error.Error {
-  match "{failure.reason}" {
-    "outranked" => error.forbidden(
-      "an admin's password can't be reset while they're an admin",
-      code: "outranked",
-    )
-    "bad_code" =>
-      error.forbidden("that code doesn't work, so ask an admin for a new one", code: "bad_code")
-    else => failure
-  }
-}
-
-data MemberView is Json { id: Text, name: Text, role: Role, has_joined: Bool, disabled: Bool }
-
-fn view(member: Member) -> MemberView {
-  Member { id, name, role, invited, disabled, .. } = member
-  MemberView { id, name, role: Role.of_rank(role), has_joined: not invited, disabled }
-}
-
 data StaffView is Json { staff: List<MemberView> }
 
 fn list(_: SignedIn<Text>) -> StaffView {
-  StaffView { staff: database.members().list().items.map(member => view(member)) }
+  StaffView { staff: database.members().list().items.map(member => views.member(member)) }
 }
 
 data Invitee is Json { name: Text }
@@ -162,7 +135,7 @@ fn hand_out(
     password_reset.invite_by_hand(edit tx, member.name, code, members.as_staff(admin), database)
   state.code_holders.put(invited.id, tx.user_id)
   password_history.note_code(edit state, invited.id, code.hash)
-  Created(view(invited)).respond()
+  Created(views.member(invited)).respond()
 }
 
 data MemberChange is Json { role: Role?, disabled: Bool? }
@@ -186,59 +159,6 @@ fn change(admin: Staff<Text>, request: Request, id: Str, wanted: MemberChange) -
       none => {}
     }
 
-    http.json_of(200, view(error.found(tx.members.get(id))))
-  })
-}
-
-data Joining is Json { code: Text, password: Typed }
-
-// server/members limits the rate of this and of `log_in`.
-fn join(_: Anyone<NoLimit>, request: Request, joining: Joining) -> Response {
-  claim if succeeds { use_code returned _ }
-
-  Joining { code, password } = joining
-  considered = password_history.consider_for_code(password, code)
-  password_reset.finish(request, code, password.password(), database, (draft, member) => {
-    use_code(edit draft.state, draft.tx, member.id)
-    candidate = considered else panic("a code that didn't work a moment ago doesn't now")
-    password_history.choose(edit draft.state, member.id, candidate)
-    http.empty(204)
-  })
-}
-
-fn use_code(edit state: State, tx: Tx, member: Str) {
-  // A code is used only if it's known who holds it, and they're still an admin of this office.
-  claim succeeds
-    == ((old state.code_holders).row(member) is some(holder)
-      and tx.members.get(holder) is some(admin)
-      and admin.role >= Role.admin.rank
-      and not admin.disabled)
-
-  if not (state.code_holders.get(member) is some(holder) and access.may_hold_code(tx, holder)) {
-    fail error.forbidden("ask an admin for a new code", code: "bad_code")
-  }
-
-  state.code_holders.remove(member)
-}
-
-fn log_in(_: Anyone<NoLimit>, request: Request) -> Response {
-  login = members.login_in(request, "name")
-  members.log_in(request, login, database, (_, member) => http.json_of(200, view(member)))
-}
-
-fn log_out(caller: SignedIn<Text>, request: Request) -> Response {
-  members.log_out(request, caller, database)
-}
-
-data PasswordChange is Json { old_password: Typed, password: Typed }
-
-fn change_password(caller: SignedIn<Text>, request: Request, form: PasswordChange) -> Response {
-  candidate =
-    password_history.consider_for_caller(form.password, request, caller, form.old_password)
-  (present, wanted) = (form.old_password.password(), form.password.password())
-  members.new_password(request, caller, present, wanted, database, (draft, member) => {
-    password_history.choose(edit draft.state, member.id, candidate)
-    password_history.check_within_limit(draft.state, member.id)
-    http.json_of(200, view(member))
+    http.json_of(200, views.member(error.found(tx.members.get(id))))
   })
 }
