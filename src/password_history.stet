@@ -4,11 +4,11 @@
 // `choose` inside it.
 import error
 import format
-import sha256
 import server/account
 import server/http { Request, SignedIn }
 import server/members
 import server/password_reset
+import ./codes
 import ./state { database, PasswordHistory, State }
 
 // Each barred password costs a hash at every later choice. With no limit, a thief could add so many
@@ -45,14 +45,12 @@ fn consider(password: Typed, hash: Str, history: PasswordHistory) -> Candidate {
 pub fn consider_for_code(password: Typed, code: Str) -> Candidate? {
   if not password_reset.is_valid_code(code, database) { return none }
 
-  (hash, code_hash) = (password.hash(), sha256.sha256(code))
-  for row in database.state().passwords.all() {
-    history = row.value()
-    if history.code_hash == code_hash { return consider(password, hash, history) }
-  }
+  hash = password.hash()
+  state = database.state()
 
   // An earlier build didn't record its codes, but their members have nothing barred.
-  consider(password, hash, PasswordHistory {})
+  history = codes.member_for(state, code).map(id => state.passwords_of(id)) else PasswordHistory {}
+  consider(password, hash, history)
 }
 
 // Fails with 403 if `present` is wrong, so that a stolen session isn't enough to start comparing.
@@ -104,9 +102,4 @@ pub fn check_within_limit(state: State, member: Str) {
 pub fn bar_all(edit state: State, member: Str) {
   history = state.passwords_of(member)
   state.passwords.put(member, PasswordHistory { ..history, barred_count: history.hashes.size })
-}
-
-// Records whose code it is, which server/password_reset says only once the password is being saved.
-pub fn note_code(edit state: State, member: Str, code_hash: [u8; 32]) {
-  state.passwords.put(member, PasswordHistory { ..state.passwords_of(member), code_hash })
 }

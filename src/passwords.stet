@@ -1,14 +1,12 @@
 // The routes by which a member chooses a password.
-import error
 import json { Json }
 import server/http { Anyone, NoLimit, Request, Response, SignedIn }
 import server/members
 import server/password_reset
-import server/saved_state { Tx }
 import server/verbs { Verbs }
-import ./access { Role }
+import ./codes
 import ./password_history { Typed }
-import ./state { database, State }
+import ./state { database }
 import ./views
 
 pub fn add_routes(edit router: http.Router<Text>) {
@@ -23,31 +21,16 @@ data Joining is Json { code: Text, password: Typed }
 
 // server/members limits the rate of this.
 fn join(_: Anyone<NoLimit>, request: Request, joining: Joining) -> Response {
-  claim if succeeds { use_code returned _ }
+  claim if succeeds { codes.use_up returned _ }
 
   Joining { code, password } = joining
   considered = password_history.consider_for_code(password, code)
   password_reset.finish(request, code, password.password(), database, (draft, member) => {
-    use_code(edit draft.state, draft.tx, member.id)
+    codes.use_up(edit draft.state, draft.tx, member.id)
     candidate = considered else panic("a code that didn't work a moment ago doesn't now")
     password_history.choose(edit draft.state, member.id, candidate)
     http.empty(204)
   })
-}
-
-fn use_code(edit state: State, tx: Tx, member: Str) {
-  // A code is used only if it's known who holds it, and they're still an admin of this office.
-  claim succeeds
-    == ((old state.code_holders).row(member) is some(holder)
-      and tx.members.get(holder) is some(admin)
-      and admin.role >= Role.admin.rank
-      and not admin.disabled)
-
-  if not (state.code_holders.get(member) is some(holder) and access.may_hold_code(tx, holder)) {
-    fail error.forbidden("ask an admin for a new code", code: "bad_code")
-  }
-
-  state.code_holders.remove(member)
 }
 
 data PasswordChange is Json { old_password: Typed, password: Typed }

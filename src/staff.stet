@@ -3,17 +3,15 @@
 // owner said keeps their name.
 import error
 import json { Json }
-import client/new_token { NewToken }
 import server/account
-import server/auth
-import server/http { Created, Reply, Request, Response, SignedIn, Staff }
+import server/http { Request, Response, SignedIn, Staff }
 import server/members { Member }
-import server/password_reset
 import server/saved_state { Tx }
 import server/verbs { Verbs }
 import ./access { Role }
+import ./codes
 import ./password_history
-import ./state { database, PasswordHistory, State }
+import ./state { database, PasswordHistory }
 import ./views { MemberView }
 
 pub fn add_routes(edit router: http.Router<Text>) {
@@ -53,67 +51,37 @@ data Invitee is Json { name: Text }
 
 // The admin hands the code over, and the invitee chooses their own password with it.
 fn invite(admin: Staff<Text>, request: Request, invitee: Invitee) -> Response {
-  code = auth.new_token()
-  response = database.write(request, admin, (state, tx) => {
+  codes.hand_out(admin, request, (_, tx) => {
     // This fails with 409 if any member has the name.
-    member = members.add_account(edit tx, invitee.name, members.no_password(), database)
-    hand_out(edit state, edit tx, admin, member.to_member(), code)
+    members.add_account(edit tx, invitee.name, members.no_password(), database).to_member()
   })
-
-  response.with_token("code", code)
 }
 
 // For a forgotten password. The member's sessions end, and they join again with the new code.
 fn reset(admin: Staff<Text>, request: Request, id: Str) -> Response {
-  code = auth.new_token()
-  response = database.write(request, admin, (state, tx) => {
+  codes.hand_out(admin, request, (_, tx) => {
     member = clear_password(edit tx, admin, id)
     if member.disabled {
       fail error.conflict("they're shut out, so readmit them instead", code: "shut_out")
     }
 
-    hand_out(edit state, edit tx, admin, member, code)
+    member
   })
-
-  response.with_token("code", code)
 }
 
 // For a stolen password. It's one change, so they're never enabled with the password that they had.
 fn readmit(admin: Staff<Text>, request: Request, id: Str) -> Response {
-  code = auth.new_token()
-  response = database.write(request, admin, (state, tx) => {
+  codes.hand_out(admin, request, (state, tx) => {
     member = clear_password(edit tx, admin, id)
     if not member.disabled {
       fail error.conflict("they aren't shut out, so reset them instead", code: "not_shut_out")
     }
 
     members.enable(edit tx, id, members.as_staff(admin), database)
-    end_codes_held_by(edit state, id)
+    codes.end_all_held_by(edit state, member.id)
     password_history.bar_all(edit state, id)
-    reply = hand_out(edit state, edit tx, admin, member, code)
-
-    // A proof can't see that the library leaves their role alone.
-    if access.may_hold_code(tx, id) { panic("an admin is never readmitted") }
-    reply
+    member
   })
-
-  response.with_token("code", code)
-}
-
-// A thief may have the codes that a former admin was given, and promoting them would revive those.
-fn end_codes_held_by(edit state: State, holder: Str) {
-  claim every member: Text {
-    state.code_holders.row(member)
-      == if (old state.code_holders).row(member) == holder {
-        none
-      } else {
-        (old state.code_holders).row(member)
-      }
-  }
-
-  for member in state.code_holders.all().keys() {
-    if state.code_holders.get(member) == holder { state.code_holders.remove(member) }
-  }
 }
 
 // Ends the member's password, sessions and code, and returns them as they were. Fails for an admin.
@@ -121,21 +89,6 @@ fn clear_password(edit tx: Tx, admin: Staff<Text>, id: Str) -> Member {
   member = error.found(tx.members.get(id))
   members.set_password(edit tx, id, members.no_password(), members.as_staff(admin), database)
   member
-}
-
-// Lets whoever has the code choose that member's password. They must have none.
-fn hand_out(
-  edit state: State,
-  edit tx: Tx,
-  admin: Staff<Text>,
-  member: Member,
-  code: NewToken,
-) -> Response {
-  invited =
-    password_reset.invite_by_hand(edit tx, member.name, code, members.as_staff(admin), database)
-  state.code_holders.put(invited.id, tx.user_id)
-  password_history.note_code(edit state, invited.id, code.hash)
-  Created(views.member(invited)).respond()
 }
 
 data MemberChange is Json { role: Role?, disabled: Bool? }

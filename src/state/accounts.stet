@@ -3,6 +3,10 @@ part of state
 
 // `hashes` has each password that a member has chosen, oldest first. The first `barred_count` are
 // from before their latest readmission. `code_hash` is the SHA-256 of their latest code.
+//
+// That hash belongs beside the code's holder, in `State.code_holders`. But both are saved as they
+// are, and moving it would take an upgrade that earlier builds couldn't open. Only ../codes.stet
+// uses either.
 pub data PasswordHistory {
   hashes: List<Text> = [],
   barred_count: Size = 0,
