@@ -5,11 +5,7 @@
 import error
 import format
 import server/account
-import server/http { Request, SignedIn }
-import server/members
-import server/password_reset
-import ./codes
-import ./state { database, PasswordHistory, State }
+import ./state { PasswordHistory, State }
 
 // Each barred password costs a hash at every later choice. With no limit, a thief could add so many
 // that their victim could never rejoin, and forgetting the oldest would let a thief unbar those.
@@ -25,55 +21,30 @@ pub Typed is format.Password {
 
 pub fn Typed.password(self) -> account.Password { account.Password(@text) }
 
+pub fn Typed.hash(self) -> Text { account.hash(@text) }
+
 // Fails with 400 if it's too short, too long or too common, as server/members would.
-fn Typed.hash(self) -> Text { account.check_and_hash(@text, account.PasswordRules {}) }
+pub fn Typed.check_and_hash(self) -> Text {
+  account.check_and_hash(@text, account.PasswordRules {})
+}
 
-// A new password: what to record if it's chosen, and whether it's one of the barred passwords that
-// it was compared with.
-pub type Candidate { hashes: List<Text>, compared_with: List<Text>, is_barred: Bool }
+// A new password's hash, and whether it's one of the barred passwords that it was compared with.
+pub type Candidate { hash: Text, compared_with: List<Text>, is_barred: Bool }
 
-fn consider(password: Typed, hash: Str, history: PasswordHistory) -> Candidate {
+// Nothing here slows a guesser down, so call it only for someone who has given a live code or the
+// member's present password.
+pub fn compare(password: Typed, hash: Str, history: PasswordHistory) -> Candidate {
   // This tries them all, so that the time it takes doesn't tell a guesser whether one matched.
   matches = history.barred().count(barred => {
     account.any_unthrottled_check("member", barred, password.text) is not none
   })
 
-  Candidate { hashes: [hash], compared_with: history.barred(), is_barred: matches > 0 }
-}
-
-// Returns none if the code doesn't work, so that a stranger can't have the server hash anything.
-pub fn consider_for_code(password: Typed, code: Str) -> Candidate? {
-  if not password_reset.is_valid_code(code, database) { return none }
-
-  hash = password.hash()
-  state = database.state()
-
-  // An earlier build didn't record its codes, but their members have nothing barred.
-  history = codes.member_for(state, code).map(id => state.passwords_of(id)) else PasswordHistory {}
-  consider(password, hash, history)
-}
-
-// Fails with 403 if `present` is wrong, so that a stolen session isn't enough to start comparing.
-pub fn consider_for_caller(
-  password: Typed,
-  request: Request,
-  caller: SignedIn<Text>,
-  present: Typed,
-) -> Candidate {
-  hash = password.hash()
-  members.confirm_password(request, caller, present.password(), database)
-  history = database.state().passwords_of(caller.id)
-  var candidate = consider(password, hash, history)
-
-  // An earlier build didn't record the present password, and this is the last chance to.
-  if history.hashes.is_empty() { candidate.hashes.insert(0, account.hash(present.text)) }
-  candidate
+  Candidate { hash, compared_with: history.barred(), is_barred: matches > 0 }
 }
 
 // Records the member's new password. Fails with 400 if it's barred.
 pub fn choose(edit state: State, member: Str, candidate: Candidate) {
-  var history = state.passwords_of(member)
-  if candidate.compared_with != history.barred() {
+  if candidate.compared_with != state.passwords_of(member).barred() {
     panic("a readmission ends the code or the session that a password is being chosen with")
   }
 
@@ -83,7 +54,12 @@ pub fn choose(edit state: State, member: Str, candidate: Candidate) {
     code: "bad_password",
   )
 
-  history.hashes += candidate.hashes
+  record(edit state, member, candidate.hash)
+}
+
+pub fn record(edit state: State, member: Str, hash: Str) {
+  var history = state.passwords_of(member)
+  history.hashes.push(hash)
   state.passwords.put(member, history)
 }
 
