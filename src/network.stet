@@ -213,9 +213,9 @@ fn Network.bound_in(self, limits: [Limit?], from: Size, to: Size, side: Side) ->
       and limits[at] is some(limit)
       and limits_gap(@links, chain, at, to, side, days - limit.days)
 
-    step = limits[at]?.step else panic("each limit but the origin's comes from another")
-    chain.push(step.link)
-    at = step.from
+    hop = limits[at]?.hop else panic("each limit but the origin's comes from another")
+    chain.push(hop.link)
+    at = hop.from
   }
 
   Bound { days, chain: chain.reversed() }
@@ -304,9 +304,11 @@ fn Span.reach(self, side: Side) -> Int? {
   if side is :later { @most } else { @least.map(n => -n) }
 }
 
-// How far a search has found that a point can be from its origin, and the last step on the way.
-data Limit { days: Int, step: Step? = none }
-data Step { from: Size, link: Size }
+// How far a search has found that a point can be from its origin, and the last hop on the way.
+data Limit { days: Int, hop: Hop? = none }
+
+// A link that a search followed, and the point that it came from.
+data Hop { from: Size, link: Size }
 
 // Returns how far each point can be to that side of `origin`, or none where nothing limits it.
 fn Network.search(self, origin: Size, side: Side) -> List<Limit?> {
@@ -344,7 +346,7 @@ fn Network.search_earlier(self, links_by_point: [List<Size>], origin: Size) -> L
         (link.to, link.from, Side.later)
       }
 
-      if lower(edit limits, Step { from, link: index }, to, link.span.reach(side))
+      if lower(edit limits, Hop { from, link: index }, to, link.span.reach(side))
           and limits[to] is some(limit) {
         waiting.push((@sample[to] + limit.days, to), (a, b) => a.0 < b.0)
       }
@@ -360,7 +362,7 @@ fn Network.search_earlier(self, links_by_point: [List<Size>], origin: Size) -> L
 fn settle(edit limits: List<Limit?>, links: [Link], side: Side) -> Bool {
   proved require are_within(links, limits.size)
   claim are_lowered(old limits, limits)
-  claim if has_steps(old limits, links, side) { has_steps(limits, links, side) }
+  claim if has_hops(old limits, links, side) { has_hops(limits, links, side) }
   claim keeps_datings(old limits, limits, links, side)
   claim if result { are_settled(limits, links, side) }
   claim if not result {
@@ -368,7 +370,7 @@ fn settle(edit limits: List<Limit?>, links: [Link], side: Side) -> Bool {
   }
 
   for round in 0..limits.size + 1 {
-    invariant if has_steps(old limits, links, side) { has_steps(limits, links, side) }
+    invariant if has_hops(old limits, links, side) { has_hops(limits, links, side) }
     invariant every dating: Dating {
       if dating.meets_all(links) { final_count(limits, links, side, dating) >= round }
     }
@@ -391,7 +393,7 @@ fn settle(edit limits: List<Limit?>, links: [Link], side: Side) -> Bool {
 fn sweep(edit limits: List<Limit?>, links: [Link], side: Side) -> Bool {
   proved require are_within(links, limits.size)
   claim are_lowered(old limits, limits)
-  claim if has_steps(old limits, links, side) { has_steps(limits, links, side) }
+  claim if has_hops(old limits, links, side) { has_hops(limits, links, side) }
   claim keeps_datings(old limits, limits, links, side)
   claim if not result { are_settled(limits, links, side) }
   claim if result {
@@ -411,7 +413,7 @@ fn sweep(edit limits: List<Limit?>, links: [Link], side: Side) -> Bool {
 
     invariant are_followed(old limits, limits, links[..index], side)
 
-    (onward, back) = (Step { from: link.from, link: index }, Step { from: link.to, link: index })
+    (onward, back) = (Hop { from: link.from, link: index }, Hop { from: link.to, link: index })
     if lower(edit limits, onward, link.to, link.span.reach(side)) { has_changed = true }
     if lower(edit limits, back, link.from, link.span.reach(side.opposite())) { has_changed = true }
   }
@@ -419,11 +421,11 @@ fn sweep(edit limits: List<Limit?>, links: [Link], side: Side) -> Bool {
   has_changed
 }
 
-// Applies the fact that `to` is at most `reach` beyond the step's start. Returns whether that was
+// Applies the fact that `to` is at most `reach` beyond the hop's start. Returns whether that was
 // news.
-fn lower(edit limits: List<Limit?>, step: Step, to: Size, reach: Int?) -> Bool {
-  days = (limits[step.from]?.days else return false) + (reach else return false)
+fn lower(edit limits: List<Limit?>, hop: Hop, to: Size, reach: Int?) -> Bool {
+  days = (limits[hop.from]?.days else return false) + (reach else return false)
   if limits[to] is some(known) and known.days <= days { return false }
-  limits[to] = Limit { days, step }
+  limits[to] = Limit { days, hop }
   true
 }

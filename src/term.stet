@@ -213,8 +213,8 @@ fn weekdays_after(start: Int, count: TermDays) -> Int {
   monday = start - weekday(start)
 
   // Counting from a weekend is the same as counting from its Friday.
-  steps = min(weekday(start), 4) + count
-  monday + 7 * (steps / 5) + steps % 5
+  weekdays = min(weekday(start), 4) + count
+  monday + 7 * (weekdays / 5) + weekdays % 5
 }
 
 // From 0 for Monday to 6 for Sunday. Day 0 was a Thursday.

@@ -22,7 +22,8 @@ spec fn Chronology.are_ids_of(self, ids: [Text], chain: [Size]) -> Bool {
   }
 }
 
-proof fn same_verdicts(
+// A story fits each statement just when its dating meets that statement's link.
+proof fn fits_as_links_are_met(
   links: [Link],
   ids: [Text],
   points: Points,
@@ -58,7 +59,9 @@ proof fn same_case(it: Chronology, story: Story, dating: Dating) {
   require it.points.agree(story, dating)
   claim story.fits_case(it.state, it.case) == dating.meets_all(it.network.links)
 
-  same_verdicts(it.network.links, it.statements, it.points, it.state, it.case, story, dating)
+  fits_as_links_are_met(
+    it.network.links, it.statements, it.points, it.state, it.case, story, dating,
+  )
 }
 
 proof fn link_fits(it: Chronology, link: Link, report: Report) {

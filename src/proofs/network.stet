@@ -73,14 +73,14 @@ spec fn Link.keeps_within(self, from: Int, to: Int, side: Side, days: Int) -> Bo
       and back <= days)
 }
 
-// Whether each limit's step accounts for it.
-spec fn has_steps(limits: [Limit?], links: [Link], side: Side) -> Bool {
+// Whether each limit's hop accounts for it.
+spec fn has_hops(limits: [Limit?], links: [Link], side: Side) -> Bool {
   every point in 0..limits.size {
-    if limits[point] is some(end) and end.step is some(step) {
-      step.link < links.size
-        and step.from < limits.size
-        and limits[step.from] is some(start)
-        and links[step.link].keeps_within(step.from, point, side, end.days - start.days)
+    if limits[point] is some(end) and end.hop is some(hop) {
+      hop.link < links.size
+        and hop.from < limits.size
+        and limits[hop.from] is some(start)
+        and links[hop.link].keeps_within(hop.from, point, side, end.days - start.days)
     }
   }
 }
@@ -94,7 +94,7 @@ spec fn is_search_so_far(limits: [Limit?], network: Network, origin: Int, side: 
   limits.size == network.sample.size
     and 0 <= origin < limits.size
     and limits[origin]?.days == 0
-    and has_steps(limits, network.links, side)
+    and has_hops(limits, network.links, side)
     and every dating: Dating {
       if dating.meets_all(network.links) { respects(dating, limits, origin, side) }
     }

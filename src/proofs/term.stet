@@ -24,7 +24,7 @@ spec fn closed_by(closed: [DayNumber], day: Int) -> Int { closed.count(holiday =
 
 spec fn rank(closed: [DayNumber], day: Int) -> Int { weekdays_to(day) - closed_by(closed, day) }
 
-proof fn rank_steps(it: Calendar, day: Int) {
+proof fn rank_adds_day(it: Calendar, day: Int) {
   claim rank(it.closed, day)
     == rank(it.closed, day - 1) + if it.term.is_business_day(day) { 1 } else { 0 }
 }
@@ -37,7 +37,7 @@ proof fn rank_rises(it: Calendar, from: Int, to: Int) {
 
   if from < to {
     rank_rises(it, from, to - 1)
-    rank_steps(it, to)
+    rank_adds_day(it, to)
   }
 }
 
@@ -49,7 +49,7 @@ proof fn next_has_rank(it: Calendar, day: Int) {
   decreases days_off_at_most(day + 1)
   claim it.is_nth(day, 1, it.term.next_business_day(day))
 
-  rank_steps(it, day + 1)
+  rank_adds_day(it, day + 1)
   if not it.term.is_business_day(day + 1) { next_has_rank(it, day + 1) }
 }
 
@@ -75,20 +75,20 @@ spec fn Term.origin(self, start: Int) -> Int {
   if @count is :rolled { start + @days - 1 } else { start }
 }
 
-spec fn Term.steps(self) -> Int {
+spec fn Term.business_days(self) -> Int {
   if @count is :rolled { 1 } else { @days }
 }
 
 proof fn due_has_rank(it: Calendar, start: Int) {
   claim it.term.due(start) > it.term.origin(start)
   claim if it.term.count is not :calendar {
-    it.term.due(start) == it.term.nth_business_day(it.term.origin(start), it.term.steps())
-      and it.is_nth(it.term.origin(start), it.term.steps(), it.term.due(start))
+    it.term.due(start) == it.term.nth_business_day(it.term.origin(start), it.term.business_days())
+      and it.is_nth(it.term.origin(start), it.term.business_days(), it.term.due(start))
   }
 
   (origin, due) = (it.term.origin(start), it.term.due(start))
   if it.term.count is not :calendar {
-    nth_has_rank(it, origin, it.term.steps())
+    nth_has_rank(it, origin, it.term.business_days())
     if due <= origin { rank_rises(it, due, origin) }
   }
 }
@@ -151,7 +151,7 @@ proof fn same_wait(it: Calendar, start: Int, later: Int) {
     // Both ends move on by the same number of business days.
     clear_weeks(it, origin, weeks)
     clear_weeks(it, due, weeks)
-    rank_fixes_day(it, it.term.origin(later), it.term.steps(), due + 7 * weeks)
+    rank_fixes_day(it, it.term.origin(later), it.term.business_days(), due + 7 * weeks)
   }
 }
 

@@ -22,9 +22,9 @@ type Action =
   | dismiss(u8)
   | rename(model.EventNumber)
 
-// Most steps are in the first case, so that it gets crowded.
-data Step { action: Action, case: Int where 0 <= it <= 3 }
-type Steps = List<Step> where it.size <= 25
+// Most turns are in the first case, so that it gets crowded.
+data Turn { action: Action, case: Int where 0 <= it <= 3 }
+type Turns = List<Turn> where it.size <= 25
 
 // What the model knows of a statement. `text` and `contradicted` are as they were first shown.
 data Said {
@@ -244,15 +244,17 @@ fn Trial.compare(self) {
   @compare_statements()
 }
 
-test "the server agrees with a plain model after every step, in each of two cases" (steps: Steps) {
+test "the server agrees with a plain model after every action, in each of two cases" (
+  turns: Turns,
+) {
   set_time_limit(5m)
   with_server(() => {
     client = log_in("ada")
     author = hire(client, "cal").0
     var trials = [Trial(client, author), Trial(client, author)]
-    for step in steps {
-      edit trial = trials[if step.case == 3 { 1 } else { 0 }]
-      trial.act(step.action)
+    for turn in turns {
+      edit trial = trials[if turn.case == 3 { 1 } else { 0 }]
+      trial.act(turn.action)
       trial.compare()
     }
 
@@ -302,7 +304,7 @@ fn Trial.compare_deadline(self, watch: Watch, path: Str) {
 }
 
 // The model of the ranges, orders and conflicts knows nothing of the deadlines.
-test "deadlines agree with a plain model after every step, and change nothing else" (
+test "deadlines agree with a plain model after every action, and change nothing else" (
   watches: [Watch; 4],
   actions: Actions,
 ) {

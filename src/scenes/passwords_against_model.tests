@@ -78,19 +78,19 @@ fn Account.act(edit self, admin: TestClient, action: AccountAction) {
   }
 }
 
-// Most steps are Rob's, so that his history gets long.
-data AccountStep { action: AccountAction, member: Int where 0 <= it <= 3 }
-type AccountSteps = List<AccountStep> where it.size <= 20
+// Most turns are Rob's, so that his history gets long.
+data AccountTurn { action: AccountAction, member: Int where 0 <= it <= 3 }
+type AccountTurns = List<AccountTurn> where it.size <= 20
 
 test "a member may choose any password but those from before their latest readmission" (
-  steps: AccountSteps,
+  turns: AccountTurns,
 ) {
   set_time_limit(5m)
   with_server(() => {
     ada = log_in("ada")
     var office = [Account(ada, "rob"), Account(ada, "amy")]
-    for step in steps {
-      office[if step.member == 3 { 1 } else { 0 }].act(ada, step.action)
+    for turn in turns {
+      office[if turn.member == 3 { 1 } else { 0 }].act(ada, turn.action)
     }
 
     for edit member in office {
