@@ -1,46 +1,24 @@
 #!/usr/bin/env python3
 """Fills a case on the built server, in a shape that's slow to search, and tries each route on it,
 before and after a kill. The argument is the number of statements: slow/largest.sh passes the limit."""
-import datetime, http.client, json, os, subprocess, sys, time
+import datetime, sys
+from harness import ADMIN, log_in, print_slowest, running, slowest
 
 EVENTS = 500
 RENAMINGS = 50
 STATEMENTS = int(sys.argv[1]) if len(sys.argv) > 1 else 1_500
 SOURCE = "é" * 1000
-ADMIN = {"name": "ada", "password": "a long password"}
-headers = {"content-type": "application/json"}
-slowest = {}
-
-
-def start():
-    global server, connection
-    settings = dict(os.environ, ADMIN_NAME=ADMIN["name"], ADMIN_PASSWORD=ADMIN["password"])
-    with open("server.log", "a") as log:
-        server = subprocess.Popen([os.environ["PROGRAM"]], env=settings, stdout=subprocess.PIPE, stderr=log)
-    assert server.stdout.readline(), "the server didn't start"
-    connection = http.client.HTTPConnection("127.0.0.1", int(os.environ["PORT"]), timeout=60)
-
-
-def call(method, path, body=None, status=200):
-    began = time.monotonic()
-    connection.request(method, path, body and json.dumps(body), headers)
-    response = connection.getresponse()
-    text = response.read()
-    route = method + " " + "/".join(":id" if len(part) > 20 else part for part in path.split("?")[0].split("/"))
-    slowest[route] = max(slowest.get(route, 0), time.monotonic() - began)
-    assert response.status == status, (route, response.status, text[:300])
-    return json.loads(text)
 
 
 def say(event, when, status="accepted"):
-    statement = call("POST", f"{case}/statements", {"event": event, "when": when, "source": SOURCE}, 201)
+    statement = ada.call("POST", f"{case}/statements", {"event": event, "when": when, "source": SOURCE}, 201)
     assert statement["status"] == status, statement["text"]
     return statement
 
 
 def deadline(start, end, days, count="calendar", holidays=(), status=201):
     body = {"title": "😀" * 200, "source": SOURCE, "start": start, "end": end, "days": days, "count": count}
-    return call("POST", f"{case}/deadlines", {**body, "holidays": holidays}, status)
+    return ada.call("POST", f"{case}/deadlines", {**body, "holidays": holidays}, status)
 
 
 def findings(shown):
@@ -52,25 +30,24 @@ def day(number):
 
 
 def ranges():
-    return [(event["earliest"], event["latest"]) for event in call("GET", case)["events"]]
+    return [(event["earliest"], event["latest"]) for event in ada.call("GET", case)["events"]]
 
 
 def steps():
-    return [event["step"] for event in call("GET", case)["events"]]
+    return [event["step"] for event in ada.call("GET", case)["events"]]
 
 
-start()
-try:
-    headers["authorization"] = "Bearer " + call("POST", "/login", ADMIN)["token"]
-    case = "/cases/" + call("POST", "/cases", {"title": "The largest"}, 201)["id"]
-    events = [call("POST", f"{case}/events", {"title": f"{i:0200}"}, 201)["id"] for i in range(EVENTS)]
-    call("POST", f"{case}/events", {"title": "One too many"}, 409)
+with running(ADMIN):
+    ada = log_in(**ADMIN)
+    case = "/cases/" + ada.call("POST", "/cases", {"title": "The largest"}, 201)["id"]
+    events = [ada.call("POST", f"{case}/events", {"title": f"{i:0200}"}, 201)["id"] for i in range(EVENTS)]
+    ada.call("POST", f"{case}/events", {"title": "One too many"}, 409)
 
     # The longest history of titles, for every event of the largest case.
     for event in events if STATEMENTS == 10_000 else events[:20]:
         for version in range(RENAMINGS):
-            call("PATCH", f"{case}/events/{event}", {"title": f"{version:😀>200}"})
-        call("PATCH", f"{case}/events/{event}", {"title": "One too many"}, 409)
+            ada.call("PATCH", f"{case}/events/{event}", {"title": f"{version:😀>200}"})
+        ada.call("PATCH", f"{case}/events/{event}", {"title": "One too many"}, 409)
 
     # Loose statements, which every round of a search has to go through.
     conflicts = 21
@@ -93,7 +70,7 @@ try:
     assert len(early["contradicted"]) == EVENTS
     if STATEMENTS == 10_000:
         extra = {"event": events[0], "when": {"type": "during", "period": "2026"}, "source": SOURCE}
-        call("POST", f"{case}/statements", extra, 409)
+        ada.call("POST", f"{case}/statements", extra, 409)
 
     # A whole page of deadlines that each take long searches, and then one with the longest chain.
     # Then the longest terms, with holidays so far apart that each has to be looked at by itself.
@@ -107,40 +84,36 @@ try:
     if STATEMENTS == 10_000:
         deadline(events[0], events[1], 1, status=409)
 
-    server.kill()
-    server.wait()
-    start()
+# That server has been killed.
+with running(ADMIN) as server:
     assert ranges() == expected and steps() == one_each
-    page = call("GET", f"{case}/conflicts")
+    page = ada.call("GET", f"{case}/conflicts")
     assert len(page["conflicts"]) == 20
-    assert len(call("GET", f"{case}/conflicts?from={page['next']}")["conflicts"][0]["chain"]) == EVENTS
-    assert len(call("GET", f"{case}/statements?limit=100")["statements"]) == 100
-    assert len(call("GET", f"{case}/events/{events[-1]}")["latest_because"]) == EVENTS
-    assert call("GET", f"{case}/order?first={events[0]}&second={events[-1]}")["order"] == "before"
+    assert len(ada.call("GET", f"{case}/conflicts?from={page['next']}")["conflicts"][0]["chain"]) == EVENTS
+    assert len(ada.call("GET", f"{case}/statements?limit=100")["statements"]) == 100
+    assert len(ada.call("GET", f"{case}/events/{events[-1]}")["latest_because"]) == EVENTS
+    assert ada.call("GET", f"{case}/order?first={events[0]}&second={events[-1]}")["order"] == "before"
 
-    assert len(call("GET", f"{case}/deadlines")["deadlines"]) == 20
-    assert call("GET", f"{case}/deadlines/{missed['id']}") == missed
+    assert len(ada.call("GET", f"{case}/deadlines")["deadlines"]) == 20
+    assert ada.call("GET", f"{case}/deadlines/{missed['id']}") == missed
 
     accept = f"{case}/statements/{early['id']}/accept"
-    assert len(call("POST", accept, {"reason": SOURCE}, 409)["chain"]) == EVENTS
-    call("POST", accept, {"reason": SOURCE, "withdraw": [anchor["id"]]})
+    assert len(ada.call("POST", accept, {"reason": SOURCE}, 409)["chain"]) == EVENTS
+    ada.call("POST", accept, {"reason": SOURCE, "withdraw": [anchor["id"]]})
     assert ranges()[0] == (day(-EVENTS), day(-1))
-    call("POST", f"{case}/statements/{early['id']}/withdraw", {"reason": SOURCE})
+    ada.call("POST", f"{case}/statements/{early['id']}/withdraw", {"reason": SOURCE})
     assert ranges() == [(None, None)] * EVENTS and steps() == one_each
 
     # Now no start has any dates. 3,650 business days are 5,108 to 5,113 days, with a holiday or none.
-    assert call("POST", f"{case}/deadlines/{missed['id']}/withdraw", {"reason": SOURCE})["verdict"] is None
+    assert ada.call("POST", f"{case}/deadlines/{missed['id']}/withdraw", {"reason": SOURCE})["verdict"] is None
     listed, cursor = [], ""
     while cursor is not None:
-        page = call("GET", f"{case}/deadlines?from={cursor}")
+        page = ada.call("GET", f"{case}/deadlines?from={cursor}")
         listed, cursor = listed + page["deadlines"], page["next"]
     assert len(listed) == (200 if STATEMENTS == 10_000 else 42)
     assert all(findings(shown) == ("met", 1 - 5113, 2 - 5108, 1) for shown in listed[22:])
 
     server.terminate()
     assert server.wait(10) == 0, "the server didn't stop cleanly"
-finally:
-    server.kill()
 
-for route, seconds in slowest.items():
-    print(f"{seconds * 1000:6.0f} ms  {route}")
+print_slowest(slowest)
