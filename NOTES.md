@@ -15,20 +15,18 @@
 ## Other rules
 
 ### Cases and events
-- A server belongs to one office, and all of its current staff see every case. Nobody can sign up without an invitation.
 - A case's limits on events, statements and deadlines count those that were withdrawn or dismissed. Past a limit, a write gets 409.
 - There's no quota, and nothing that's said is deleted, so one caseworker can use up a case's statements or deadlines for good, or fill the server's memory. Writes then get 507, even withdrawals, until the server is given more. Joining or changing a password gets 503 meanwhile, since a password that can't be recorded couldn't be barred.
 - Past an event's limit on renamings, a rename gets 409. Giving it the title that it has doesn't count, and gets 200 even if someone else's statement or deadline names it. The 403 for such an event comes before the 409.
 - An author can rename an event that only their own statements and deadlines name, even if a supervisor accepted one of those statements.
-- An event can't be deleted once any statement or deadline names it, even a withdrawn one. Deleting one deletes its renamings too.
+- Even a withdrawn statement or deadline keeps the events that it names from being deleted. Deleting an event deletes its renamings too.
 - The chronology lists events by earliest date and then by latest, with no earliest first and no latest last. An event is never listed above one that has to precede it, but its place doesn't claim an order.
 - If gaps add up to a date outside the years 0 to 9999, it's written with a sign and at least six digits, as in +012026-03-14.
 
 ### Statements
-- Of two statements that disagree, the one that arrived first is accepted. The other waits for a supervisor, even once it fits.
+- Of two statements that disagree, the one that arrived first is accepted.
 - A statement that's impossible by itself, or that times an event from itself, gets 400 and isn't kept.
 - A statement may contradict several chains, and one is shown at a time. Its `contradicted` keeps the ids of the chain that it was first set aside for.
-- Accepting a statement withdraws every one that the supervisor lists, even one that wasn't in its way.
 - A withdrawal gets 403 `ruled_on` only if nothing else refuses it, so `not_yours` and `wrong_status` come first. It goes by the caller's present role, even if they made the ruling.
 - To bring back a statement or a deadline that was withdrawn or dismissed, add it again.
 
@@ -37,13 +35,12 @@
 - A deadline's `because` may have statements to spare.
 
 ### Text and pages
-- A title has at most 200 characters, and a source or a reason 1,000. A request with one that shows nothing gets 400, even a rename to the title that the event already has.
+- A rename to a title that shows nothing gets 400, even if it's the title that the event already has.
 - A page has 50 items unless `limit` asks for 1 to 100. A page of conflicts or deadlines has 20 unless it asks for 1 to 20. Any other `limit` gets 400. A page ends early if its items are large, so only a null `next` means that a list has ended.
 
 ### Accounts
-- Admins are trusted with everyone's account, and there's no mail. An admin can use a reset's code themselves, even another admin's by demoting them first. An account that they invited and joined themselves still works once they've left, so check `GET /staff` then.
-- An admin is also a supervisor, and can't change their own role or disable themselves. Accounts are never deleted.
-- The code from an invitation, a reset or a readmission works once, within a week. The admin who holds it could use it themselves, so it gets 403 while they're disabled or no longer an admin, and works again if they're enabled or promoted. A code from a build that didn't record its holder always gets 403. Another admin's reset gives a new one.
+- Admins are trusted with everyone's account. An admin can use a reset's code themselves, even another admin's by demoting them first. An account that they invited and joined themselves still works once they've left, so check `GET /staff` then.
+- An admin can't change their own role or disable themselves. Accounts are never deleted.
+- The admin who holds the code from an invitation, a reset or a readmission could use it themselves, so it gets 403 while they're disabled or no longer an admin, and works again if they're enabled or promoted. A code from a build that didn't record its holder always gets 403. Another admin's reset gives a new one.
 - Readmitting a former admin ends for good the codes that they were given for other people, since a thief may have them. Those people need a reset.
 - Shutting someone out ends their sessions and any code for their account. While they're shut out, a reset gets 409, which points to readmitting.
-- A password has at least 8 characters, and can't be a common one. A session lasts 30 days.
