@@ -57,6 +57,7 @@ pub fn choose(edit state: State, member: Str, candidate: Candidate) {
   record(edit state, member, candidate.hash)
 }
 
+// Adds a password to the member's history, without asking whether it's barred.
 pub fn record(edit state: State, member: Str, hash: Str) {
   var history = state.passwords_of(member)
   history.hashes.push(hash)

@@ -34,7 +34,8 @@ pub type State {
   pub statements: store.Table<Key, Statement, store.InMemory, StatementIndexes> = store.Table(),
   pub deadlines: store.Table<Key, Deadline, store.InMemory, DeadlineIndexes> = store.Table(),
 
-  // By member, the id of the admin who was given the code that they can join with.
+  // By member, the id of the admin who was given the code that they can join with. The code's
+  // hash is in their `PasswordHistory`, which says why.
   pub code_holders: store.Table<Text, Text> = store.Table(),
 
   // By member. No reply shows it.

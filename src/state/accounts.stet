@@ -6,7 +6,7 @@ part of state
 //
 // That hash belongs beside the code's holder, in `State.code_holders`. But both are saved as they
 // are, and moving it would take an upgrade that earlier builds couldn't open. Only ../codes.stet
-// uses either.
+// edits either.
 pub data PasswordHistory {
   hashes: List<Text> = [],
   barred_count: Size = 0,
